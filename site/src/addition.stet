@@ -1,0 +1,25 @@
+// What a series would have been if the same amount had been added in each unit of time.
+import big { Integer }
+
+// The straight line through two of a series' values, at each of its times. The results are
+// multiplied by the time between those two, which keeps them whole and doesn't change their sound.
+// Nothing comes before `from`, so that the line has the same starting value as the series.
+pub fn line_through(values: [Integer?], stamps: [Int], from: Size, to: Size) -> List<Integer?> {
+  require from < to < values.size, stamps.size == values.size
+
+  claim result.size == stamps.size
+  claim if values[from] is some(start) and values[to] is some(end) {
+    every row in from..stamps.size {
+      result[row] is some(value)
+        and value.value()
+          == start.value() * (stamps[to] - stamps[from])
+            + (end.value() - start.value()) * (stamps[row] - stamps[from])
+    }
+  }
+
+  var line = List<Integer?>.filled(from, none)
+  (some(start), some(end)) = (values[from], values[to]) else panic("both rows have values")
+  (base, gain) = (start.mul_int(stamps[to] - stamps[from]), end.sub(start))
+  line.append(stamps[from..].map(stamp => some(base.add(gain.mul_int(stamp - stamps[from])))))
+  line
+}

@@ -1,0 +1,91 @@
+// A score is all that the synthesizer is ever told about a series. It has no values in it.
+import big { Integer, Nat, power }
+import ./bells { Bell, bells_of }
+import ./corners { corners_of }
+import ./height { exact, heights_of, is_scaled, starting_row }
+import ./melody
+import ./stretches { Stretch, stretches_of }
+
+pub type Score { pub readonly heights: List<Int?>, pub readonly bells: List<Bell> }
+
+// What one voice does during one frame.
+pub data Cue {
+  height: Int? = none,
+  // The frame passed a break, so the tone has to be cut even if it has come back already.
+  is_broken: Bool = false,
+  bells: Int = 0,
+}
+
+pub fn Score.new(values: [Integer?]) -> Score {
+  heights = heights_of(values)
+  Score { bells: bells_of(heights), heights }
+}
+
+pub fn Score.rung_by(self, position: Int) -> Int { @bells.count(bell => bell.position <= position) }
+
+pub fn Score.cue(self, from: Int, to: Int) -> Cue {
+  claim result.bells == @rung_by(to) - @rung_by(from)
+
+  Cue {
+    height: melody.height_at(@heights, to),
+    is_broken: melody.breaks_between(@heights, from, to),
+    bells: @rung_by(to) - @rung_by(from),
+  }
+}
+
+// A stretch counts as steady if no value is more than `percent` above its line, nor the line that
+// far above a value.
+pub fn Score.stretches(self, times: [F64], percent: Int) -> List<Stretch> {
+  claim every stretch in result { stretches.is_unbroken(@heights, stretch) }
+
+  stretches_of(@heights, corners_of(times, @heights, (1.0 + F64(percent) / 100.0).log2()))
+}
+
+// Multiplying every value by the same positive amount, `times / over`, never changes the score.
+pub proof fn scaling_keeps_the_score(
+  values: [Integer?],
+  scaled: [Integer?],
+  times: Nat,
+  over: Nat,
+) {
+  require is_scaled(values, scaled, times.value(), over.value())
+
+  claim if Score(values) returns score and Score(scaled) returns same { same == score }
+
+  height.scaling_keeps_heights(values, scaled, times, over)
+}
+
+// A value that's 2^n times the start has rung bell n by its row. And bell n is only ever at a row
+// whose value is that large. So it's at the first such row, and there's no bell without one.
+pub proof fn one_bell_per_doubling(values: [Integer?], row: Size, n: Size) {
+  require row < values.size, n >= 1
+
+  claim if Score(values) returns score and starting_row(values) is some(start) {
+    if exact(values[row]) >= exact(values[start]) * power(2, n) {
+      n <= score.bells.size and score.bells[n - 1].row <= row
+    } else {
+      n > score.bells.size or score.bells[n - 1].row != row
+    }
+  }
+
+  height.one_turn_per_doubling(values, row, n)
+}
+
+// However a listen is cut into frames, no bell is lost or repeated.
+pub proof fn frames_share_the_bells(score: Score, from: Int, middle: Int, to: Int) {
+  claim score.cue(from, middle).bells + score.cue(middle, to).bells == score.cue(from, to).bells
+  claim if from <= to { score.cue(from, to).bells >= 0 }
+}
+
+pub proof fn a_whole_listen_rings_every_bell(values: [Integer?], from: Int, to: Int) {
+  require from <= 0, to >= (values.size - 1) * melody.ticks_per_row
+
+  claim if Score(values) returns score and score.cue(from, to) returns cue {
+    cue.bells == score.bells.size
+  }
+
+  if values.size > 0 { height.one_turn_per_doubling(values, 0, 1) }
+  prove if Score(values) returns score {
+    every bell in score.bells { from < bell.position <= to }
+  }
+}
