@@ -1,0 +1,68 @@
+// A series that can be played.
+import big { Integer }
+import ./addition
+import ./height { is_positive, starting_row }
+import ./number { Number }
+import ./timeline { Timeline }
+
+// A row's real value is its entry in `values`, times 10^exponent, over `divisor`. All the rows
+// share that factor, so the sound can ignore it.
+pub type Series {
+  pub readonly name: Text,
+  pub readonly labels: List<Text>,
+  pub readonly timeline: Timeline,
+  pub readonly values: List<Integer?>,
+  exponent: Int,
+  divisor: Integer,
+}
+
+pub fn Series.new(name: Str, labels: [Text], timeline: Timeline, numbers: [Number?]) -> Series {
+  require labels.size == numbers.size, timeline.stamps.size == numbers.size
+
+  exponent = numbers.filter_map(number => number?.exponent).min() else 0
+  values = numbers.map(number => number?.in_units(exponent))
+  Series { name, labels, timeline, values, exponent, divisor: Integer.from_int(1) }
+}
+
+pub fn Series.value_at(self, row: Size) -> Number? {
+  Number { digits: try @values[row], exponent: @exponent }.over(@divisor)
+}
+
+// How many times as large the value at `row` is as the one at `base`.
+pub fn Series.ratio(self, row: Size, base: Size) -> Number? {
+  if not is_positive(@values[row]) or not is_positive(@values[base]) { return none }
+  Number { digits: try @values[row] }.over(try @values[base])
+}
+
+pub fn Series.times(self, factor: Number) -> Series {
+  claim if factor.digits.value() > 0 {
+    height.is_scaled(@values, result.values, factor.digits.value(), 1)
+  }
+
+  claim result.timeline == @timeline
+
+  values = @values.map(value => value?.mul(factor.digits))
+  Series { ..self, values, exponent: @exponent + factor.exponent }
+}
+
+pub table Addition | title: Str {
+  same_end         | "Steady addition, to the same end"
+  first_pace       | "Steady addition, at the first step’s pace"
+}
+
+// This is none unless there are two positive values to draw a line through.
+pub fn Series.by_addition(self, kind: Addition) -> Series? {
+  from = try starting_row(@values)
+  later = @values[from + 1..]
+  to = from + 1 + try match kind {
+    :same_end => later.find_last_where(value => is_positive(value))
+    :first_pace => later.find_where(value => is_positive(value))
+  }
+
+  Series {
+    ..self,
+    name: kind.title,
+    values: addition.line_through(@values, @timeline.stamps, from, to),
+    divisor: @divisor.mul_int(@timeline.stamps[to] - @timeline.stamps[from]),
+  }
+}

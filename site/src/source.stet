@@ -1,0 +1,146 @@
+// Reads a series from pasted text, and says what it had to assume.
+import json { Json }
+import ./number { DecimalMark, Number }
+import ./series { Series }
+import ./sheet
+import ./timeline { Timeline, is_time, unit_named }
+
+pub const most_rows = 5_000
+
+const words_for_missing: List<Text> = [
+  "", "-", "–", "—", ".", "..", "...", "?", "na", "n/a", "#n/a", "nan", "null", "none", "missing",
+]
+
+// What someone pasted. With no `column`, the values are the first ones after the labels.
+pub data Source {
+  name: Text = "",
+  text: Text = "",
+  column: Int? = none,
+  has_decimal_comma: Bool = false,
+}
+
+pub Source is Json
+
+pub data Reading { series: Series, notes: List<Text> }
+
+pub table Refusal  | message: Str {
+  too_short        | "A series needs at least two rows."
+  too_long         | "That’s more than 5,000 rows. Try every tenth row, or a shorter period."
+  nothing_positive | "There’s nothing to hear, since no value is a number above zero."
+}
+
+// Each row has a cell for each heading. A heading is empty if the text had none.
+pub type Table {
+  pub readonly headings: List<Text>,
+  pub readonly label_column: Int?,
+  pub readonly value_column: Int,
+  rows: List<List<Text>>,
+  is_ragged: Bool,
+}
+
+fn Source.mark(self) -> DecimalMark {
+  if @has_decimal_comma { :comma } else { :point }
+}
+
+pub fn Source.table(self) -> Table {
+  var rows = sheet.rows_of(@text, @mark())
+  width = rows.map(row => (row.find_last_where(cell => cell != "") else 0) + 1).max() else 1
+  is_ragged = rows.first() is some(first) and first.size < width
+  for edit row in rows {
+    row = List.filled_by(width, column => Text(row.get(column) else ""))
+  }
+
+  var headings = List.filled(width, Text(""))
+  top = rows.first() else headings
+  label_column: Int? = if width == 1 {
+    none
+  } else {
+    Int(top[..width - 1].find_where(cell => unit_named(cell) is not none) else 0)
+  }
+
+  usual_column = (label_column else -1) + 1
+  value_column = if @column is some(chosen) and usual_column <= chosen < width {
+    chosen
+  } else {
+    usual_column
+  }
+
+  if has_headings(rows, label_column, value_column, @mark()) { headings = rows.remove(0) }
+  Table { headings, label_column, value_column, rows, is_ragged }
+}
+
+fn has_headings(
+  rows: [List<Text>],
+  label_column: Int?,
+  value_column: Int,
+  mark: DecimalMark,
+) -> Bool {
+  [top, next, ..] = rows else return false
+  if label_column is some(column) {
+    if is_time(top[column], mark) { return false }
+    if is_time(next[column], mark) and top[column] != "" { return true }
+  }
+
+  is_unreadable(top[value_column], mark)
+}
+
+fn is_unreadable(cell: Str, mark: DecimalMark) -> Bool {
+  Number.read(cell, mark) is none and not words_for_missing.has(cell.lower_ascii())
+}
+
+fn Table.cells(self, column: Int) -> List<Text> { @rows.map(row => row[column]) }
+
+pub fn Source.read(self) -> Reading fails Refusal {
+  var table = @table(), notes = List<Text>()
+  if table.rows.size < 2 { fail Refusal.too_short }
+  if table.rows.size > most_rows { fail Refusal.too_long }
+  if table.is_ragged {
+    notes.push(
+      "Some rows have more cells than the first. Was a number split at a comma or a space?"
+    )
+  }
+
+  (labels, timeline) = table.put_in_time(@mark(), edit notes)
+  cells = table.cells(table.value_column)
+  numbers = cells.map(cell => Number.read(cell, @mark()))
+  if not numbers.any(number => number?.is_positive() == true) { fail Refusal.nothing_positive }
+  if note_on_cells(cells, @mark(), table.label_column is none) is some(note) { notes.push(note) }
+
+  names = [@name.trim(), table.headings[table.value_column]]
+  name = names.first_where(it => it != "") else "My series"
+  Reading { series: Series(name, labels, timeline, numbers), notes }
+}
+
+// Returns the rows' labels and times, after turning the table over if its newest row came first.
+fn Table.put_in_time(
+  edit self,
+  mark: DecimalMark,
+  edit notes: List<Text>,
+) -> (List<Text>, Timeline) {
+  even = Timeline.even(@rows.size)
+  column = @label_column else return (List.filled_by(@rows.size, row => "{row + 1}"), even)
+  labels = @cells(column)
+  if Timeline.read(labels, @headings[column], mark) is some(timeline) { return (labels, timeline) }
+  if Timeline.read(labels.reversed(), @headings[column], mark) is some(timeline) {
+    @rows.reverse()
+    notes.push("The newest row came first, so the order was reversed.")
+    return (labels.reversed(), timeline)
+  }
+
+  notes.push("The labels aren’t times in order, so the rows are taken as evenly spaced.")
+  (labels, even)
+}
+
+fn note_on_cells(cells: [Text], mark: DecimalMark, is_one_column: Bool) -> Text? {
+  unreadable = cells.filter(cell => is_unreadable(cell, mark))
+  if unreadable.first() is some(cell) {
+    count = unreadable.size.with_noun("value", "values")
+    return "{count} couldn’t be read, such as “{cell.first_bytes(30)}”, and will count as missing."
+  }
+
+  if is_one_column and mark == :point and cells.all(cell => cell.has(',')) {
+    return "Commas were read as thousands. If they separate columns, add a first line such as Day,Count."
+  }
+
+  none
+}

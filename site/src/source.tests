@@ -1,0 +1,89 @@
+import big { Integer }
+import ./score { Score }
+
+fn rows(series: Series) -> List<Text> {
+  List.filled_by(
+    series.labels.size,
+    row => "{series.labels[row]}: {series.value_at(row)?.shown() else "?"}",
+  )
+}
+
+fn pasted(text: Str) -> Reading { Source { text }.read() }
+
+test "a table with headings, and every kind of break" {
+  reading = pasted("Year,Voles\n1990,1.5\n1991,0\n1992,-2\n1993,\n1994,N/A\n1995\n1999,3e3")
+  expect reading.series.name == "Voles" and reading.notes == []
+  expect rows(reading.series)
+    == ["1990: 1.5", "1991: 0", "1992: −2", "1993: ?", "1994: ?", "1995: ?", "1999: 3,000"]
+}
+
+test "a typo is reported, and isn't taken for a heading" {
+  reading = pasted("1800 1o\n1810 20\n1820 30")
+  expect rows(reading.series) == ["1800: ?", "1810: 20", "1820: 30"]
+  expect reading.notes == ["1 value couldn’t be read, such as “1o”, and will count as missing."]
+}
+
+test "what had to be assumed is said" {
+  reversed = pasted("2002 4\n2001 2\n2000 1")
+  expect rows(reversed.series) == ["2000: 1", "2001: 2", "2002: 4"]
+  expect reversed.notes[0].contains("reversed")
+  expect pasted("Jan 1\nFeb 2").notes[0].contains("evenly spaced")
+  expect pasted("1,100\n2,200").notes[0].contains("thousands")
+}
+
+test "the values follow the column of times, unless another is chosen" {
+  text = "Place,Year,Hares,Lynx\nMoor,2000,8,1\nMoor,2001,9,2"
+  expect rows(pasted(text).series) == ["2000: 8", "2001: 9"]
+  expect rows(Source { text, column: 3 }.read().series) == ["2000: 1", "2001: 2"]
+  expect Source { text, column: 9 }.read().series.name == "Hares"
+}
+
+expect rows(pasted("5\t\n10\t").series) == ["1: 5", "2: 10"]
+expect pasted("") fails :too_short
+expect pasted("Size\n5") fails :too_short
+expect pasted("0\n-1\n?") fails :nothing_positive
+expect pasted("1\n".repeat(5_001)) fails :too_long
+expect pasted("1\n".repeat(5_000)).series.values.size == 5_000
+
+test "steady addition starts where the series does" {
+  series = pasted("0\n10\n12\n30\n70\n0").series
+  expect series.by_addition(:same_end).map(rows)
+    == ["1: ?", "2: 10", "3: 30", "4: 50", "5: 70", "6: 90"]
+  expect series.by_addition(:first_pace).map(rows)
+    == ["1: ?", "2: 10", "3: 12", "4: 14", "5: 16", "6: 18"]
+  expect pasted("0\n10").series.by_addition(:same_end) is none
+}
+
+test "a series that's pasted in other units has the same score" (
+  values: List<i16?>,
+  factor: u32,
+  exponent: i8,
+) {
+  var plain = "Day\tSize\n-1\t0\n0\t7"
+  var scaled = "Day\tSize\n-1\t0\n0\t{7 * (Int(factor) + 1)}e{exponent}"
+  for row, value in values {
+    plain.add("\n{row + 1}\t")
+    scaled.add("\n{row + 1}\t")
+    number = value else continue
+    plain.add("{number}")
+    scaled.add("{(number * (Int(factor) + 1)).with_commas()}.{"0".repeat(row % 3)}e{exponent}")
+  }
+
+  expect Score(pasted(scaled).series.values) == Score(pasted(plain).series.values)
+}
+
+// In floating point, the third value would be 1.2, and ring a row early.
+expect Score(pasted("0.3\n0.6\n1.1999999999999999999\n1.2").series.values).bells.map(it => it.row)
+  == [1, 3]
+
+const scraps: List<Text> = ["1", "20", "0", ".5", "-", ",", ";", "\t", " ", "\"", "é", "\n", "\n7"]
+
+test "any jumble is read or refused" (picks: List<u8>, column: Int?, has_decimal_comma: Bool) {
+  text = picks.map(pick => scraps[pick % scraps.size]).join("")
+  reading = Source { text, column, has_decimal_comma }.read() catch _ { return }
+  expect Score(reading.series.values).heights.has(0)
+}
+
+test "commas that may have cut a number in two are pointed out" {
+  expect pasted("Year,Size\n1800,900\n1810,1,200").notes[0].contains("more cells")
+}
