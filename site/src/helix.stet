@@ -7,6 +7,7 @@ import ./track { Pace, Range, Track }
 pub const picture_height = 680.0
 
 const margin = 44.0
+const tilt = 0.14
 const fewest_turns = 3
 const most_turns = 16
 const points_per_turn = 72.0
@@ -38,7 +39,7 @@ pub fn Camera.point(self, octaves: F64) -> Point {
   rise = (octaves - @bottom) / @turns * (picture_height - 2.0 * margin)
   Point {
     x: margin / 2.0 + @radius * (1.0 + angle.cos()),
-    y: picture_height - margin - rise + @radius * 0.2 * angle.sin(),
+    y: picture_height - margin - rise - @radius * tilt * angle.sin(),
   }
 }
 
@@ -47,12 +48,12 @@ pub data Arc { low: F64, high: F64 }
 
 pub type Side = back | front
 
-// An SVG path through the parts of some arcs that are on one side. A turn begins with its front.
+// An SVG path through the parts of some arcs that are on one side. A turn begins at the back.
 pub fn Camera.path(self, arcs: [Arc], side: Side) -> Text {
   var path = ""
   for arc in arcs {
     for turn in arc.low.floor().to_int_clamped()..=arc.high.floor().to_int_clamped() {
-      start = F64(turn) + if side == :front { 0.0 } else { 0.5 }
+      start = F64(turn) + if side == :back { 0.0 } else { 0.5 }
       (low, high) = (max(arc.low, start), min(arc.high, start + 0.5))
       if low < high { path.add(@curve(low, high)) }
     }

@@ -6,7 +6,7 @@ test "each doubling is one turn, straight above the last" {
   expect camera.point(0.0) == Point { x: 222.0, y: 636.0 }
   expect camera.point(1.0) == Point { x: 222.0, y: 488.0 }
   expect camera.point(0.5).x == 22.0
-  expect camera.path([Arc { low: 0.0, high: 0.75 }], :back).starts_with("M 22,562 ")
+  expect camera.path([Arc { low: 0.0, high: 0.75 }], :front).starts_with("M 22,562 ")
 }
 
 test "a tall spiral follows its light, and stops at each end" {

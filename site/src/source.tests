@@ -1,4 +1,3 @@
-import big { Integer }
 import ./score { Score }
 
 fn rows(series: Series) -> List<Text> {

@@ -1,0 +1,41 @@
+// Moves through a listen, whose progress runs from 0 to 1.
+
+// A slow frame holds the listen up, so that it doesn't skip what should have been heard.
+const longest_frame_ms = 100.0
+
+pub var progress = 0.0
+pub var is_playing = false
+pub var seconds = 30
+
+pub live is_at_end = @progress >= 1.0
+
+pub fn toggle() {
+  if @is_playing { return pause() }
+  if @is_at_end { @progress = 0.0 }
+  @is_playing = true
+}
+
+pub fn pause() { @is_playing = false }
+
+pub fn rewind() {
+  pause()
+  @progress = 0.0
+}
+
+pub fn set_seconds(length: Int) { @seconds = length }
+
+task run {
+  run while @is_playing
+
+  var last_frame = await Window.next_frame()
+  loop {
+    now = await Window.next_frame()
+    advance(min(now - last_frame, longest_frame_ms) / 1000.0)
+    last_frame = now
+  }
+}
+
+fn advance(elapsed: F64) {
+  @progress = min(@progress + elapsed / F64(@seconds), 1.0)
+  if @is_at_end { pause() }
+}
