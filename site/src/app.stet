@@ -1,8 +1,11 @@
 import ./examples { Example }
 import ./player
 import ./program
+import ./speaker { BrowserSpeaker, Speaker }
 import ./spiral { Spiral }
 import ./transport { Transport }
+
+with Speaker = BrowserSpeaker {}
 
 view Page() {
   <main class="page dark">

@@ -1,6 +1,7 @@
 import test_tabs { css, open_tab, wait }
+import ./ear { Ear }
 
-with test_tabs
+with test_tabs, Speaker = Ear {}
 
 test "playing climbs the spiral, pausing holds it, and the end offers another listen" {
   tab = open_tab("/")

@@ -1,4 +1,6 @@
-// Moves through a listen, whose progress runs from 0 to 1.
+// Moves through a listen, whose progress runs from 0 to 1, and cues its sound.
+import ./program
+import ./speaker { Speaker }
 
 // A slow frame holds the listen up, so that it doesn't skip what should have been heard.
 const longest_frame_ms = 100.0
@@ -12,10 +14,14 @@ pub live is_at_end = @progress >= 1.0
 pub fn toggle() {
   if @is_playing { return pause() }
   if @is_at_end { @progress = 0.0 }
+  Speaker.wake()
   @is_playing = true
 }
 
-pub fn pause() { @is_playing = false }
+pub fn pause() {
+  @is_playing = false
+  Speaker.play([])
+}
 
 pub fn rewind() {
   pause()
@@ -36,6 +42,16 @@ task run {
 }
 
 fn advance(elapsed: F64) {
-  @progress = min(@progress + elapsed / F64(@seconds), 1.0)
+  from = @progress
+  @progress = min(from + elapsed / F64(@seconds), 1.0)
+  Speaker.play(program.tracks.map(track => track.cue(from, @progress)))
   if @is_at_end { pause() }
+}
+
+// A hidden tab gets no frames, so its tone would drone on at one pitch.
+task pause_when_hidden {
+  loop {
+    await Window.wait_for(["visibilitychange"])
+    if not Window.is_visible() { pause() }
+  }
 }

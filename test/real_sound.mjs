@@ -1,0 +1,90 @@
+#!/usr/bin/env node
+// Page tests stop at the Speaker port. This opens the built site in Chromium, and checks that
+// samples really reach the output while it plays, and stop when it's paused.
+import { spawn, spawnSync } from "node:child_process";
+import { once } from "node:events";
+import { mkdtempSync, readFile, rmSync, writeFileSync } from "node:fs";
+import { createServer } from "node:http";
+import { tmpdir } from "node:os";
+import { join } from "node:path";
+import { setTimeout as sleep } from "node:timers/promises";
+
+const { SITE, SKIP_FILE, CHROME_PATH: chromium = "chromium" } = process.env;
+
+if (spawnSync(chromium, ["--version"]).error) {
+  writeFileSync(SKIP_FILE, "Chromium wasn't found.");
+  process.exit(0);
+}
+
+// This runs in the page, and taps whatever is connected to the speakers.
+function tapOutput() {
+  const connect = AudioNode.prototype.connect;
+  AudioNode.prototype.connect = function (target) {
+    if (target instanceof AudioDestinationNode) {
+      const analyser = connect.call(this, new AnalyserNode(this.context));
+      window.peak = () => {
+        const samples = new Float32Array(analyser.fftSize);
+        analyser.getFloatTimeDomainData(samples);
+        return Math.max(...samples);
+      };
+    }
+    return connect.call(this, target);
+  };
+}
+
+const server = createServer((request, response) => {
+  const name = request.url === "/" ? "index.html" : request.url;
+  readFile(join(SITE, name), (error, body) => {
+    const type = name.endsWith("js") ? "text/javascript" : "text/html";
+    response.writeHead(error ? 404 : 200, { "content-type": type }).end(body);
+  });
+}).listen(0, "127.0.0.1");
+
+const profile = mkdtempSync(join(tmpdir(), "doubling-"));
+const flags = ["--headless", "--no-sandbox", "--remote-debugging-pipe", `--user-data-dir=${profile}`];
+const stdio = ["ignore", "ignore", "ignore", "pipe", "pipe"];
+const browser = spawn(chromium, flags, { stdio, timeout: 120_000 });
+
+// The DevTools protocol sends JSON messages, each of which ends with a zero byte.
+const replies = [];
+let unread = "";
+browser.stdio[4].on("data", (chunk) => {
+  const messages = (unread + chunk).split("\0");
+  unread = messages.pop();
+  for (const { id, result } of messages.map((text) => JSON.parse(text))) replies[id - 1]?.(result);
+});
+
+function send(method, params, sessionId) {
+  return new Promise((resolve) => {
+    const id = replies.push(resolve);
+    browser.stdio[3].write(JSON.stringify({ id, method, params, sessionId }) + "\0");
+  });
+}
+
+async function waitUntil(expression, session) {
+  for (let tries = 0; tries < 300; tries++) {
+    const reply = await send("Runtime.evaluate", { expression, userGesture: true }, session);
+    if (reply?.result.value === true) return;
+    await sleep(100);
+  }
+  throw new Error(`This never became true: ${expression}`);
+}
+
+const closed = once(browser, "exit").then(() => server.close());
+try {
+  const { targetId } = await send("Target.createTarget", { url: "about:blank" });
+  const { sessionId: session } = await send("Target.attachToTarget", { targetId, flatten: true });
+  await send("Page.enable", {}, session);
+  await send("Page.addScriptToEvaluateOnNewDocument", { source: `(${tapOutput})()` }, session);
+  await send("Page.navigate", { url: `http://127.0.0.1:${server.address().port}/` }, session);
+
+  const pressesPlay = "document.querySelector('.play').click(), true";
+  await waitUntil(pressesPlay, session);
+  await waitUntil("peak() > 0.05", session);
+  await waitUntil(pressesPlay, session);
+  await waitUntil("peak() < 0.001 && document.querySelector('.play').textContent === 'Play'", session);
+} finally {
+  send("Browser.close");
+  await closed;
+  rmSync(profile, { recursive: true, force: true, maxRetries: 10 });
+}
