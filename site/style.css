@@ -36,6 +36,7 @@ body { background: radial-gradient(60rem 45rem at 28% 24rem, #1b1a4a, transparen
 
 .choices { grid-area: choices }
 .controls { grid-area: controls; display: flex; flex-direction: column; gap: 0.75rem; min-height: 0 }
+.readouts { display: grid; grid-template-columns: repeat(auto-fit, minmax(10rem, 1fr)); gap: 0.75rem }
 .stage { grid-area: stage; display: flex; gap: 1rem }
 .tower { flex: 1; display: flex; flex-direction: column; min-width: 0 }
 

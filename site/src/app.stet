@@ -1,6 +1,7 @@
 import ./examples { Example }
 import ./player
 import ./program
+import ./readout { Readout }
 import ./speaker { BrowserSpeaker, Speaker }
 import ./spiral { Spiral }
 import ./transport { Transport }
@@ -29,7 +30,14 @@ view Page() {
         </select>
       </div>
       <Stage/>
-      <div class="controls"><Transport/></div>
+      <div class="controls">
+        <Transport/>
+        <div class="readouts">
+          for voice, track in program.tracks key voice {
+            <Readout track={track} voice={voice} progress={player.progress}/>
+          }
+        </div>
+      </div>
     </div>
   </main>
 }

@@ -24,6 +24,12 @@ pub fn Series.new(name: Str, labels: [Text], timeline: Timeline, numbers: [Numbe
   Series { name, labels, timeline, values, exponent, divisor: Integer.from_int(1) }
 }
 
+// A row's label, with its unit if it's a bare number, as in "week 12".
+pub fn Series.when(self, row: Size) -> Text {
+  label = @labels[row]
+  if Number.read(label) is none { label } else { "{@timeline.unit} {label}" }
+}
+
 pub fn Series.value_at(self, row: Size) -> Number? {
   Number { digits: try @values[row], exponent: @exponent }.over(@divisor)
 }
