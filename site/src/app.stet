@@ -1,3 +1,4 @@
+import ./chart { Chart }
 import ./examples { Example }
 import ./player
 import ./program
@@ -37,6 +38,7 @@ view Page() {
             <Readout track={track} voice={voice} progress={player.progress}/>
           }
         </div>
+        <Chart/>
       </div>
     </div>
   </main>

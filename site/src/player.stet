@@ -4,6 +4,7 @@ import ./speaker { Speaker }
 
 // A slow frame holds the listen up, so that it doesn't skip what should have been heard.
 const longest_frame_ms = 100.0
+const preview_time = 400ms
 
 pub var progress = 0.0
 pub var is_playing = false
@@ -26,6 +27,34 @@ pub fn pause() {
 pub fn rewind() {
   pause()
   @progress = 0.0
+}
+
+// Jumping to a moment sounds its tone briefly. It rings no bells, or dragging would repeat them.
+pub fn seek(moment: F64) {
+  @is_playing = false
+  @progress = moment
+  Speaker.wake()
+  Speaker.play(program.tracks.map(track => track.cue(moment, moment)))
+  end_preview()
+}
+
+action end_preview() {
+  restart if running
+
+  await sleep(preview_time)
+  if not @is_playing { Speaker.play([]) }
+}
+
+live row_moments = program.tracks.flat_map(
+  track => List.filled_by(track.series.values.size, row => track.progress_of(row))
+)
+
+pub fn step_back() {
+  seek(@row_moments.filter(moment => moment < @progress).max() else 0.0)
+}
+
+pub fn step_forward() {
+  seek(@row_moments.filter(moment => moment > @progress).min() else 1.0)
 }
 
 pub fn set_seconds(length: Int) { @seconds = length }

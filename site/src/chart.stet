@@ -1,0 +1,81 @@
+// The whole history against time. It's also the slider that moves through a listen.
+import ./chart_layout { Axis, Ruler, extent, silences }
+import ./player
+import ./program
+import ./track { Pace, Track }
+
+const slider_steps = 1000
+
+pub view Chart() {
+  var ruler = Ruler.doublings
+  live axis = Axis { ruler: @ruler, range: program.range }
+
+  <div class="chart">
+    <div class="heading">
+      <span class="muted">"Drag to hear any moment"</span>
+      <div class="segmented" role="group" aria-label="The chart’s scale">
+        for choice in Ruler.all {
+          <button class="small" aria-pressed={choice == @ruler} on.click={@ruler = choice}>
+            {choice.title}
+          </button>
+        }
+      </div>
+    </div>
+    <div class="plot">
+      for gridline in @axis.gridlines() {
+        <div class="gridline" style.top="{gridline.y * 100.0 / extent}%">
+          <span>{gridline.label}</span>
+        </div>
+      }
+      <svg viewBox="0 0 {extent} {extent}" preserveAspectRatio="none" aria-hidden="true">
+        for voice, track in program.tracks key voice {
+          <g class="voice-{voice}"><Curve track={track} axis={@axis}/></g>
+        }
+      </svg>
+      <Playhead axis={@axis}/>
+    </div>
+    <div class="ends">
+      <span>{moment_at(program.tracks, 0.0)}</span>
+      <span>{moment_at(program.tracks, 1.0)}</span>
+    </div>
+  </div>
+}
+
+view Curve(track: Track, axis: Axis) {
+  <path class="silences" d={silences(track)}/>
+  for pace in Pace.all {
+    <path class="line pace-{pace.name}" d={axis.line(track, pace)}/>
+  }
+  <path class="dots" d={axis.dots(track)}/>
+}
+
+view Playhead(axis: Axis) {
+  <div class="playhead" style.left="{player.progress * 100.0}%">
+    for voice, track in program.tracks key voice {
+      octaves = track.octaves_at(player.progress) else continue
+      <span class="marker voice-{voice}" style.top="{axis.y(octaves) * 100.0 / extent}%"></span>
+    }
+  </div>
+  <input
+    type="range"
+    aria-label="Moment"
+    aria-valuetext={moment_at(program.tracks, player.progress)}
+    min="0"
+    max={slider_steps}
+    value={(player.progress * F64(slider_steps)).round().to_int_clamped()}
+    on.input={player.seek(F64(value) / F64(slider_steps))}
+    on.keydown.left.prevent={player.step_back()}
+    on.keydown.right.prevent={player.step_forward()}
+  />
+}
+
+// Tracks that don't share a clock each give their own time.
+fn moment_at(tracks: [Track], progress: F64) -> Text {
+  var moments = List<Text>()
+  for track in tracks {
+    moment = track.series.when(track.row_at(progress) else continue)
+    if not moments.has(moment) { moments.push(moment) }
+  }
+
+  moments.join(" / ")
+}
