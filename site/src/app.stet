@@ -1,10 +1,10 @@
 import ./chart { Chart }
-import ./examples { Example }
+import ./choices { Choices }
 import ./player
 import ./program
 import ./readout { Readout }
 import ./speaker { BrowserSpeaker, Speaker }
-import ./spiral { Spiral }
+import ./stage { Stage }
 import ./transport { Transport }
 
 with Speaker = BrowserSpeaker {}
@@ -18,18 +18,7 @@ view Page() {
       </hgroup>
     </header>
     <div class="instrument">
-      <div class="choices">
-        <select
-          aria-label="Listen to"
-          value={program.choice}
-          on.change={
-            program.choose(value)
-            player.rewind()
-          }
-        >
-          for example in Example.all { <option value={example.name}>{example.title}</option> }
-        </select>
-      </div>
+      <div class="choices"><Choices/></div>
       <Stage/>
       <div class="controls">
         <Transport/>
@@ -42,16 +31,4 @@ view Page() {
       </div>
     </div>
   </main>
-}
-
-view Stage() {
-  live radius = if program.tracks.size > 1 { 95.0 } else { 190.0 }
-
-  <div class="stage">
-    for voice, track in program.tracks key voice {
-      <div class="tower voice-{voice}">
-        <Spiral track={track} range={program.range} progress={player.progress} radius={@radius}/>
-      </div>
-    }
-  </div>
 }

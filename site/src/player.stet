@@ -34,7 +34,7 @@ pub fn seek(moment: F64) {
   @is_playing = false
   @progress = moment
   Speaker.wake()
-  Speaker.play(program.tracks.map(track => track.cue(moment, moment)))
+  Speaker.play(program.cues(moment, moment))
   end_preview()
 }
 
@@ -73,7 +73,7 @@ task run {
 fn advance(elapsed: F64) {
   from = @progress
   @progress = min(from + elapsed / F64(@seconds), 1.0)
-  Speaker.play(program.tracks.map(track => track.cue(from, @progress)))
+  Speaker.play(program.cues(from, @progress))
   if @is_at_end { pause() }
 }
 

@@ -1,0 +1,68 @@
+// The menus of what to hear.
+import ./examples { Example }
+import ./player
+import ./program { Choice }
+import ./series { Addition }
+
+data Entry { key id: Text, title: Text, choice: Choice }
+
+const example_entries =
+  Example.all.map(it => Entry { id: it.name, title: it.title, choice: :example(it) })
+
+const addition_entries =
+  Addition.all.map(it => Entry { id: it.name, title: it.title, choice: :addition(it) })
+
+live entries = example_entries + addition_entries
+
+fn id_of(choice: Choice) -> Text { @entries.first_where(it => it.choice == choice)?.id else "" }
+
+fn choice_of(id: Str) -> Choice {
+  @entries.first_where(it => it.id == id)?.choice else :nothing
+}
+
+pub fn start_over(lead: Choice, second: Choice) {
+  player.rewind()
+  program.choose(lead, second)
+}
+
+pub view Choices() {
+  <div class="menus">
+    <label>
+      "Listen to"
+      <select value={id_of(program.lead)} on.change={start_over(choice_of(value), program.second)}>
+        <Options label="Examples" items={example_entries}/>
+      </select>
+    </label>
+    <label>
+      "Compare with"
+      <select value={id_of(program.second)} on.change={start_over(program.lead, choice_of(value))}>
+        <option value="">"Nothing"</option>
+        <Options label="What if it only added?" items={addition_entries}/>
+        <Options label="Examples" items={example_entries}/>
+      </select>
+    </label>
+    <p class="story muted">{story()}</p>
+  </div>
+}
+
+view Options(label: Str, items: [Entry]) {
+  if not items.is_empty() {
+    <optgroup label={label}>
+      for entry in items { <option value={entry.id}>{entry.title}</option> }
+    </optgroup>
+  }
+}
+
+fn story() -> Text {
+  match program.second {
+    :nothing => if program.lead is :example(example) { example.story } else { "" }
+    :addition(_) if program.tracks.size < 2 => "Steady addition needs two values above zero."
+    :addition(:same_end) =>
+      "The second voice goes from the same start to the same end by adding at a steady rate."
+    :addition(:first_pace) =>
+      "The second voice takes the same first step, and then keeps adding at that rate."
+    _ if program.shared_span is none =>
+      "These two are timed differently, so each is stretched to fill the listen."
+    else => "These two share a clock. Each counts doublings from its own starting value."
+  }
+}

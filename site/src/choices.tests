@@ -1,0 +1,48 @@
+import test_tabs { css, open_tab, wait }
+import ./ear { Ear, bells_heard, is_silent }
+import ./speaker { Speaker }
+
+with test_tabs, Speaker = Ear {}
+
+test "steady addition is halfway to the end at half time" {
+  tab = open_tab("/")
+  tab.type("Listen to", "Savings at 5% a year")
+  tab.type("Compare with", "Steady addition, to the same end")
+  tab.type("Moment", "500")
+  expect tab.texts(css(".value")) == ["21,420", "2,294,168"]
+  expect tab.texts(css(".bells")) == ["7 of 15 bells", "14 of 15 bells"]
+
+  // The first two years add 10.25.
+  tab.type("Compare with", "Steady addition, at the first step’s pace")
+  tab.type("Moment", "1000")
+  expect tab.texts(css(".value")) == ["4,588,236", "1,227"]
+  expect tab.texts(css(".voice-1 .reached text")) == ["×1 1800", "×2 1820", "×4 1860", "×8 1938"]
+}
+
+test "two series each ring their own bells" {
+  tab = open_tab("/")
+  tab.set_frame_rate(10)
+  tab.type("Compare with", "Savings at 5% a year")
+  expect tab.has_text(css(".story"), "share a clock")
+  tab.type("Compare with", "Rice on a chessboard")
+  expect tab.has_text(css(".story"), "timed differently")
+  expect tab.texts(css(".ends span")) == ["year 1800 / square 1", "year 2020 / square 64"]
+  tab.type("Length", "10 s")
+  tab.click("Play")
+  wait(11s)
+  expect bells_heard() == 10 and bells_heard(voice: 1) == 63
+}
+
+test "a muted voice is silent, and comes back when the comparison ends" {
+  tab = open_tab("/")
+  tab.set_frame_rate(10)
+  tab.type("Compare with", "Rice on a chessboard")
+  tab.click("Mute the left voice")
+  tab.click("Play")
+  wait(8s)
+  expect bells_heard() == 0 and bells_heard(voice: 1) == 16
+  tab.type("Compare with", "Nothing")
+  tab.click("Play")
+  wait(1s)
+  expect not is_silent()
+}
