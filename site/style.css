@@ -11,6 +11,17 @@
   --font-heading: "Iowan Old Style", "Palatino Linotype", Palatino, Georgia, serif;
 }
 
+:root, .dark {
+  --background: #101129;
+  --card: #161734;
+  --popover: #161734;
+  --muted: #24264a;
+  --secondary: #2a2c55;
+  --accent: #2a2c55;
+  --border: #2c2e52;
+  --muted-foreground: #a9add0;
+}
+
 body { background: radial-gradient(60rem 45rem at 28% 24rem, #1b1a4a, transparent) no-repeat, var(--night) }
 
 /* These colors mean the same on the spiral, on the chart and in the table. */
@@ -38,7 +49,6 @@ body { background: radial-gradient(60rem 45rem at 28% 24rem, #1b1a4a, transparen
 .controls { grid-area: controls; display: flex; flex-direction: column; gap: 0.75rem; min-height: 0 }
 .readouts { display: grid; grid-template-columns: repeat(auto-fit, minmax(10rem, 1fr)); gap: 0.75rem }
 .stage { grid-area: stage; display: flex; gap: 1rem }
-.tower { flex: 1; display: flex; flex-direction: column; min-width: 0 }
 
 @media (max-width: 56rem) {
   .page { padding-inline: 1rem }

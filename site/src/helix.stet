@@ -7,7 +7,7 @@ import ./track { Pace, Range, Track }
 pub const picture_height = 680.0
 
 const margin = 44.0
-const tilt = 0.14
+const least_depth = 38.0
 const fewest_turns = 3
 const most_turns = 16
 const points_per_turn = 72.0
@@ -36,10 +36,14 @@ pub data Point { x: F64, y: F64 }
 
 pub fn Camera.point(self, octaves: F64) -> Point {
   angle = octaves.floor_mod(1.0) * tau
-  rise = (octaves - @bottom) / @turns * (picture_height - 2.0 * margin)
+  turn_height = (picture_height - 2.0 * margin) / @turns
+  rise = (octaves - @bottom) * turn_height
+
+  // A steep spiral has to be seen from higher up, or it looks like a flat wave.
+  depth = max(least_depth, turn_height * 0.42)
   Point {
     x: margin / 2.0 + @radius * (1.0 + angle.cos()),
-    y: picture_height - margin - rise - @radius * tilt * angle.sin(),
+    y: picture_height - margin - rise - depth * angle.sin(),
   }
 }
 

@@ -1,4 +1,5 @@
 .readout { container-type: inline-size; padding: 0.75rem 1rem; border: 1px solid var(--edge); border-radius: var(--radius); background: var(--panel); font-variant-numeric: tabular-nums }
+p { margin: 0 }
 .moment { display: flex; justify-content: space-between; align-items: center }
 .moment > div { min-width: 0 }
 .when, .value { overflow: hidden; text-overflow: ellipsis; white-space: nowrap }

@@ -2,13 +2,13 @@
 svg { position: absolute; inset: 0; width: 100%; height: 100% }
 
 .coils { fill: none; stroke-linecap: round; stroke-linejoin: round }
-.wire { stroke: #55599e; stroke-width: 1.5 }
+.wire { stroke: #8580e8; stroke-width: 2 }
 .light { stroke: var(--pace); stroke-width: 4 }
 .back { opacity: 0.45 }
 .back .light { stroke-width: 2.5 }
 
 .glow { filter: blur(9px); opacity: 0.85 }
-.glow .wire { stroke: #5b55e0; stroke-width: 5 }
+.glow .wire { stroke: #6d5cff; stroke-width: 7 }
 .glow .light { stroke-width: 9 }
 
 .rung text { fill: #8a8fbd; font-size: var(--rung-size, 15px) }

@@ -7,8 +7,8 @@ import ./timeline { Span }
 
 pub table Pace | title: Str {
   grows        | "Grows"
-  faster       | "Speeds up"
-  slower       | "Slows down"
+  faster       | "Grows faster"
+  slower       | "Grows slower"
   level        | "Holds level"
   shrinks      | "Shrinks"
 }
