@@ -55,3 +55,7 @@ body { background: radial-gradient(60rem 45rem at 28% 24rem, #1b1a4a, transparen
   .instrument { grid-template: "choices" auto "stage" min(32rem, 110vw) "controls" auto / minmax(0, 1fr); height: auto }
   .stage { --rung-size: 21px; gap: 0.5rem }
 }
+
+.page > section { margin-top: 1.5rem }
+h2 { font-size: 1.5rem; font-weight: 500 }
+tr:has(.hear[aria-current="true"]) { --row-background: #24264a }

@@ -5,6 +5,7 @@ import ./program
 import ./readout { Readout }
 import ./speaker { BrowserSpeaker, Speaker }
 import ./stage { Stage }
+import ./stretch_table { Stretches }
 import ./transport { Transport }
 
 with Speaker = BrowserSpeaker {}
@@ -30,5 +31,6 @@ view Page() {
         <Chart/>
       </div>
     </div>
+    <Stretches/>
   </main>
 }

@@ -10,11 +10,18 @@ pub var progress = 0.0
 pub var is_playing = false
 pub var seconds = 30
 
+var stop_at = 1.0
+
 pub live is_at_end = @progress >= 1.0
 
 pub fn toggle() {
   if @is_playing { return pause() }
-  if @is_at_end { @progress = 0.0 }
+  play(if @is_at_end { 0.0 } else { @progress }, 1.0)
+}
+
+pub fn play(from: F64, to: F64) {
+  @progress = from
+  @stop_at = to
   Speaker.wake()
   @is_playing = true
 }
@@ -72,9 +79,9 @@ task run {
 
 fn advance(elapsed: F64) {
   from = @progress
-  @progress = min(from + elapsed / F64(@seconds), 1.0)
+  @progress = min(from + elapsed / F64(@seconds), @stop_at)
   Speaker.play(program.cues(from, @progress))
-  if @is_at_end { pause() }
+  if @progress == @stop_at { pause() }
 }
 
 // A hidden tab gets no frames, so its tone would drone on at one pitch.

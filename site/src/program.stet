@@ -8,6 +8,7 @@ pub type Choice = example(Example) | addition(Addition) | nothing
 
 pub var lead = Choice.example(:town)
 pub var second = Choice.nothing
+pub var tolerance_percent = 10
 pub var is_muted = [false, false]
 
 live lead_series = series_for(@lead) else panic("every example can be read")
@@ -26,7 +27,7 @@ pub live shared_span = if @second_series is some(other) {
 
 pub live tracks = [some(@lead_series), @second_series].filter_map(found => {
   series = try found
-  Track(series, @shared_span else series.timeline.span(), 10)
+  Track(series, @shared_span else series.timeline.span(), @tolerance_percent)
 })
 
 pub live range = range_of(@tracks)
@@ -41,6 +42,8 @@ pub fn choose(new_lead: Choice, new_second: Choice) {
   @second = new_second
   @is_muted = [false, false]
 }
+
+pub fn set_tolerance(percent: Int) { @tolerance_percent = percent }
 
 pub fn toggle_mute(voice: Int) { @is_muted[voice] = not @is_muted[voice] }
 

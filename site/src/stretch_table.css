@@ -1,0 +1,4 @@
+header { display: flex; flex-wrap: wrap; justify-content: space-between; align-items: center; gap: 0.5rem }
+select { width: auto }
+h3 { color: var(--voice); overflow-wrap: anywhere }
+strong { color: var(--pace) }

@@ -1,0 +1,93 @@
+// Lists each track's stretches, and lets someone hear one by itself.
+import fields
+import icons { Icon }
+import extra/data_table
+import ./player
+import ./program
+import ./track { Pace, Track }
+import ./wording
+
+const tolerances_in_percent = [2, 5, 10, 25, 50]
+
+pub view Stretches() {
+  <section class="stack">
+    <header>
+      <h2>"Stretches of steady growth"</h2>
+      <select
+        aria-label="How steady"
+        value={program.tolerance_percent}
+        on.change={program.set_tolerance(value)}
+      >
+        for percent in tolerances_in_percent {
+          <option value="{percent}">"Values within {percent}% of steady"</option>
+        }
+      </select>
+    </header>
+    for voice, track in program.tracks key voice {
+      if program.tracks.size > 1 { <h3 class="voice-{voice}">{track.series.name}</h3> }
+      <StretchTable key={track.series.name} track={track}/>
+    }
+  </section>
+}
+
+data Line {
+  first: Int,
+  last: Int,
+  period: Text,
+  pace: Pace,
+  growth: Text,
+  doubling: Text,
+  values: Text,
+}
+
+Line is fields.Fields
+
+const columns = [
+  data_table.column("period", "Stretch", sortable: false),
+  data_table.column("pace", "What happens", sortable: false),
+  data_table.column("growth", "Rate", sortable: false),
+  data_table.column("doubling", "At that rate", sortable: false),
+  data_table.column("values", "Values", sortable: false),
+]
+
+fn lines_of(track: Track) -> List<Line> {
+  (series, unit) = (track.series, track.series.timeline.unit)
+  track.phases.map(phase => Line {
+    first: phase.first,
+    last: phase.last,
+    period: "{series.labels[phase.first]} to {series.labels[phase.last]}",
+    pace: phase.pace,
+    growth: wording.growth(phase.rate, unit),
+    doubling: wording.doubling_time(phase, unit) else "hardly changes",
+    values: [phase.first, phase.last].filter_map(row => series.value_at(row)?.shown()).join(" → "),
+  })
+}
+
+view StretchTable(track: Track) {
+  live lines = lines_of(track)
+  live table = data_table.table(@lines, line => "{line.first}", columns)
+  live current = track.phase_at(player.progress).map(phase => Int(phase.first))
+
+  <data_table.Table
+    table={@table}
+    label="The stretches of {track.series.name}"
+    empty="A stretch needs two values in a row that are above zero."
+  >
+    view cell(line, field) {
+      match field {
+        "period" => <button
+          class="ghost small hear"
+          aria-label="Hear {line.period}"
+          aria-current={@current == line.first}
+          on.click={player.play(track.progress_of(line.first), track.progress_of(line.last))}
+        >
+          <Icon name={icons.play}/>
+          {line.period}
+        </button>
+        "pace" => <strong class="pace-{line.pace.name}">{line.pace.title}</strong>
+        else => "{@table.cell_text(line, field)}"
+      }
+    }
+  </data_table.Table>
+  if @table.page_count > 1 { <data_table.Footer table={@table}/> }
+}

@@ -1,0 +1,45 @@
+import test_tabs { css, open_tab, wait }
+import ./ear { Ear, bells_heard, is_silent }
+import ./speaker { Speaker }
+
+with test_tabs, Speaker = Ear {}
+
+test "each stretch has its period, pace, rate and values" {
+  tab = open_tab("/")
+  tab.type("Listen to", "Rice on a chessboard")
+  tab.type("Compare with", "Savings at 5% a year")
+  expect tab.texts(css("tbody td")) == [
+    "1 to 64", "Grows", "+100% per square", "doubles every square", "1 → 9.223 × 10¹⁸",
+    "1800 to 2020", "Grows", "+5.0% per year", "doubles every 14.2 years", "100 → 4,588,236",
+  ]
+}
+
+test "no tolerance lets a stretch cross the town's missing years" {
+  tab = open_tab("/")
+  tab.type("How steady", "Values within {each(2, 50)}% of steady")
+  periods = tab.texts(css(".hear")).join(", ")
+  expect periods.contains("to 1914, 1924 to")
+}
+
+test "a looser tolerance gives fewer stretches" {
+  tab = open_tab("/")
+  tab.type("Listen to", "The price of bread")
+  usual = tab.count(css(".hear"))
+  tab.type("How steady", "Values within 50% of steady")
+  expect 1 < tab.count(css(".hear")) < usual
+}
+
+test "one stretch can be heard, and Play then goes on past it" {
+  tab = open_tab("/")
+  tab.set_frame_rate(10)
+  tab.click("Hear 1850 to 1884")
+  wait(1s)
+  expect tab.texts(css(".hear[aria-current=true]")) == ["1850 to 1884"]
+  wait(6s)
+
+  // The boom goes from just over 4 times the start to nearly 200.
+  expect tab.texts(css(".readout .when")) == ["year 1884"] and bells_heard() == 5 and is_silent()
+  tab.click("Play")
+  wait(3s)
+  expect bells_heard() == 6
+}
