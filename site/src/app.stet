@@ -1,5 +1,6 @@
 import ./chart { Chart }
 import ./choices { Choices }
+import ./editor { EditorButtons }
 import ./player
 import ./program
 import ./readout { Readout }
@@ -17,6 +18,7 @@ view Page() {
         <h1>"The Sound of Doubling"</h1>
         <p>"Each time a quantity doubles, the tone climbs an octave and a bell rings."</p>
       </hgroup>
+      <EditorButtons/>
     </header>
     <div class="instrument">
       <div class="choices"><Choices/></div>

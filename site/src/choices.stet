@@ -1,5 +1,6 @@
 // The menus of what to hear.
 import ./examples { Example }
+import ./library
 import ./player
 import ./program { Choice }
 import ./series { Addition }
@@ -12,7 +13,10 @@ const example_entries =
 const addition_entries =
   Addition.all.map(it => Entry { id: it.name, title: it.title, choice: :addition(it) })
 
-live entries = example_entries + addition_entries
+live own_entries =
+  library.all.map(it => Entry { id: it.id, title: it.source.name, choice: :own(it.id) })
+
+live entries = example_entries + addition_entries + @own_entries
 
 fn id_of(choice: Choice) -> Text { @entries.first_where(it => it.choice == choice)?.id else "" }
 
@@ -30,6 +34,7 @@ pub view Choices() {
     <label>
       "Listen to"
       <select value={id_of(program.lead)} on.change={start_over(choice_of(value), program.second)}>
+        <Options label="Yours" items={@own_entries}/>
         <Options label="Examples" items={example_entries}/>
       </select>
     </label>
@@ -38,6 +43,7 @@ pub view Choices() {
       <select value={id_of(program.second)} on.change={start_over(program.lead, choice_of(value))}>
         <option value="">"Nothing"</option>
         <Options label="What if it only added?" items={addition_entries}/>
+        <Options label="Yours" items={@own_entries}/>
         <Options label="Examples" items={example_entries}/>
       </select>
     </label>
@@ -55,7 +61,11 @@ view Options(label: Str, items: [Entry]) {
 
 fn story() -> Text {
   match program.second {
-    :nothing => if program.lead is :example(example) { example.story } else { "" }
+    :nothing => if program.lead is :example(example) {
+      example.story
+    } else {
+      "Your series never leaves this browser."
+    }
     :addition(_) if program.tracks.size < 2 => "Steady addition needs two values above zero."
     :addition(:same_end) =>
       "The second voice goes from the same start to the same end by adding at a steady rate."

@@ -88,6 +88,6 @@ fn advance(elapsed: F64) {
 task pause_when_hidden {
   loop {
     await Window.wait_for(["visibilitychange"])
-    if not Window.is_visible() { pause() }
+    if @is_playing and not Window.is_visible() { pause() }
   }
 }

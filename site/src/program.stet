@@ -1,22 +1,38 @@
 // What has been chosen for listening.
 import ./examples { Example }
+import ./library
 import ./score { Cue }
 import ./series { Addition, Series }
+import ./source { Source }
 import ./track { Track, range_of }
 
-pub type Choice = example(Example) | addition(Addition) | nothing
+pub type Choice = example(Example) | own(id: Text) | addition(Addition) | nothing
 
-pub var lead = Choice.example(:town)
-pub var second = Choice.nothing
+const first_choice = Choice.example(:town)
+
+var chosen_lead = first_choice
+var chosen_second = Choice.nothing
 pub var tolerance_percent = 10
 pub var is_muted = [false, false]
 
-live lead_series = series_for(@lead) else panic("every example can be read")
+live found_lead = series_for(@chosen_lead)
+live found_second = series_for(@chosen_second)
+
+// A pasted series may be deleted while it's chosen, here or in another tab.
+pub live lead = if @found_lead is none { first_choice } else { @chosen_lead }
+
+pub live second = if @chosen_second is :own(_) and @found_second is none {
+  Choice.nothing
+} else {
+  @chosen_second
+}
+
+live lead_series = @found_lead else series_for(first_choice) else panic("every example can be read")
 
 live second_series = if @second is :addition(kind) {
   @lead_series.by_addition(kind)
 } else {
-  series_for(@second)
+  @found_second
 }
 
 pub live shared_span = if @second_series is some(other) {
@@ -32,14 +48,23 @@ pub live tracks = [some(@lead_series), @second_series].filter_map(found => {
 
 pub live range = range_of(@tracks)
 
+pub fn source_for(choice: Choice) -> Source? {
+  match choice {
+    :example(example) => example.source()
+    :own(id) => library.find(id)
+    :addition(_) | :nothing => none
+  }
+}
+
 fn series_for(choice: Choice) -> Series? {
-  :example(example) = choice else return none
-  (example.source().read() catch _ { return none }).series
+  source = try source_for(choice)
+  reading = source.read() catch _ { return none }
+  reading.series
 }
 
 pub fn choose(new_lead: Choice, new_second: Choice) {
-  @lead = new_lead
-  @second = new_second
+  @chosen_lead = new_lead
+  @chosen_second = new_second
   @is_muted = [false, false]
 }
 
@@ -49,9 +74,8 @@ pub fn toggle_mute(voice: Int) { @is_muted[voice] = not @is_muted[voice] }
 
 // What each voice does between two moments of a listen.
 pub fn cues(from: F64, to: F64) -> List<Cue> {
-  List.filled_by(@tracks.size, voice => if @is_muted[voice] {
-    Cue {}
-  } else {
-    @tracks[voice].cue(from, to)
+  List.filled_by(@tracks.size, voice => {
+    // A voice that's left alone has no button to bring it back.
+    if @is_muted[voice] and @tracks.size > 1 { Cue {} } else { @tracks[voice].cue(from, to) }
   })
 }

@@ -1,0 +1,104 @@
+import test_tabs { BrowserTab, css, open_tab, wait }
+import ./ear { Ear, bells_heard }
+import ./speaker { Speaker }
+
+with test_tabs, Speaker = Ear {}
+
+fn paste(tab: BrowserTab, text: Str) {
+  tab.click("Paste a series")
+  tab.type("Values", text)
+  tab.click("Use this series")
+}
+
+fn own_names(tab: BrowserTab) -> List<Text> {
+  tab.texts(css("label:first-child optgroup[label=Yours] option"))
+}
+
+test "a pasted series is summed up, played and kept" {
+  tab = open_tab("/")
+  tab.set_frame_rate(10)
+  tab.click("Paste a series")
+  tab.type("Values", "Year,Voles\n1990,5\n1992,20\n1993,0\n1994,oops\n1995,10\n1998,80")
+  expect tab.texts(css(".preview p")) == [
+    "6 rows, from 5 (year 1990) to 80 (year 1998). 2 of them will be silent.",
+    "1 value couldn’t be read, such as “oops”, and will count as missing.",
+  ]
+
+  tab.click("Use this series")
+  expect tab.texts(css(".hear")) == ["1990 to 1992", "1995 to 1998"]
+  expect tab.attribute(css(".line.pace-grows"), "d") == "M 0,1000 250,500M 625,750 1000,0"
+  tab.click("Play")
+  wait(31s)
+  expect bells_heard() == 4
+  expect tab.texts(css(".reached text")) == ["×1 1990", "×2 1992", "×4 1992", "×8 1998", "×16 1998"]
+  expect tab.attribute(css(".head"), "transform") == "translate(402 44)"
+
+  tab.reload()
+  tab.type("Compare with", "Voles")
+  tab.type("Moment", "0")
+  expect tab.is_visible("It hasn’t begun yet.")
+  tab.type("Moment", "1000")
+  expect tab.is_visible("It has ended.") and tab.is_visible("4 of 4 bells")
+}
+
+test "text that can't be played is refused, and canceling changes nothing" {
+  tab = open_tab("/")
+  tab.click("Paste a series")
+  expect tab.is_disabled("Use this series")
+  tab.type("Values", "0\n-4")
+  expect tab.is_disabled("Use this series") and tab.has_text(css(".preview"), "nothing to hear")
+  tab.type("Values", "1\n4")
+  tab.click("Cancel")
+  expect tab.value("Listen to") == "town" and own_names(tab) == []
+}
+
+test "editing copies an example, but replaces a series of one's own" {
+  tab = open_tab("/")
+  tab.click("Edit this one")
+  tab.click("Use this series")
+  expect own_names(tab) == ["The town of Bellwether (my copy)"]
+  tab.click("Edit this one")
+  tab.type("Values", "7\n0")
+  tab.type("Name", "Ghost town")
+  tab.click("Use this series")
+  expect own_names(tab) == ["Ghost town"] and tab.texts(css(".value")) == ["7"]
+  expect tab.is_visible("A stretch needs two values in a row that are above zero.")
+  tab.type("Compare with", "Steady addition, to the same end")
+  expect tab.is_visible("Steady addition needs two values above zero.")
+}
+
+test "a series that's deleted while another tab plays it gives way to the town" {
+  tab = open_tab("/")
+  paste(tab, "Mice\n1\n1000")
+  other = open_tab("/")
+  other.type("Listen to", "Mice")
+  other.type("Compare with", "Mice")
+  other.click("Mute the left voice")
+  other.click("Play")
+  tab.click("Edit this one")
+  tab.click("Delete")
+  tab.click("Yes, delete it")
+  wait(200ms)
+  expect own_names(tab) == [] and not ear.is_silent()
+  expect other.value("Listen to") == "town" and other.value("Compare with") == ""
+}
+
+test "a file is read, with a choice of column and decimal commas" {
+  tab = open_tab("/")
+  tab.click("Paste a series")
+  tab.add_file("sheet.xlsx", "application/zip", [0xff, 0xfe, 0xfd])
+  tab.drop_files("Values", ["sheet.xlsx"])
+  expect tab.has_text(css(".preview"), "isn’t text")
+  tab.add_file("moor.csv", "text/csv", "Day;Hares;Lynx\n1;8;1,5\n2;9;2,25".bytes)
+  tab.drop_files("Values", ["moor.csv"])
+  tab.type("Column to play", "Lynx")
+  tab.click("Decimal commas, as in 1,5")
+  expect tab.texts(css(".preview p")) == ["2 rows, from 1.5 (day 1) to 2.25 (day 2)."]
+}
+
+test "a series plays even if there's no room to keep it" {
+  tab = open_tab("/")
+  tab.set_storage_full(true)
+  paste(tab, "3\n9")
+  expect tab.texts(css(".value")) == ["3"]
+}
