@@ -47,8 +47,30 @@ pub view Choices() {
         <Options label="Examples" items={example_entries}/>
       </select>
     </label>
-    <p class="story muted">{story()}</p>
+    <label>
+      "Multiply by"
+      <input
+        placeholder="1"
+        maxlength="20"
+        autocomplete="off"
+        value={program.factor_text}
+        on.input={program.set_factor(value)}
+      />
+    </label>
+    <p class="story muted">{story()} " " <FactorNote/></p>
   </div>
+}
+
+view FactorNote() {
+  <span role="status">
+    if program.factor is some(factor) {
+      <span class="success">
+        "Every value is multiplied by {factor.shown()}, and the sound is the same."
+      </span>
+    } else if not program.factor_text.is_blank() {
+      <span class="warning">"To multiply, type a number above zero, such as 1000 or 0.3."</span>
+    }
+  </span>
 }
 
 view Options(label: Str, items: [Entry]) {

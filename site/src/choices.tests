@@ -46,3 +46,27 @@ test "a muted voice is silent, and comes back when the comparison ends" {
   wait(1s)
   expect not is_silent()
 }
+
+test "multiplying changes the figures, and not one cue" {
+  tab = open_tab("/")
+  tab.set_frame_rate(10)
+  tab.type("Length", "10 s")
+  tab.type("Compare with", "Steady addition, to the same end")
+  tab.click("Play")
+  wait(11s)
+  plain = Speaker.play.calls.map(call => call.args.cues).filter(cues => cues.size == 2)
+
+  tab.click("Back to the start")
+  tab.type("Multiply by", "0.37")
+  expect tab.texts(css(".value")) == ["14.8", "14.8"]
+  tab.click("Play")
+  wait(11s)
+  both = Speaker.play.calls.map(call => call.args.cues).filter(cues => cues.size == 2)
+  expect plain.size >= 100 and both == plain + plain
+}
+
+test "a factor that isn't positive is explained and left out" {
+  tab = open_tab("/")
+  tab.type("Multiply by", each("0", "-2", "lots"))
+  expect tab.texts(css(".value")) == ["40"] and tab.has_text(css(".story"), "above zero")
+}

@@ -1,6 +1,7 @@
 // What has been chosen for listening.
 import ./examples { Example }
 import ./library
+import ./number { Number }
 import ./score { Cue }
 import ./series { Addition, Series }
 import ./source { Source }
@@ -14,6 +15,14 @@ var chosen_lead = first_choice
 var chosen_second = Choice.nothing
 pub var tolerance_percent = 10
 pub var is_muted = [false, false]
+pub var factor_text = ""
+
+// What every value is multiplied by. It's none unless a positive number has been typed.
+pub live factor = if Number.read(@factor_text) is some(number) and number.is_positive() {
+  some(number)
+} else {
+  none
+}
 
 live found_lead = series_for(@chosen_lead)
 live found_second = series_for(@chosen_second)
@@ -42,7 +51,7 @@ pub live shared_span = if @second_series is some(other) {
 }
 
 pub live tracks = [some(@lead_series), @second_series].filter_map(found => {
-  series = try found
+  series = (try found).times(@factor else Number.whole(1))
   Track(series, @shared_span else series.timeline.span(), @tolerance_percent)
 })
 
@@ -69,6 +78,8 @@ pub fn choose(new_lead: Choice, new_second: Choice) {
 }
 
 pub fn set_tolerance(percent: Int) { @tolerance_percent = percent }
+
+pub fn set_factor(text: Str) { @factor_text = text }
 
 pub fn toggle_mute(voice: Int) { @is_muted[voice] = not @is_muted[voice] }
 
