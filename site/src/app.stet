@@ -1,6 +1,8 @@
 import ./chart { Chart }
 import ./choices { Choices }
 import ./editor { EditorButtons }
+import ./guide { Guide }
+import ./keys
 import ./player
 import ./program
 import ./readout { Readout }
@@ -12,7 +14,7 @@ import ./transport { Transport }
 with Speaker = BrowserSpeaker {}
 
 view Page() {
-  <main class="page dark">
+  <main class="page dark" on.keydown={keys.press(event)}>
     <header class="masthead">
       <hgroup>
         <h1>"The Sound of Doubling"</h1>
@@ -34,5 +36,6 @@ view Page() {
       </div>
     </div>
     <Stretches/>
+    <Guide/>
   </main>
 }
