@@ -11,8 +11,9 @@
   --font-heading: "Iowan Old Style", "Palatino Linotype", Palatino, Georgia, serif;
 }
 
-:root, .dark {
-  --background: #101129;
+/* The page is always dark, and its controls are tinted like the night sky. */
+.page {
+  --background: var(--night);
   --card: #161734;
   --popover: #161734;
   --muted: #24264a;
@@ -42,20 +43,21 @@ body { background: radial-gradient(60rem 45rem at 28% 24rem, #1b1a4a, transparen
   display: grid;
   grid-template: "stage choices" auto "stage controls" 1fr / minmax(0, 1.15fr) minmax(0, 1fr);
   gap: 0.75rem 2rem;
-  height: clamp(34rem, 100dvh - 8.5rem, 56rem);
+  min-height: clamp(34rem, 100dvh - 8.5rem, 56rem);
 }
 
+.choices, .controls { display: flex; flex-direction: column; gap: 0.75rem }
 .choices { grid-area: choices }
-.controls { grid-area: controls; display: flex; flex-direction: column; gap: 0.75rem; min-height: 0 }
+.controls { grid-area: controls }
 .readouts { display: grid; grid-template-columns: repeat(auto-fit, minmax(10rem, 1fr)); gap: 0.75rem }
 .stage { grid-area: stage; display: flex; gap: 1rem }
 
 @media (max-width: 56rem) {
   .page { padding-inline: 1rem }
-  .instrument { grid-template: "choices" auto "stage" min(32rem, 110vw) "controls" auto / minmax(0, 1fr); height: auto }
-  .stage { --rung-size: 21px; gap: 0.5rem }
+  .instrument { grid-template: "choices" auto "stage" min(32rem, 110vw) "controls" auto / minmax(0, 1fr); min-height: 0 }
+  .stage { --rung-size: 19px; gap: 0.5rem }
 }
 
 .page > section { margin-top: 1.5rem }
-h2 { font-size: 1.5rem; font-weight: 500 }
+h2 { font-family: var(--font-heading); font-size: 1.7rem; font-weight: 500 }
 tr:has(.hear[aria-current="true"]) { --row-background: #24264a }

@@ -1,5 +1,6 @@
 import ./chart { Chart }
 import ./choices { Choices }
+import ./download { DownloadButton }
 import ./editor { EditorButtons }
 import ./guide { Guide }
 import ./keys
@@ -20,13 +21,12 @@ view Page() {
         <h1>"The Sound of Doubling"</h1>
         <p>"Each time a quantity doubles, the tone climbs an octave and a bell rings."</p>
       </hgroup>
-      <EditorButtons/>
+      <div class="row"><EditorButtons/><DownloadButton/></div>
     </header>
     <div class="instrument">
-      <div class="choices"><Choices/></div>
+      <div class="choices"><Choices/><Transport/></div>
       <Stage/>
       <div class="controls">
-        <Transport/>
         <div class="readouts">
           for voice, track in program.tracks key voice {
             <Readout track={track} voice={voice} progress={player.progress}/>

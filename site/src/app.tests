@@ -31,3 +31,20 @@ test "choosing another series stops, and goes back to the start" {
   wait(2s)
   expect tab.texts(css(".reached text")) == ["×1 1"] and tab.is_visible("Play")
 }
+
+test "a comparison fits a phone, with Play on the first screen" {
+  tab = open_tab("/")
+  tab.resize(360, 640)
+  tab.type("Compare with", "Steady addition, at the first step’s pace")
+  tab.type("Moment", "1000")
+  expect not tab.overflows_horizontally(css("html")) and tab.bounding_box("Play again").y < 500.0
+}
+
+test "pressing on the chart goes to the moment under the pointer" {
+  tab = open_tab("/")
+  tab.resize(1300, 900)
+  tab.point_at(css(".plot"), tab.bounding_box(css(".plot")).width * 0.1, 20.0)
+  tab.pointer_down()
+  tab.pointer_up()
+  expect tab.texts(css(".readout .when")) == ["year 1822"]
+}

@@ -72,14 +72,12 @@ action read_file(files: List<File>) {
 }
 
 pub view EditorButtons() {
-  <div class="row">
-    <button on.click={open(Source {}, none)}>
-      <Icon name={icons.clipboard_paste}/>"Paste a series"
-    </button>
-    <button class="ghost" on.click={open_current()}>
-      <Icon name={icons.pencil}/>"Edit this one"
-    </button>
-  </div>
+  <button on.click={open(Source {}, none)}>
+    <Icon name={icons.clipboard_paste}/>"Paste a series"
+  </button>
+  <button class="ghost" on.click={open_current()}>
+    <Icon name={icons.pencil}/>"Edit this one"
+  </button>
   if @is_open { <Editor/> }
   <dialog.ConfirmDialog/>
 }

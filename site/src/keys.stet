@@ -7,8 +7,8 @@ type Action = toggle | back | forward | rewind
 // Space isn't used, since it would no longer press the button that has the focus.
 const commands = [
   Command { id: Action.toggle, label: "Play or pause", keys: "p" },
-  Command { id: Action.back, label: "Previous row", keys: "," },
-  Command { id: Action.forward, label: "Next row", keys: "." },
+  Command { id: Action.back, label: "Back a row", keys: "b" },
+  Command { id: Action.forward, label: "Next row", keys: "n" },
   Command { id: Action.rewind, label: "Start again", keys: "0" },
 ]
 

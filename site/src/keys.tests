@@ -8,13 +8,13 @@ test "the keys play, step and rewind" {
   tab = open_tab("/")
   tab.press("p")
   expect tab.is_visible("Pause")
-  for key in ["0", ".", ".", ".", ","] { tab.press(key) }
+  for key in ["0", "n", "n", "n", "b"] { tab.press(key) }
   expect tab.is_visible("Play") and tab.texts(css(".readout .when")) == ["year 1804"]
 }
 
 test "buttons and fields keep their own keys" {
   tab = open_tab("/")
-  tab.press_in("Multiply by", ".")
+  tab.press_in("Multiply by", "n")
   tab.press_in("Ordinary scale", "space")
   expect tab.attribute("Ordinary scale", "aria-pressed") == "true"
   expect tab.is_visible("Play") and tab.texts(css(".readout .when")) == ["year 1800"]

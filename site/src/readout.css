@@ -4,11 +4,10 @@ p { margin: 0 }
 .moment > div { min-width: 0 }
 .when, .value { overflow: hidden; text-overflow: ellipsis; white-space: nowrap }
 .when { min-height: 1lh; color: var(--muted-foreground); font-size: 0.95rem }
-.when::first-letter { text-transform: uppercase }
 .value { color: var(--voice); font-size: clamp(1.3rem, 13cqi, 2.6rem); font-weight: 600; line-height: 1.15 }
 .facts { display: flex; gap: 0 1rem; white-space: nowrap }
 .bells { display: flex; align-items: center; gap: 0.35rem; color: var(--brass) }
-.ratio { min-height: 1lh }
+.ratio { min-height: 1lh; overflow: hidden; text-overflow: ellipsis }
 .trend { margin-top: 0.35rem; color: var(--muted-foreground) }
 .trend strong { margin-inline-end: 0.25rem; color: var(--pace) }
 

@@ -11,10 +11,10 @@ svg { position: absolute; inset: 0; width: 100%; height: 100% }
 .glow .wire { stroke: #6d5cff; stroke-width: 7 }
 .glow .light { stroke-width: 9 }
 
-.rung text { fill: #8a8fbd; font-size: var(--rung-size, 15px) }
+.rung text { fill: #8a8fbd; font-size: var(--rung-size, 17px) }
 .bell { fill: var(--night); stroke: #6f74b3; stroke-width: 1.4; stroke-linecap: round; stroke-linejoin: round }
 .reached text { fill: var(--brass); font-weight: 600 }
-.reached .when { fill: var(--muted-foreground); font-weight: 400 }
+.reached .when { fill: var(--muted-foreground); font-size: 0.85em; font-weight: 400 }
 .reached .bell { fill: var(--brass); stroke: #fff6d8 }
 
 .ripple { fill: none; stroke: var(--brass); stroke-width: 0.6; opacity: 0 }

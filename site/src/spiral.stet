@@ -3,7 +3,7 @@ import ./helix { Arc, Camera, Light, Side, picture_height }
 import ./track { Pace, Range, Track }
 import ./wording
 
-const label_width = 170.0
+const label_width = 150.0
 const tail_sparks = 14
 
 // This is a share of the whole listen, so faster growth has a longer tail.
@@ -67,10 +67,10 @@ view Rung(track: Track, camera: Camera, turn: Int, rung: Int) {
     } else {
       <circle class="bell" r="3"/>
     }
-    <text x="20" y="5">
+    <text x="24" y={if @row is none { 6 } else { -1 }}>
       {wording.multiple(turn)}
       if @row is some(row) {
-        <tspan class="when">" {track.series.labels[row].first_bytes(10)}"</tspan>
+        <tspan class="when" x="20" dy="1.1em">" {track.series.labels[row].first_bytes(12)}"</tspan>
       }
     </text>
   </g>

@@ -1,0 +1,21 @@
+import test_tabs { becomes_true, open_tab }
+
+test "the saved sound is a WAV file, whose bytes don't depend on the units" with test_tabs {
+  set_time_limit(120s)
+  tab = open_tab("/")
+  tab.type("Length", "10 s")
+  for text in ["Mice\n3\n7\n0\n48", "Mice\n0.21\n0.49\n0\n3.36", "Mice\n3\n8\n0\n48"] {
+    tab.click("Paste a series")
+    tab.type("Values", text)
+    tab.click("Use this series")
+    tab.click("Save the sound")
+    expect becomes_true(5s, () => tab.attribute("Save the sound", "aria-busy") != "true")
+  }
+
+  [plain, scaled, different] = tab.downloads() else panic("three were saved")
+  expect plain.name == "Mice.wav" and plain.body.starts_with("RIFF")
+
+  // There are 13 seconds of 32,000 stereo samples, after a header of 44 bytes.
+  expect plain.body.size == 1_664_044 and plain.body.le32(40) == 1_664_000
+  expect scaled.body == plain.body and different.body != plain.body
+}
