@@ -1,6 +1,6 @@
 #!/usr/bin/env node
-// Page tests stop at the Speaker port. This opens the built site in Chromium, and checks that
-// samples really reach the output while it plays, and stop when it's paused.
+// Page tests stop at the Speaker port. This opens the built site in Chromium, pastes the longest
+// series that's allowed, and checks that samples reach the output while it plays, and then stop.
 import { spawn, spawnSync } from "node:child_process";
 import { once } from "node:events";
 import { mkdtempSync, readFile, rmSync, writeFileSync } from "node:fs";
@@ -30,6 +30,18 @@ function tapOutput() {
     }
     return connect.call(this, target);
   };
+}
+
+// This runs in the page too. It returns true once the series is the one that's chosen.
+function pasteLongest() {
+  if (document.querySelector(".bells").textContent === "0 of 12 bells") return true;
+  const buttons = [...document.querySelectorAll("button")];
+  const press = (name) => buttons.find((button) => button.textContent === name).click();
+  const field = document.querySelector("textarea");
+  if (!field) return press("Paste a series");
+  if (field.value) return press("Use this series");
+  field.value = Array.from({ length: 5000 }, (_, row) => (row % 100 === 50 ? 0 : row + 1)).join("\n");
+  field.dispatchEvent(new Event("input", { bubbles: true }));
 }
 
 const server = createServer((request, response) => {
@@ -78,6 +90,7 @@ try {
   await send("Page.addScriptToEvaluateOnNewDocument", { source: `(${tapOutput})()` }, session);
   await send("Page.navigate", { url: `http://127.0.0.1:${server.address().port}/` }, session);
 
+  await waitUntil(`(${pasteLongest})()`, session);
   const pressesPlay = "document.querySelector('.play').click(), true";
   await waitUntil(pressesPlay, session);
   await waitUntil("peak() > 0.05", session);

@@ -3,7 +3,9 @@
 .plot { position: relative; flex: 1; margin: 1rem 0 0.4rem 3.4rem }
 .plot:has(:focus-visible) { outline: 2px solid var(--brass); outline-offset: 4px }
 svg, input { position: absolute; inset: 0; width: 100%; height: 100%; margin: 0 }
-svg { overflow: visible }
+
+/* On a layer of its own, a long curve isn't painted again each time the playhead moves. */
+svg { overflow: visible; will-change: transform }
 
 /* The slider is invisible, and overhangs by half its thumb so that the playhead meets the pointer. */
 input { left: -8px; width: calc(100% + 16px); max-width: none; opacity: 0; cursor: ew-resize }

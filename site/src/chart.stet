@@ -27,11 +27,9 @@ pub view Chart() {
           <span>{gridline.label}</span>
         </div>
       }
-      <svg viewBox="0 0 {extent} {extent}" preserveAspectRatio="none" aria-hidden="true">
-        for voice, track in program.tracks key voice {
-          <g class="voice-{voice}"><Curve track={track} axis={@axis}/></g>
-        }
-      </svg>
+      for voice, track in program.tracks key voice {
+        <div class="voice-{voice}"><Curve track={track} axis={@axis}/></div>
+      }
       <Playhead axis={@axis}/>
     </div>
     <div class="ends">
@@ -41,12 +39,22 @@ pub view Chart() {
   </div>
 }
 
+// The silences have a picture of their own. In the same one as the lines, a thousand of them slow
+// Chromium to a few frames a second.
 view Curve(track: Track, axis: Axis) {
-  <path class="silences" d={silences(track)}/>
-  for pace in Pace.all {
-    <path class="line pace-{pace.name}" d={axis.line(track, pace)}/>
-  }
-  <path class="dots" d={axis.dots(track)}/>
+  <Picture><path class="silences" d={silences(track)}/></Picture>
+  <Picture>
+    for pace in Pace.all {
+      <path class="line pace-{pace.name}" d={axis.line(track, pace)}/>
+    }
+    <path class="dots" d={axis.dots(track)}/>
+  </Picture>
+}
+
+view Picture(children: view()) {
+  <svg viewBox="0 0 {extent} {extent}" preserveAspectRatio="none" aria-hidden="true">
+    children()
+  </svg>
 }
 
 view Playhead(axis: Axis) {

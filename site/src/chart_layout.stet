@@ -6,6 +6,7 @@ import ./wording
 pub const extent = 1000.0
 
 const most_gridlines = 5
+const most_dotted_phases = 50
 
 pub table Ruler | title: Str {
   doublings     | "Doublings"
@@ -60,10 +61,13 @@ pub fn Axis.line(self, track: Track, pace: Pace) -> Text {
   path
 }
 
-// A dot at each end of each phase, and at each value that's alone between breaks.
+// A dot at each value that's alone between breaks, and at the ends of each phase if there's room.
 pub fn Axis.dots(self, track: Track) -> Text {
   var has_dot = track.score.heights.map(height => height is not none)
-  for phase in track.phases { has_dot[phase.first + 1..phase.last].fill(false) }
+  inset = if track.phases.size <= most_dotted_phases { 1 } else { 0 }
+  for phase in track.phases {
+    has_dot[phase.first + inset..phase.last + 1 - inset].fill(false)
+  }
 
   var path = ""
   for row, is_drawn in has_dot {

@@ -102,3 +102,16 @@ test "a series plays even if there's no room to keep it" {
   paste(tab, "3\n9")
   expect tab.texts(css(".value")) == ["3"]
 }
+
+// Tests check each invariant as they go, which is slow, so test/real_sound.mjs has the longest
+// series.
+test "a long series rings every bell, though its breaks are shorter than a frame" {
+  tab = open_tab("/")
+  tab.set_frame_rate(10)
+  paste(tab, List.filled_by(300, row => "{if row % 10 == 5 { 0 } else { row + 1 }}").join("\n"))
+  tab.type("Length", "10 s")
+  tab.click("Play")
+  wait(11s)
+  expect bells_heard() == 8 and tab.texts(css(".value")) == ["300"]
+  expect ear.cues_heard().count(cue => cue.is_broken) == 30
+}

@@ -12,8 +12,8 @@ const fewest_turns = 3
 const most_turns = 16
 const points_per_turn = 72.0
 
-// A dark piece that's shorter than this, in turns, is hidden by the light on each side of it.
-const sliver = 0.002
+// A dark piece that's shorter than this, in turns, is lost in the glow on each side of it.
+const sliver = 0.01
 
 // The turns that are in view, and how wide they're drawn.
 pub data Camera { bottom: F64, turns: F64, radius: F64 }
@@ -94,10 +94,25 @@ pub fn lights(track: Track, progress: F64, camera: Camera) -> List<Light> {
     }
 
     visited = Arc { low: min(phase.from, reached), high: max(phase.from, reached) }
-    for arc in take_from(edit dark, visited) { lit.push(Light { arc, pace: phase.pace }) }
+    for arc in take_from(edit dark, visited) {
+      add_light(edit lit, Light { arc, pace: phase.pace })
+    }
   }
 
   lit
+}
+
+// Lights that touch are joined, since thousands of tiny ones are slow to paint.
+fn add_light(edit lit: List<Light>, light: Light) {
+  if lit.last() is some(latest) and latest.pace == light.pace {
+    (a, b) = (latest.arc, light.arc)
+    if max(a.low, b.low) - min(a.high, b.high) <= sliver {
+      lit[lit.size - 1].arc = Arc { low: min(a.low, b.low), high: max(a.high, b.high) }
+      return
+    }
+  }
+
+  lit.push(light)
 }
 
 // Removes and returns the parts of `arcs` that are inside `wanted`.

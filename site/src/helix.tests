@@ -23,3 +23,4 @@ expect lit("1\n8\n2", 0.0) == []
 expect lit("1\n8\n2", 0.25) == ["0 to 1.5 grows"]
 expect lit("1\n8\n2", 0.75) == ["2 to 3 shrinks", "0 to 2 grows"]
 expect lit("1\n2\n\n8\n64", 1.0) == ["3 to 4 grows", "0 to 1 grows"]
+expect lit("1000\n2000\n\n2001\n4000", 1.0) == ["0 to 2 grows"]
