@@ -30,6 +30,8 @@ pub fn Chime.new(rate: F64, hertz: F64) -> Chime { Chime { rate, hertz } }
 
 pub fn Chime.ring(edit self, strikes: Int) { @waiting += strikes }
 
+pub fn Chime.is_behind(self) -> Bool { @waiting > 0 }
+
 pub fn Chime.strike_if_due(edit self, seconds: F64) {
   @rest_left = max(@rest_left - seconds, 0.0)
   if @waiting == 0 or @rest_left > 0.0 { return }

@@ -70,3 +70,10 @@ test "a factor that isn't positive is explained and left out" {
   tab.type("Multiply by", each("0", "-2", "lots"))
   expect tab.texts(css(".value")) == ["40"] and tab.has_text(css(".story"), "above zero")
 }
+
+test "a factor doesn't carry over to another series" {
+  tab = open_tab("/")
+  tab.type("Multiply by", "7")
+  tab.type("Listen to", "Savings at 5% a year")
+  expect tab.texts(css(".value")) == ["100"] and tab.value("Multiply by") == ""
+}

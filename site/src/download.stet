@@ -5,8 +5,6 @@ import ./player
 import ./program
 import ./recording { Recording, pieces_per_second }
 
-const ringing_seconds = 3  // The last bell needs time to die away.
-
 action save_sound() {
   skip if running
 
@@ -17,11 +15,12 @@ action save_sound() {
     List.filled_by(pieces, at => program.cues(F64(at) / F64(pieces), F64(at + 1) / F64(pieces)))
 
   var recording = Recording()
-  for piece in 0..pieces + ringing_seconds * pieces_per_second {
-    recording.add_piece(script.get(piece) else [])
+  for piece, cues in script {
+    recording.add_piece(cues)
     if piece % pieces_per_second == 0 { await sleep(1ms) }
   }
 
+  recording.ring_out()
   Files.download(File([recording.wav()], "{name}.wav", type: "audio/wav"))
 }
 

@@ -72,6 +72,8 @@ fn series_for(choice: Choice) -> Series? {
 }
 
 pub fn choose(new_lead: Choice, new_second: Choice) {
+  // A newly chosen series first shows its own values.
+  if new_lead != @lead { @factor_text = "" }
   @chosen_lead = new_lead
   @chosen_second = new_second
   @is_muted = [false, false]

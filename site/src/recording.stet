@@ -6,6 +6,7 @@ pub const pieces_per_second = 400
 
 const rate = 32_000
 const bytes_per_sample = 2
+const ringing_seconds = 3
 
 pub type Recording { synth: Synth = Synth(F64(rate)), samples: List<u8> = [] }
 
@@ -18,6 +19,12 @@ pub fn Recording.add_piece(edit self, cues: [Cue]) {
   for sample in block {
     @samples.put_le16(u16.wrap((F64(sample) * 32_767.0).to_int_clamped(-32_767, 32_767)))
   }
+}
+
+// Lets the last bells be struck and die away.
+pub fn Recording.ring_out(edit self) {
+  while @synth.owes_bells() { @add_piece([]) }
+  for _ in 0..ringing_seconds * pieces_per_second { @add_piece([]) }
 }
 
 pub fn Recording.wav(self) -> List<u8> {

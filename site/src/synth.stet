@@ -34,6 +34,8 @@ pub fn Synth.follow(edit self, cues: [Cue]) {
   }
 }
 
+pub fn Synth.owes_bells(self) -> Bool { @voices.any(voice => voice.chime.is_behind()) }
+
 // Fills a block of a few milliseconds, with left and right samples in turn.
 pub fn Synth.fill(edit self, edit block: [F32]) {
   frames = block.size / channels
