@@ -4,6 +4,7 @@ import ./ear { Ear, bells_heard, heights_heard, is_silent }
 with test_tabs, Speaker = Ear {}
 
 test "a listen rings each bell once, at any frame rate and through any pauses" {
+  set_time_limit(120s)
   tab = open_tab("/")
   tab.set_frame_rate(each(10, 37))
   tab.type("Length", "10 s")

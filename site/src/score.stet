@@ -89,3 +89,14 @@ pub proof fn a_whole_listen_rings_every_bell(values: [Integer?], from: Int, to: 
     every bell in score.bells { from < bell.position <= to }
   }
 }
+
+// The tone is silent at just the rows that are zero, negative or missing, and is cut by any frame
+// that passes one.
+pub proof fn bad_values_break_the_tone(values: [Integer?], row: Size, from: Int, to: Int) {
+  require row < values.size, from < row * melody.ticks_per_row <= to
+
+  claim if Score(values) returns score and score.cue(from, to) returns cue {
+    (cue.is_broken or exact(values[row]) > 0)
+      and if to == row * melody.ticks_per_row { (cue.height is none) == (exact(values[row]) <= 0) }
+  }
+}

@@ -24,3 +24,24 @@ test "in a break there's no phase, and the light waits where it was" {
   expect broken.phase_at(0.5) is none and broken.octaves_at(0.5) is none
   expect broken.resting_octaves(0.5) == 1.0
 }
+
+test "frames of any length ring every bell once, however the rows are spaced" (
+  rows: List<(u32, i16)>,
+  frames: List<u8>,
+) {
+  var text = "0\t1\n1\t5", time = 1
+  for (wait, value) in rows {
+    time += Int(wait) + 1
+    text.add("\n{time}\t{value}")
+  }
+
+  uneven = track_of(text)
+  var from = 0.0, rung = 0
+  for to in frames.sorted().map(frame => F64(frame) / 255.0) + [1.0] {
+    expect uneven.cue(from, to).bells >= 0
+    rung += uneven.cue(from, to).bells
+    from = to
+  }
+
+  expect rung == uneven.score.bells.size
+}
