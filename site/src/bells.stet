@@ -29,13 +29,9 @@ pub fn bells_of(heights: [Int?]) -> List<Bell> {
   var bells = List<Bell>()
   for row, height in heights {
     invariant every index, bell in bells { is_first_to_reach(heights, bell, index + 1) }
-    invariant every earlier in 0..row { not reaches(heights[earlier], bells.size + 1) }
 
     level = height else continue
     while level >= (bells.size + 1) * octave {
-      invariant every index, bell in bells { is_first_to_reach(heights, bell, index + 1) }
-      invariant every earlier in 0..row { not reaches(heights[earlier], bells.size + 1) }
-
       bells.push(Bell { row, position: crossing(heights, row, (bells.size + 1) * octave) })
     }
   }

@@ -27,6 +27,7 @@ pub fn starting_row(values: [Integer?]) -> Size? {
   values.find_where(value => is_positive(value))
 }
 
+// To the rules, a missing value is the same as a zero.
 pub spec fn exact(value: Integer?) -> Int {
   if value is some(number) { number.value() } else { 0 }
 }
@@ -71,6 +72,7 @@ pub spec fn is_scaled(values: [Integer?], scaled: [Integer?], times: Int, over: 
     and every row in 0..values.size { exact(scaled[row]) * over == exact(values[row]) * times }
 }
 
+// A height depends only on a ratio of two values, from which the factor cancels.
 pub proof fn scaling_keeps_heights(values: [Integer?], scaled: [Integer?], times: Nat, over: Nat) {
   require is_scaled(values, scaled, times.value(), over.value())
 
@@ -99,6 +101,7 @@ pub proof fn scaling_keeps_heights(values: [Integer?], scaled: [Integer?], times
   }
 }
 
+// Here `c` and `d` are `a` and `b` after scaling.
 proof fn scaling_keeps_ratio(a: Nat, b: Nat, c: Nat, d: Nat, times: Nat, over: Nat) {
   require times.value() > 0, over.value() > 0, b.value() > 0, d.value() > 0
   require c.value() * over.value() == a.value() * times.value()
@@ -116,8 +119,6 @@ proof fn common_factor_cancels(top: Int, bottom: Int, factor: Int) {
   require top >= 0, bottom > 0, factor > 0
 
   claim (top * factor) / (bottom * factor) == top / bottom
-
-  big.division_is_unique(top * factor, bottom * factor, top / bottom, (top % bottom) * factor)
 }
 
 // A height reaches a turn of the spiral exactly when its value has doubled that many times.
@@ -147,5 +148,4 @@ proof fn ratio_counts_doublings(top: Int, bottom: Int, doublings: Int) {
   big.at_most_quotient(power(2, bits), top * power(2, binary_places), bottom)
   big.bit_size_upper_bound(quotient)
   if quotient < power(2, bits) { big.bit_size_at_most(quotient, bits) }
-  if big.bit_size(quotient) <= bits { big.power_of_two_is_monotonic(big.bit_size(quotient), bits) }
 }

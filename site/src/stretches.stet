@@ -23,9 +23,12 @@ pub fn stretches_of(heights: [Int?], is_corner: [Bool]) -> List<Stretch> {
 
   var stretches = List<Stretch>(), first = 0
   for row, height in heights {
+    // The stretch that's still open began at `first`.
     invariant 0 <= first <= row
     invariant every open in first..row { heights[open] is not none }
     invariant if first < row - 1 { row < heights.size and heights[row] is not none }
+
+    // The finished ones are unbroken, and cover every step before it.
     invariant every stretch in stretches { is_unbroken(heights, stretch) and stretch.last <= first }
     invariant every done in 1..min(first + 1, row) {
       if heights[done - 1] is not none and heights[done] is not none {
