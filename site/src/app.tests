@@ -48,3 +48,25 @@ test "pressing on the chart goes to the moment under the pointer" {
   tab.pointer_up()
   expect tab.texts(css(".readout .when")) == ["year 1822"]
 }
+
+test "the figures, the chart and the spiral agree in the middle of a decline" {
+  tab = open_tab("/")
+  tab.click("Paste a series")
+  tab.type("Values", "Day,Moths\n0,0\n1,3\n2,24\n3,6\n4,6")
+  tab.click("Use this series")
+
+  // Halfway from day 2 to day 3, the tone is two of the spiral's three turns up.
+  tab.type("Moment", "625")
+  expect tab.texts(css(".readout :is(.when, .value, .bells, .ratio, .trend)")) == [
+    "day 3",
+    "6",
+    "3 of 3 bells",
+    "2 × the start",
+    "Shrinks −75.0% per day, so it halves every 0.50 days",
+  ]
+  expect tab.attribute(css(".playhead"), "style")?.contains("left: 62.5%") == true
+  expect tab.attribute(css(".marker"), "style")?.contains("top: 33.3") == true
+  expect tab.attribute(css(".head"), "transform") == "translate(402 241.3)"
+  expect tab.attribute(css(".sharp .back .pace-grows"), "d")?.starts_with("M 402,636 ") == true
+  expect tab.attribute(css(".sharp .back .pace-shrinks"), "d")?.starts_with("M 402,241.3 ") == true
+}
