@@ -14,7 +14,7 @@ test "playing climbs the spiral, pausing holds it, and the end offers another li
   wait(5s)
 
   // At 5%, doubling takes 14.2 years, and the rows are two years apart.
-  expect tab.texts(css(".reached text")) == ["×1 1800", "×2 1816", "×4 1830"]
+  expect tab.texts(css(".reached text")) == ["×1 year 1800", "×2 year 1816", "×4 year 1830"]
   tab.click("Play")
   wait(9s)
   expect tab.count(css(".reached")) == 16
@@ -29,7 +29,7 @@ test "choosing another series stops, and goes back to the start" {
   wait(5s)
   tab.type("Listen to", "Rice on a chessboard")
   wait(2s)
-  expect tab.texts(css(".reached text")) == ["×1 1"] and tab.is_visible("Play")
+  expect tab.texts(css(".reached text")) == ["×1 square 1"] and tab.is_visible("Play")
 }
 
 test "a comparison fits a phone, with Play on the first screen" {

@@ -16,7 +16,8 @@ test "steady addition is halfway to the end at half time" {
   tab.type("Compare with", "Steady addition, at the first step’s pace")
   tab.type("Moment", "1000")
   expect tab.texts(css(".value")) == ["4,588,236", "1,227"]
-  expect tab.texts(css(".voice-1 .reached text")) == ["×1 1800", "×2 1820", "×4 1860", "×8 1938"]
+  expect tab.texts(css(".voice-1 .reached text"))
+    == ["×1 year 1800", "×2 year 1820", "×4 year 1860", "×8 year 1938"]
 }
 
 test "two series each ring their own bells" {

@@ -30,7 +30,8 @@ test "a pasted series is summed up, played and kept" {
   tab.click("Play")
   wait(31s)
   expect bells_heard() == 4
-  expect tab.texts(css(".reached text")) == ["×1 1990", "×2 1992", "×4 1992", "×8 1998", "×16 1998"]
+  expect tab.texts(css(".reached text"))
+    == ["×1 year 1990", "×2 year 1992", "×4 year 1992", "×8 year 1998", "×16 year 1998"]
   expect tab.attribute(css(".head"), "transform") == "translate(402 44)"
 
   tab.reload()

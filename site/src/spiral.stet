@@ -70,7 +70,7 @@ view Rung(track: Track, camera: Camera, turn: Int, rung: Int) {
     <text x="24" y={if @row is none { 6 } else { -1 }}>
       {wording.multiple(turn)}
       if @row is some(row) {
-        <tspan class="when" x="20" dy="1.1em">" {track.series.labels[row].first_bytes(12)}"</tspan>
+        <tspan class="when" x="20" dy="1.1em">" {track.series.when(row).first_bytes(14)}"</tspan>
       }
     </text>
   </g>
