@@ -1,5 +1,6 @@
 import ./examples { Example }
 import ./helpers { addition_to, track_of }
+import ./series { Addition }
 
 test "the town's eras are found again from its numbers" {
   town = track_of(Example.town.source().text)
@@ -69,4 +70,53 @@ test "a falling line is heard until it reaches zero" {
   expect [0.25, 0.375, 0.4999, 0.5, 0.54, 1.0].map(progress => line.octaves_at(progress))
     == [-1.0, -2.0, -12.287712, none, none, none]
   expect rings_at(line, [])
+}
+
+// The line goes through the two `ends`. The other rows are unevenly spaced, and have any values.
+test "steady addition sounds its line at every moment, whichever rows lie along the way" (
+  kind: Addition,
+  ends: (u16, u16),
+  waits_before: List<u8>,
+  along: List<(u8, i16?)>,
+  last_waits: (u8, u8),
+  frames: List<u16>,
+) {
+  (start, end) = (Int(ends.0) + 1, Int(ends.1) + 1)
+  var rows = List<(u8, Int?)>()
+  for wait in waits_before { rows.push((wait, 0)) }
+  rows.push((0, start))
+  if kind == :first_pace { rows.push((last_waits.0, end)) }
+  for (wait, value) in along { rows.push((wait, value.map(it => Int(it)))) }
+  if kind == :same_end { rows.push((last_waits.0, end)) }
+  rows.push((last_waits.1, none))
+
+  var text = "Day\tSize", days = List<Int>()
+  for (wait, value) in rows {
+    day = days.last().map(latest => latest + Int(wait) + 1) else 0
+    days.push(day)
+    text.add("\n{day}\t{value.map(it => "{it}") else ""}")
+  }
+
+  first_day = days[waits_before.size]
+  second_day = days[if kind == :first_pace { waits_before.size + 1 } else { days.size - 2 }]
+  line = addition_to(text, kind)
+
+  // This counts in 65,536ths of a day, so that it's exact.
+  var from = 0.0, rung = 0
+  for frame in frames.sorted().map(it => Int(it)) + [65_536] {
+    elapsed = frame * days[days.size - 1] - 65_536 * first_day
+    base = start * 65_536 * (second_day - first_day)
+    value = if elapsed < 0 { 0 } else { base + (end - start) * elapsed }
+    cue = line.cue(from, F64(frame) / 65_536.0)
+    from = F64(frame) / 65_536.0
+    expect (cue.height is none) == (value <= 0)
+    if cue.height is some(height) {
+      expect in_octaves(height).is_near((F64(value) / F64(base)).log2(), 2e-6)
+    }
+
+    var doublings = 0
+    while value >= base << (doublings + 1) { doublings += 1 }
+    rung += cue.bells
+    expect rung == doublings
+  }
 }
