@@ -30,6 +30,21 @@ pub fn Series.when(self, row: Size) -> Text {
   if Number.read(label) is none { label } else { "{@timeline.unit} {label}" }
 }
 
+// The time that's some instants after the row `first`, and no later than the last row.
+pub fn Series.when_after(self, first: Size, instants: Int) -> Text {
+  row = @timeline.row_after(first, instants)
+  rest = instants - @timeline.instants_between(first, row)
+  if rest == 0 { return @when(row) }
+
+  // There's no label between "May" and "June", so that's given as a part of the step from May.
+  if @timeline == Timeline.even(@labels.size) and @labels[row] != "{row + 1}" {
+    part = F64(rest) / F64(@timeline.instants_between(row, row + 1))
+    return "{@when(row)} +{part.to_fixed(2)}"
+  }
+
+  @timeline.time_after(row, rest)
+}
+
 pub fn Series.value_at(self, row: Size) -> Number? {
   Number { digits: try @values[row], exponent: @exponent }.over(@divisor)
 }

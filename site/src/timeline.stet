@@ -9,6 +9,7 @@ type Scale = numbers | days | months
 const millionths = 1_000_000
 const largest_stamp = 4_000_000_000_000_000_000  // The gap between two of these still fits an Int.
 const days_per_year = 365.2425
+const day_zero = time.Date { year: 2000, month: 1, day: 1 }
 
 const units: List<Text> = [
   "year", "quarter", "month", "week", "day", "hour", "minute", "second", "generation", "round",
@@ -41,9 +42,7 @@ pub fn Timeline.read(labels: [Text], heading: Str, mark: DecimalMark) -> Timelin
 pub fn is_time(label: Str, mark: DecimalMark) -> Bool { read_stamp(label, mark) is not none }
 
 fn read_stamp(label: Str, mark: DecimalMark) -> (Scale, Int)? {
-  if time.Date.parse(label) is some(date) {
-    return (:days, time.days_between(try time.Date.of(2000, 1, 1), date))
-  }
+  if time.Date.parse(label) is some(date) { return (:days, time.days_between(day_zero, date)) }
 
   if time.YearMonth.parse(label) is some(month) {
     return (:months, Int(month.year) * 12 + month.month)
@@ -118,4 +117,56 @@ pub fn Timeline.position_at(self, progress: F64, span: Span) -> Int {
   (from, to) = (@progress_of(row, span), @progress_of(row + 1, span))
   ticks = ((progress - from) / (to - from) * F64(ticks_per_row)).round()
   row * ticks_per_row + ticks.to_int_clamped(0, ticks_per_row)
+}
+
+// Instants divide time evenly, wherever the rows are. A timeline has at least this many, which is
+// too fine to hear, and coarse enough that a row's progress rounds to that row's instant.
+const fewest_instants = 1 << 45
+
+fn Timeline.length(self) -> Int { @span().to - @span().from }
+
+fn Timeline.instants_per_stamp(self) -> Int {
+  var count = 1
+  while count * @length() < fewest_instants { count *= 2 }
+  count
+}
+
+pub fn Timeline.instants_between(self, first: Size, last: Size) -> Int {
+  (@stamps[last] - @stamps[first]) * @instants_per_stamp()
+}
+
+// The latest row that has been reached, some instants after the row `first`.
+pub fn Timeline.row_after(self, first: Size, instants: Int) -> Size {
+  reached = @stamps[first] + instants / @instants_per_stamp()
+  @stamps.partition_point(stamp => stamp <= reached) - 1
+}
+
+// Over fewer days than this, a date alone is too coarse to tell moments apart.
+const fewest_plain_days = 100
+
+// The time that's some instants after a row, and no later than the last.
+pub fn Timeline.time_after(self, row: Size, instants: Int) -> Text {
+  per_stamp = @instants_per_stamp()
+  (stamp, rest) = (@stamps[row] + instants / per_stamp, instants % per_stamp)
+  match @scale {
+    :numbers => "{@unit} {F64(@rounded(stamp)) / F64(millionths)}"
+    :days => {
+      date = day_zero.plus_days(stamp) else panic("it's between two dates")
+      minutes = rest * 24 * 60 / per_stamp
+      if minutes == 0 or @length() >= fewest_plain_days { return "{date}" }
+      "{date} {(minutes / 60).zero_pad(2)}:{(minutes % 60).zero_pad(2)}"
+    }
+    :months => {
+      month = time.YearMonth { year: (stamp - 1) / 12, month: (stamp - 1) % 12 + 1 }
+      if rest == 0 { return "{month}" }
+      "{month.first_day().with_day(1 + rest * month.last_day().day / per_stamp)}"
+    }
+  }
+}
+
+// Keeps enough places to tell a thousandth of the timeline, and every whole unit.
+fn Timeline.rounded(self, stamp: Int) -> Int {
+  var step = millionths
+  while step > 1 and step * 1000 > @length() { step /= 10 }
+  (stamp + step / 2).floor_div(step) * step
 }
