@@ -33,7 +33,9 @@ Where the brief was silent, these were decided:
 
 - Winning back lost ground rings nothing. Doublings that happen during a break ring as a quick roll when the tone returns.
 - "Once" means once in each listen. Dragging rings nothing, and playing a part again rings its bells again.
-- The tone glides between rows, while the figures are those of the nearest row. Long values are cut and not rounded, so that 1.9999 never shows as 2.
+- A series' tone glides between rows. Steady addition's follows its line at every moment, from the starting value until the line reaches zero. For both, the figures are those of the nearest row. Long values are cut and not rounded, so that 1.9999 never shows as 2.
+- Steady addition says what it adds or takes away, and has no stretches. Its bells are marked with the time that the line gets there, such as "year 1819.5", or "May +0.25" if the labels aren't times.
+- A line that falls to zero halves without end. The spiral and the chart make room for ten halvings, which is all but a thousandth of its way, and show the rest at their bottom.
 - Two series share a clock if they count time alike and overlap. Otherwise each fills the whole listen.
 - A listen pauses when its tab is hidden.
 
@@ -43,7 +45,7 @@ It's all in site/src, and the first three groups have no vars or views.
 
 | Job | Files |
 |-|-|
-| The rules | height, melody, bells, corners, stretches, addition, and score, which states the main claims |
+| The rules | height, melody, bells, corners, stretches, addition, and score and line, which state the main claims |
 | Reading and describing a series | number, sheet, timeline, source, series, examples, track, wording |
 | Sound and geometry | tone, chime, synth, recording, helix, chart_layout |
 | State | library, program, player, speaker |

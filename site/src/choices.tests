@@ -1,5 +1,5 @@
-import test_tabs { css, open_tab, wait }
-import ./ear { Ear, bells_heard, is_silent }
+import test_tabs { BrowserTab, css, open_tab, wait }
+import ./ear { Ear, bells_heard, cues_heard, is_silent }
 import ./speaker { Speaker }
 
 with test_tabs, Speaker = Ear {}
@@ -17,7 +17,63 @@ test "steady addition is halfway to the end at half time" {
   tab.type("Moment", "1000")
   expect tab.texts(css(".value")) == ["4,588,236", "1,227"]
   expect tab.texts(css(".voice-1 .reached text"))
-    == ["×1 year 1800", "×2 year 1820", "×4 year 1860", "×8 year 1938"]
+    == ["×1 year 1800", "×2 year 1819.5", "×4 year 1858.5", "×8 year 1936.6"]
+}
+
+fn open_comparison(text: Str, kind: Addition) -> BrowserTab {
+  tab = open_tab("/")
+  tab.click("Paste a series")
+  tab.type("Values", text)
+  tab.click("Use this series")
+  tab.type("Compare with", kind.title)
+  tab
+}
+
+test "steady addition rings and marks each bell when its line gets there" {
+  tab = open_comparison("Year, People\n1800, 100\n{each("", "1875, 400\n")}1950, 1600", :same_end)
+  tab.set_frame_rate(10)
+  tab.click("Play")
+  wait(31s)
+
+  // No time passes in the first frames.
+  var bell_seconds = List<F64>()
+  for frame, cue in cues_heard(voice: 1).filter(it => it.height != 0) {
+    for _ in 0..cue.bells { bell_seconds.push(F64(frame + 1) / 10.0) }
+  }
+
+  expect bell_seconds == [2.0, 6.0, 14.0, 30.0]
+  expect tab.texts(css(".voice-1 .reached text"))
+    == ["×1 year 1800", "×2 year 1810", "×4 year 1830", "×8 year 1870", "×16 year 1950"]
+  expect tab.texts(css(".trend"))
+    == ["Grows +1.9% per year, so it doubles every 37.5 years", "Grows as it adds 10 per year"]
+  expect tab.count(css("table")) == 1
+
+  // In 1870 the line is three of the four turns up.
+  tab.type("Moment", "467")
+  expect tab.attribute(css(".voice-1 .head"), "transform") == "translate(202 191.5)"
+  expect tab.attribute(css(".marker.voice-1"), "style")?.contains("top: 24.98") == true
+  tab.type("Multiply by", "0.37")
+  expect tab.texts(css(".voice-1 .trend")) == ["Grows as it adds 3.7 per year"]
+  expect tab.has_text(css("h3.voice-1 + p"), "It adds 3.7 per year.")
+}
+
+test "a falling line says what it takes away, and is silent from when it reaches zero" {
+  tab = open_comparison("Year, People\n1800, 100\n1810, 80\n1900, 400", :first_pace)
+  tab.type("Moment", "499")
+  expect tab.texts(css(".voice-1 .trend")) == ["Shrinks as it takes away 2 per year"]
+  tab.type("Moment", "500")
+  expect tab.texts(css(".voice-1 :is(.bells, .trend)"))
+    == ["0 of 0 bells", "Silent: it takes away 2 per year, and reached zero at year 1850."]
+  expect cues_heard(voice: 1).map(cue => cue.height) == [-8_965_784, none]
+  expect tab.attribute(css(".voice-1 .head.silent"), "transform") == "translate(202 636)"
+}
+
+test "steady addition waits for the starting value, and may add nothing" {
+  tab = open_comparison("0\n5\n5", :same_end)
+  tab.type("Moment", "499")
+  expect tab.texts(css(".voice-1 .trend")) == ["It hasn’t begun yet. Then it adds 0 per step."]
+  tab.type("Moment", "500")
+  expect tab.texts(css(".voice-1 .trend")) == ["Holds level as it adds 0 per step"]
 }
 
 test "two series each ring their own bells" {

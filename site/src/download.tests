@@ -19,3 +19,28 @@ test "the saved sound is a WAV file, whose bytes don't depend on the units" with
   expect plain.body.size == 1_664_044 and plain.body.le32(40) == 1_664_000
   expect scaled.body == plain.body and different.body != plain.body
 }
+
+test "steady addition is saved the same whatever its rows or its units" with test_tabs {
+  set_time_limit(120s)
+  tab = open_tab("/")
+  tab.type("Length", "10 s")
+  tab.type("Compare with", "Steady addition, to the same end")
+  middle = "1875, 400\n"
+  for (row, factor, is_alone) in [
+    ("", "", true),
+    (middle, "", true),
+    (middle, "", false),
+    (middle, "0.37", false),
+  ] {
+    tab.click("Paste a series")
+    tab.type("Values", "Year, People\n1800, 100\n{row}1950, 1600")
+    tab.click("Use this series")
+    tab.type("Multiply by", factor)
+    if is_alone { tab.click("Mute the left voice") }
+    tab.click("Save the sound")
+    expect becomes_true(5s, () => tab.attribute("Save the sound", "aria-busy") != "true")
+  }
+
+  [alone, with_row, plain, scaled] = tab.downloads() else panic("four were saved")
+  expect with_row.body == alone.body and scaled.body == plain.body
+}

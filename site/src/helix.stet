@@ -2,7 +2,7 @@
 // right edge.
 import math { tau }
 import ./melody { ticks_per_row }
-import ./track { Pace, Range, Track }
+import ./track { Pace, Range, Track, pace_along }
 
 pub const picture_height = 680.0
 
@@ -84,6 +84,12 @@ pub data Light { arc: Arc, pace: Pace }
 pub fn lights(track: Track, progress: F64, camera: Camera) -> List<Light> {
   position = track.position_at(progress)
   var dark: List<Arc> = [Arc { low: camera.bottom, high: camera.top() }]
+  if track.course is :line(line) {
+    reached = track.resting_octaves(progress)
+    visited = Arc { low: min(0.0, reached), high: max(0.0, reached) }
+    return take_from(edit dark, visited).map(arc => Light { arc, pace: pace_along(line) })
+  }
+
   var lit = List<Light>()
   for phase in reverse track.phases {
     if position <= phase.first * ticks_per_row { continue }

@@ -1,4 +1,5 @@
-import ./helpers { track_of }
+import ./helpers { addition_to, track_of }
+import ./track { range_of }
 
 const camera = Camera(Range { low: 0, high: 4 }, 0.0, 100.0)
 
@@ -24,3 +25,15 @@ expect lit("1\n8\n2", 0.25) == ["0 to 1.5 grows"]
 expect lit("1\n8\n2", 0.75) == ["2 to 3 shrinks", "0 to 2 grows"]
 expect lit("1\n2\n\n8\n64", 1.0) == ["3 to 4 grows", "0 to 1 grows"]
 expect lit("1000\n2000\n\n2001\n4000", 1.0) == ["0 to 2 grows"]
+
+test "steady addition lights the turns that its line has been over" {
+  rising = addition_to("1\n16", :same_end)
+  expect lights(rising, 0.2, camera) == [Light { arc: Arc { low: 0.0, high: 2.0 }, pace: :grows }]
+
+  falling = addition_to("0 100\n1 80\n10 400", :first_pace)
+  whole = Camera(range_of([falling]), 0.0, 100.0)
+  for (progress, low) in [(0.375, -2.0), (0.6, -10.0)] {
+    expect lights(falling, progress, whole)
+      == [Light { arc: Arc { low, high: 0.0 }, pace: :shrinks }]
+  }
+}

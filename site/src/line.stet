@@ -1,6 +1,6 @@
 // The sound of steady addition. A line knows nothing of rows, so they can't change it.
 import big { Integer }
-import ./height { heights_of, is_positive, octave }
+import ./height { heights_of, octave }
 import ./score { Cue }
 
 // It goes straight from `start`, at instant 0, to `end`, at instant `length`.
@@ -31,7 +31,7 @@ pub fn Line.bell_instant(self, doublings: Size) -> Int {
   @reaching(@start.shl(doublings))
 }
 
-pub fn Line.reaches_zero(self) -> Bool { not is_positive(@end) }
+pub fn Line.reaches_zero(self) -> Bool { @end.sign() <= 0 }
 
 pub fn Line.last_heard(self) -> Int {
   if @reaches_zero() { @reaching(Integer.from_int(0)) - 1 } else { @length }

@@ -3,11 +3,11 @@
 pub const ticks_per_row = 10_000
 pub const half_row = ticks_per_row / 2
 
-pub fn last_position(heights: [Int?]) -> Int { (heights.size - 1) * ticks_per_row }
+pub fn last_position(rows: Size) -> Int { (rows - 1) * ticks_per_row }
 
 // This is none before the series begins and after it ends.
-pub fn nearest_row(heights: [Int?], position: Int) -> Size? {
-  if position < 0 or position > last_position(heights) { return none }
+pub fn nearest_row(rows: Size, position: Int) -> Size? {
+  if position < 0 or position > last_position(rows) { return none }
   (position + half_row) / ticks_per_row
 }
 
@@ -15,12 +15,12 @@ pub fn nearest_row(heights: [Int?], position: Int) -> Size? {
 // with a break on both sides is still heard.
 pub fn height_at(heights: [Int?], position: Int) -> Int? {
   claim (result is not none)
-    == (nearest_row(heights, position) is some(row) and heights[row] is not none)
+    == (nearest_row(heights.size, position) is some(row) and heights[row] is not none)
   claim every row, height in heights {
     if position == row * ticks_per_row { result == height }
   }
 
-  nearest = try heights[try nearest_row(heights, position)]
+  nearest = try heights[try nearest_row(heights.size, position)]
   (row, ticks) = (position / ticks_per_row, position % ticks_per_row)
   if ticks == 0 { return nearest }
   (some(from), some(to)) = (heights[row], heights[row + 1]) else return nearest

@@ -1,7 +1,8 @@
 // The figures for the moment that's being heard.
 import icons { Icon }
+import ./line { Line }
 import ./tone { layer_count, layer_loudness, layer_place }
-import ./track { Track }
+import ./track { Track, pace_along }
 import ./wording
 
 pub view Readout(track: Track, voice: Int, progress: F64) {
@@ -20,11 +21,13 @@ pub view Readout(track: Track, voice: Int, progress: F64) {
     <p class="facts">
       <span class="bells">
         <Icon name={icons.bell}/>
-        "{track.rung_by(progress)} of {track.score.bells.size.with_noun("bell", "bells")}"
+        "{track.rung_by(progress)} of {track.bell_count().with_noun("bell", "bells")}"
       </span>
       <span class="ratio">{@figures.ratio}</span>
     </p>
-    if track.phase_at(progress) is some(phase) {
+    if track.course is :line(line) {
+      <Gain track={track} line={line} progress={progress}/>
+    } else if track.phase_at(progress) is some(phase) {
       <p class="trend pace-{phase.pace.name}">
         <strong>{phase.pace.title}</strong>
         " {wording.growth(phase.rate, @unit)}"
@@ -34,6 +37,23 @@ pub view Readout(track: Track, voice: Int, progress: F64) {
       <p class="trend">{why_no_trend(track, @row, progress)}</p>
     }
   </div>
+}
+
+view Gain(track: Track, line: Line, progress: F64) {
+  live gain = wording.gain(track)
+  live pace = pace_along(line)
+
+  <p class="trend pace-{@pace.name}">
+    if track.octaves_at(progress) is not none {
+      <strong>{@pace.title}</strong>
+      " as it {@gain}"
+    } else if progress < track.progress_of(track.start) {
+      "It hasn’t begun yet. Then it {@gain}."
+    } else {
+      when = track.series.when_after(track.start, line.last_heard() + 1)
+      "Silent: it {@gain}, and reached zero at {when}."
+    }
+  </p>
 }
 
 data Figures { when: Text = "", value: Text = "—", ratio: Text = "" }

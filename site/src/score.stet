@@ -1,4 +1,4 @@
-// A score is all that the synthesizer is ever told about a series. It has no values in it.
+// A score is all that the synthesizer is ever told about a series of rows. It has no values in it.
 import big { Integer, Nat, power }
 import ./bells { Bell, bells_of }
 import ./corners { corners_of }

@@ -12,6 +12,8 @@ pub type Series {
   pub readonly labels: List<Text>,
   pub readonly timeline: Timeline,
   pub readonly values: List<Integer?>,
+  // Steady addition is a straight line between its rows too. Any other series glides between them.
+  pub readonly is_straight: Bool = false,
   exponent: Int,
   divisor: Integer,
 }
@@ -55,6 +57,14 @@ pub fn Series.ratio(self, row: Size, base: Size) -> Number? {
   Number { digits: try @values[row] }.over(try @values[base])
 }
 
+// How much is added in a unit of time, from the row `first` to the last.
+pub fn Series.gain_from(self, first: Size) -> Number? {
+  last = @values.size - 1
+  gain = Number { digits: (try @values[last]).sub(try @values[first]), exponent: @exponent }
+  stamps = @timeline.stamps[last] - @timeline.stamps[first]
+  gain.times(@timeline.exact_stamps_per_unit()).over(@divisor.mul_int(stamps))
+}
+
 pub fn Series.times(self, factor: Number) -> Series {
   claim if factor.digits.value() > 0 {
     height.is_scaled(@values, result.values, factor.digits.value(), 1)
@@ -84,6 +94,7 @@ pub fn Series.by_addition(self, kind: Addition) -> Series? {
     ..self,
     name: kind.title,
     values: addition.line_through(@values, @timeline.stamps, from, to),
+    is_straight: true,
     divisor: @divisor.mul_int(@timeline.stamps[to] - @timeline.stamps[from]),
   }
 }

@@ -6,6 +6,11 @@ import ./wording
 const label_width = 150.0
 const tail_sparks = 14
 
+// A row's label is cut to fit beside its bell. A time between rows may be longer, and is squeezed.
+const time_width = 108.0
+const longest_label = 14
+const longest_time = 20
+
 // This is a share of the whole listen, so faster growth has a longer tail.
 const tail_length = 0.008
 
@@ -31,7 +36,7 @@ pub view Spiral(track: Track, range: Range, progress: F64, radius: F64) {
       for turn in @camera.whole_turns() {
         <Rung track={track} camera={@camera} turn={turn} rung={@rung}/>
       }
-      <Comet track={track} camera={@camera} progress={progress}/>
+      <Comet track={track} camera={@camera} lowest={F64(range.low)} progress={progress}/>
     </svg>
   </div>
 }
@@ -52,37 +57,48 @@ view Coils(camera: Camera, lights: [Light]) {
 
 view Rung(track: Track, camera: Camera, turn: Int, rung: Int) {
   live point = camera.point(F64(turn))
-  live row: Size? = if turn == 0 {
-    track.start
-  } else if 0 < turn <= rung {
-    track.score.bells.get(turn - 1)?.row
-  } else {
-    none
-  }
+  live is_reached = 0 <= turn <= rung
 
-  <g class="rung" class.reached={@row is not none} transform="translate({@point.x} {@point.y})">
+  <g class="rung" class.reached={@is_reached} transform="translate({@point.x} {@point.y})">
     if 0 < turn <= rung < turn + 4 { <circle class="ripple" r="7"/> }
     if turn > 0 {
       <path class="bell" d="M-7 5c2-2 2-4 2-7a5 5 0 0 1 10 0c0 3 0 5 2 7zM-2 7.5h4"/>
     } else {
       <circle class="bell" r="3"/>
     }
-    <text x="24" y={if @row is none { 6 } else { -1 }}>
+    <text x="24" y={if @is_reached { -1 } else { 6 }}>
       {wording.multiple(turn)}
-      if @row is some(row) {
-        <tspan class="when" x="20" dy="1.1em">" {track.series.when(row).first_bytes(14)}"</tspan>
+      if @is_reached {
+        when = when_reached(track, turn)
+        squeezed: F64? = if when.size > longest_label { time_width } else { none }
+        <tspan class="when" x="20" dy="1.1em" textLength={squeezed} lengthAdjust="spacingAndGlyphs">
+          " {when}"
+        </tspan>
       }
     </text>
   </g>
 }
 
-view Comet(track: Track, camera: Camera, progress: F64) {
-  live head = camera.point(track.resting_octaves(progress))
+fn when_reached(track: Track, turn: Int) -> Text {
+  if turn == 0 {
+    return track.series.when(track.start).first_bytes(longest_label)
+  }
+
+  match track.course {
+    :score(score) => track.series.when(score.bells[turn - 1].row).first_bytes(longest_label)
+    :line(line) =>
+      track.series.when_after(track.start, line.bell_instant(turn)).first_bytes(longest_time)
+  }
+}
+
+// A line that falls to zero runs off the `lowest` turn, so the comet stops there.
+view Comet(track: Track, camera: Camera, lowest: F64, progress: F64) {
+  live head = camera.point(max(track.resting_octaves(progress), lowest))
 
   for spark in 1..tail_sparks {
     age = F64(spark) / F64(tail_sparks)
     octaves = track.octaves_at(progress - age * tail_length) else continue
-    point = camera.point(octaves)
+    point = camera.point(max(octaves, lowest))
     <circle
       class="spark"
       cx={point.x}

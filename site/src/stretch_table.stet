@@ -25,7 +25,13 @@ pub view Stretches() {
     </header>
     for voice, track in program.tracks key voice {
       if program.tracks.size > 1 { <h3 class="voice-{voice}">{track.series.name}</h3> }
-      <StretchTable key={track.series.name} track={track}/>
+      if track.course is :line(_) {
+        <p class="muted">
+          "It {wording.gain(track)}. That’s a steady amount and not a percentage, so it has no stretches."
+        </p>
+      } else {
+        <StretchTable key={track.series.name} track={track}/>
+      }
     }
   </section>
 }

@@ -80,6 +80,10 @@ fn Timeline.stamps_per_unit(self) -> F64 {
   }
 }
 
+pub fn Timeline.exact_stamps_per_unit(self) -> Number {
+  Number.read("{@stamps_per_unit()}") else panic("each is a short decimal")
+}
+
 pub fn Timeline.units_between(self, first: Size, last: Size) -> F64 {
   F64(@stamps[last] - @stamps[first]) / @stamps_per_unit()
 }
@@ -133,6 +137,16 @@ fn Timeline.instants_per_stamp(self) -> Int {
 
 pub fn Timeline.instants_between(self, first: Size, last: Size) -> Int {
   (@stamps[last] - @stamps[first]) * @instants_per_stamp()
+}
+
+// The instants since the row `first`. Before that row this is -1, and it stops at the last.
+pub fn Timeline.instants_since(self, first: Size, progress: F64, span: Span) -> Int {
+  last = @stamps.size - 1
+  (from, to) = (@progress_of(first, span), @progress_of(last, span))
+  whole = @instants_between(first, last)
+  if progress < from { return -1 }
+  if progress >= to { return whole }
+  ((progress - from) / (to - from) * F64(whole)).round().to_int_clamped(0, whole)
 }
 
 // The latest row that has been reached, some instants after the row `first`.

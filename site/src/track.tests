@@ -16,7 +16,7 @@ test "every example reads cleanly" {
   for example in Example.all { expect example.source().read().notes == [] }
 }
 
-expect track_of(Example.rice.source().text).score.bells.size == 63
+expect track_of(Example.rice.source().text).bell_count() == 63
 expect track_of("1\n2\n0\n4\n64").phases.map(phase => phase.pace) == [:grows, :grows]
 expect range_of([track_of("4\n3\n20"), track_of("1\n2")]) == Range { low: -1, high: 3 }
 
@@ -44,7 +44,7 @@ test "frames of any length ring every bell once, however the rows are spaced" (
     from = to
   }
 
-  expect rung == uneven.score.bells.size
+  expect uneven.course is :score(score) and rung == score.bells.size and rung == uneven.bell_count()
 }
 
 // Whether a listen of 30 s rings just these bells, each within a hundredth of a second.
@@ -72,12 +72,16 @@ test "a falling line is heard until it reaches zero" {
   expect rings_at(line, [])
 }
 
+// Together these stay under the 5,000 rows that a series may have.
+type Waits = List<u8> where it.size <= 2_000
+type Rows = List<(u8, i16?)> where it.size <= 2_000
+
 // The line goes through the two `ends`. The other rows are unevenly spaced, and have any values.
 test "steady addition sounds its line at every moment, whichever rows lie along the way" (
   kind: Addition,
   ends: (u16, u16),
-  waits_before: List<u8>,
-  along: List<(u8, i16?)>,
+  waits_before: Waits,
+  along: Rows,
   last_waits: (u8, u8),
   frames: List<u16>,
 ) {

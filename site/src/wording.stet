@@ -1,6 +1,6 @@
 // Puts figures into words.
-import ./number { superscript }
-import ./track { Phase }
+import ./number { Number, superscript }
+import ./track { Phase, Track }
 
 // What the starting value has been multiplied by after some doublings, or halvings.
 pub fn multiple(doublings: Int) -> Text {
@@ -33,6 +33,14 @@ expect growth(1.0, "day") == "+100% per day"
 expect growth(-1.0, "day") == "−50.0% per day"
 expect growth(0.001, "year") == "+0.069% per year"
 expect growth(2000.0, "step") == "2,000 doublings per step"
+
+// What a track of steady addition adds or takes away.
+pub fn gain(track: Track) -> Text {
+  amount = track.series.gain_from(track.start) else panic("a line has no gaps")
+  verb = if amount.digits.negative { "takes away" } else { "adds" }
+  size = Number { ..amount, digits: amount.digits.abs() }
+  "{verb} {size.shown()} per {track.series.timeline.unit}"
+}
 
 pub fn doubling_time(phase: Phase, unit: Str) -> Text? {
   if phase.pace == :level { return none }
