@@ -42,6 +42,33 @@ test "a pasted series is summed up, played and kept" {
   expect tab.is_visible("It has ended.") and tab.is_visible("4 of 4 bells")
 }
 
+test "a typed row that ends at its comma has no value" {
+  tab = open_tab("/")
+  tab.click("Paste a series")
+  tab.type("Values", "Day, Cells\nDay 1, 10\nDay 2, 20\nDay 3,\nDay 4, 80\nDay 5, 160")
+  expect tab.is_visible("5 rows, from 10 (Day 1) to 160 (Day 5). 1 of them will be silent.")
+  tab.click("Use this series")
+  expect tab.is_visible("0 of 4 bells")
+  expect tab.texts(css("tbody td")) == [
+    "Day 1 to Day 2", "Grows", "+100% per step", "doubles every step", "10 → 20",
+    "Day 4 to Day 5", "Grows", "+100% per step", "doubles every step", "80 → 160",
+  ]
+}
+
+test "a typed value with a word in it is reported, and counts as missing" {
+  tab = open_tab("/")
+  tab.click("Paste a series")
+  tab.type(
+    "Values",
+    "Year, Town population\n1800, 300,000\n1850, 600,000\n1900, 1.2 million\n1950, 2,400,000",
+  )
+  expect tab.texts(css(".preview .warning"))
+    == ["1 value couldn’t be read, such as “1.2 million”, and will count as missing."]
+  tab.click("Use this series")
+  expect own_names(tab) == ["Town population"] and tab.is_visible("0 of 3 bells")
+  expect tab.texts(css(".hear")) == ["1800 to 1850"]
+}
+
 test "text that can't be played is refused, and canceling changes nothing" {
   tab = open_tab("/")
   tab.click("Paste a series")

@@ -22,6 +22,18 @@ test "a typo is reported, and isn't taken for a heading" {
   expect reading.notes == ["1 value couldn’t be read, such as “1o”, and will count as missing."]
 }
 
+test "in a typed table, a space may group a number's digits" {
+  reading = pasted("Year, People\n1800, 400\n1850, 1 700\n1900, 12 500")
+  expect rows(reading.series) == ["1800: 400", "1850: 1,700", "1900: 12,500"]
+  expect reading.notes == [] and Score(reading.series.values).bells.size == 4
+}
+
+test "in a typed table, the end of a label is never taken for a value" {
+  series = pasted("Jan 2020, 10\nFeb 2020, 20\nMar 2020,\nApr 2020, 80").series
+  expect rows(series) == ["Jan 2020: 10", "Feb 2020: 20", "Mar 2020: ?", "Apr 2020: 80"]
+  expect Score(series.values).bells.size == 3
+}
+
 test "what had to be assumed is said" {
   reversed = pasted("2002 4\n2001 2\n2000 1")
   expect rows(reversed.series) == ["2000: 1", "2001: 2", "2002: 4"]
