@@ -27,3 +27,38 @@ expect cut(" \n") == []
 test "any text can be cut" (text: Text, mark: DecimalMark) {
   expect rows_of(text, mark).all(row => row.size > 0)
 }
+
+const sample_labels: List<Text> = [
+  "1800", "Day 3", "Mar 2020", "2020-03-01", "1,000", "Time (hours)", "", "\"May 1, 2020\"",
+]
+
+const sample_values: List<Text> = [
+  "10", "", "12,500", "1 700", "1.2 million", "1,5", "~12,500", "$2,400,000.50", "-3", "no data",
+  "Town population", "\"1,200\"",
+]
+
+// Each cell is a pick from the samples.
+data Picks { label: u8, value: u8, others: List<u8> }
+
+test "a table with a comma and a space has just the cells that were typed, as with tabs" (
+  first: Picks,
+  rest: List<Picks>,
+  place: u8,
+  ends_in_space: Bool,
+  mark: DecimalMark,
+) {
+  var table = ([first] + rest).map(picks => {
+    values = ([picks.value] + picks.others).map(pick => sample_values[pick % sample_values.size])
+    [sample_labels[picks.label % sample_labels.size]] + values
+  })
+
+  // Without a filled row, it might be a single column.
+  table.insert(place % table.size, ["Day 9", "1 000"])
+  table.retain(row => row.any(cell => cell != ""))
+  if table.size < 2 { return }
+
+  lines = table.map(row => row.join(", "))
+  typed = lines.map(line => if ends_in_space { line } else { Text(line.trim()) }).join("\n")
+  expect rows_of(typed, mark) == table.map(row => row.map(cell => cell.replace("\"", "")))
+  expect rows_of(typed, mark) == rows_of(table.map(row => row.join("\t")).join("\n"), mark)
+}
