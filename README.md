@@ -16,6 +16,12 @@ A web page that plays a growing quantity as an endlessly rising tone. Each doubl
 
 You can paste one column of values, or a table whose first column has years, numbers, or dates such as 2020-03 or 2020-03-01. Rows are placed by their times, so they needn't be evenly spaced, and a year that's left out isn't a missing value. A cell that's blank or can't be read is one. The dialog says what it understood before you use it. The limits are 5,000 rows, 400 digits and an exponent of ±400.
 
+A table that's typed with a comma and a space is read as if it had a tab for each comma that comes before a space or ends a line. Text can't always settle what's meant, so there are limits:
+
+- It counts as such a table if most of its lines have such a comma after their label, or if the first has one and a later line has a number after one. One line alone never counts, and nor does text whose commas only end its lines.
+- Every such comma separates, so a label such as `"May 1, 2020"` needs its quotes. A space alone separates nothing there.
+- A row that's left short by a forgotten space, as in `1850,170`, is cut at every comma. A lone `4,100` stays one number, unless another row plainly lacks its space.
+
 ## The rules
 
 Values are kept as exact decimals, so no rounding decides a rule. The *starting value* is the first one above zero. A *score* has the height of each row's tone and the moment of each bell, and the synthesizer is told nothing else about the values. The proofs cover calls that return.

@@ -4,11 +4,7 @@ import ./number { DecimalMark, Number }
 
 pub fn rows_of(text: Str, mark: DecimalMark) -> List<List<Text>> {
   lines = filled_lines(text)
-  rows = if separator_of(lines, mark) is some(separator) {
-    split_at(separator, lines)
-  } else {
-    split_at_spaces(lines, mark)
-  }
+  rows = split(lines, mark)
 
   // A series that was written on one line is turned into a column.
   if rows is [only] { return only.map(cell => List<Text>.filled(1, cell)) }
@@ -27,16 +23,64 @@ fn filled_lines(text: Str) -> List<Text> {
   lines[first..last + 1].map(line => Text(line))
 }
 
-fn separator_of(lines: [Text], mark: DecimalMark) -> csv.Separator? {
-  if lines.any(line => line.has('\t')) { return '\t' }
-  if lines.count(line => line.has(';')) * 2 > lines.size { return ';' }
-  if lines.any(line => line.has('"') or (mark == :point and has_bare_comma(line))) { return ',' }
-  none
+fn split(lines: [Text], mark: DecimalMark) -> List<List<Text>> {
+  if lines.any(line => line.has('\t')) { return split_at('\t', lines) }
+  if lines.count(line => line.has(';')) * 2 > lines.size { return split_at(';', lines) }
+
+  tabbed = lines.map(line => with_tabs(line))
+  if is_typed_table(tabbed, mark) { return with_short_rows_cut(split_at('\t', tabbed), mark) }
+
+  is_csv = lines.any(line => line.has('"') or (mark == :point and has_bare_comma(line, mark)))
+  if is_csv { split_at(',', lines) } else { split_at_spaces(lines, mark) }
+}
+
+// Puts a tab for each comma, outside quotes, that comes before a space or ends the line.
+fn with_tabs(line: Str) -> Text {
+  are_quotes_paired = line.bytes.count(byte => byte == '"') % 2 == 0
+  var bytes: List<u8> = line.bytes
+  var is_quoted = false, is_before_gap = true
+  for at in reverse 0..bytes.size {
+    if bytes[at] == '"' and are_quotes_paired { is_quoted = not is_quoted }
+    if bytes[at] == ',' and is_before_gap and not is_quoted { bytes[at] = '\t' }
+    is_before_gap = bytes[at] is ' ' | '\t'
+  }
+
+  bytes.utf8_lossy().replace("\t ", "\t")
+}
+
+// Whether lines from `with_tabs` were a table typed with a comma and a space. Other text may have
+// such a comma too, in a heading or a remark, or at the end of each line.
+fn is_typed_table(tabbed: [Text], mark: DecimalMark) -> Bool {
+  rests = tabbed.filter(line => not line.is_blank()).map(line => cells_after_label(line, mark))
+  if rests.size < 2 or rests.all(cells => cells.all(cell => cell.is_blank())) { return false }
+  if rests.count(cells => not cells.is_empty()) * 2 > rests.size { return true }
+
+  // Most of its rows may be just a label.
+  not rests[0].is_empty()
+    and rests[1..].any(cells => cells.any(cell => Number.read(cell, mark) is not none))
+}
+
+// A line that begins as CSV does has none.
+fn cells_after_label(tabbed: Str, mark: DecimalMark) -> List<Text> {
+  (label, some(rest)) = tabbed.cut('\t') else return []
+  if has_bare_comma(label, mark) { return [] }
+  rest.split('\t').list().map(cell => Text(cell))
+}
+
+// A typed row is short of cells if a space was left out, as in "1850,170".
+fn with_short_rows_cut(take rows: List<List<Text>>, mark: DecimalMark) -> List<List<Text>> {
+  width = rows.map(row => row.size).max() else 0
+  if not rows.any(row => row.size < width and has_bare_comma(row[0], mark)) { return rows }
+  for edit row in rows {
+    if row.size < width and row[0].has(',') { row = split_at(',', row[..1])[0] + row[1..] }
+  }
+
+  rows
 }
 
 // A comma inside "1,200" doesn't separate anything, and one before a space is left to that space.
-fn has_bare_comma(line: Str) -> Bool {
-  words_of(line).any(word => word.has(',') and Number.read(word) is none)
+fn has_bare_comma(line: Str, mark: DecimalMark) -> Bool {
+  words_of(line).any(word => word.has(',') and Number.read(word, mark) is none)
 }
 
 fn words_of(line: Str) -> List<Text> {

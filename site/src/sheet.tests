@@ -62,3 +62,28 @@ test "a table with a comma and a space has just the cells that were typed, as wi
   expect rows_of(typed, mark) == table.map(row => row.map(cell => cell.replace("\"", "")))
   expect rows_of(typed, mark) == rows_of(table.map(row => row.join("\t")).join("\n"), mark)
 }
+
+test "a comma here and there doesn't turn other text into a typed table" {
+  expect cut("Size, total\n900\n\n1,200\nlost, sorry\n5")
+    == ["Size total", "900", "", "1,200", "lost sorry", "5"]
+  expect cut("900,\n\n1,200,\n5") == ["900", "", "1,200", "5"]
+  expect cut("1, 2 4,") == ["1", "2", "4"]
+  expect cut("1800 5,\n1810 6,\n1820 7") == ["1800|5", "1810|6", "1820|7"]
+  expect cut("Year Size, total\n1800 5\n1810 6") == ["Year|Size total", "1800|5", "1810|6"]
+  expect cut("\"May 1, 2020\",5\n\"May 2, 2020\",") == ["May 1, 2020|5", "May 2, 2020|"]
+  expect cut("1800,100,wet, cold\n1810,200,dry, hot") == ["1800|100|wet|cold", "1810|200|dry|hot"]
+  expect cut("May 1, 2020;5\nMay 2, 2020;6") == ["May 1, 2020|5", "May 2, 2020|6"]
+}
+
+test "a table is still read if some of its commas have no space" {
+  expect cut("Year, Size\n1800, 5\n1810,600\n1820, 7")
+    == ["Year|Size", "1800|5", "1810|600", "1820|7"]
+  expect cut("Day,Size\n1, 25\n2, 50\n3, 75\n4,100")
+    == ["Day|Size", "1|25", "2|50", "3|75", "4|100"]
+  expect cut("1800, 5, 1\n1810,, 2\n1820, 7, 3") == ["1800|5|1", "1810||2", "1820|7|3"]
+}
+
+expect cut("Day, Size\nDay 1, 5\nDay 2\nDay 3") == ["Day|Size", "Day 1|5", "Day 2", "Day 3"]
+expect cut("1,000, 5\n2,000\n3,000, 7") == ["1,000|5", "2,000", "3,000|7"]
+expect cut("Year,Size\n1800, 1,200\n1810, 2,400") == ["Year|Size", "1800|1,200", "1810|2,400"]
+expect cut("0,5, 1,5\n1,5,", mark: :comma) == ["0,5|1,5", "1,5|"]

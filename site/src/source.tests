@@ -87,7 +87,9 @@ test "a series that's pasted in other units has the same score" (
 expect Score(pasted("0.3\n0.6\n1.1999999999999999999\n1.2").series.values).bells.map(it => it.row)
   == [1, 3]
 
-const scraps: List<Text> = ["1", "20", "0", ".5", "-", ",", ";", "\t", " ", "\"", "é", "\n", "\n7"]
+const scraps: List<Text> = [
+  "1", "20", "0", ".5", "-", ",", ", ", ";", "\t", " ", "\"", "é", "\n", "\n7",
+]
 
 test "any jumble is read or refused" (picks: List<u8>, column: Int?, has_decimal_comma: Bool) {
   text = picks.map(pick => scraps[pick % scraps.size]).join("")
