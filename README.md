@@ -43,6 +43,7 @@ Where the brief was silent, these were decided:
 - Steady addition says what it adds or takes away, and has no stretches. Its bells are marked with the time that the line gets there, such as "year 1819.5", or "May +0.25" if the labels aren't times.
 - A line that falls to zero halves without end. The spiral and the chart make room for ten halvings, which is all but a thousandth of its way, and show the rest at their bottom.
 - Two series share a clock if they count time alike and overlap. Otherwise each fills the whole listen.
+- A kept series is read afresh from its text. If that's refused, choosing it opens the dialog, to mend or delete it.
 - A listen pauses when its tab is hidden.
 
 ## The code

@@ -1,4 +1,5 @@
 // The menus of what to hear.
+import ./editor
 import ./examples { Example }
 import ./library
 import ./player
@@ -29,18 +30,26 @@ pub fn start_over(lead: Choice, second: Choice) {
   program.choose(lead, second)
 }
 
+fn pick_lead(id: Str) {
+  if not editor.open_if_refused(id) { start_over(choice_of(id), program.second) }
+}
+
+fn pick_second(id: Str) {
+  if not editor.open_if_refused(id) { start_over(program.lead, choice_of(id)) }
+}
+
 pub view Choices() {
   <div class="menus">
     <label>
       "Listen to"
-      <select value={id_of(program.lead)} on.change={start_over(choice_of(value), program.second)}>
+      <select value={id_of(program.lead)} on.change={pick_lead(value)}>
         <Options label="Yours" items={@own_entries}/>
         <Options label="Examples" items={example_entries}/>
       </select>
     </label>
     <label>
       "Compare with"
-      <select value={id_of(program.second)} on.change={start_over(program.lead, choice_of(value))}>
+      <select value={id_of(program.second)} on.change={pick_second(value)}>
         <option value="">"Nothing"</option>
         <Options label="What if it only added?" items={addition_entries}/>
         <Options label="Yours" items={@own_entries}/>

@@ -35,6 +35,15 @@ fn open_current() {
   }
 }
 
+// A kept series is read afresh from its text, which an earlier page may have read less strictly. If
+// it's refused now, this opens it to be mended or deleted, and returns true.
+pub fn open_if_refused(id: Text) -> Bool {
+  source = library.find(id) else return false
+  is_refused = preview.try_reading(source) is :refused(_)
+  if is_refused { open(source, id) }
+  is_refused
+}
+
 fn save() {
   :read(reading) = @outcome else return
   id = @saved_id else page.uuid()

@@ -111,6 +111,24 @@ test "a series that's deleted while another tab plays it gives way to the town" 
   expect other.value("Listen to") == "town" and other.value("Compare with") == ""
 }
 
+test "a kept series that's now refused opens to be mended" {
+  tab = open_tab("/")
+  paste(tab, "Year, Town\n1900, 1 000\n1950, 2 000")
+  [slot] = tab.stored_keys(:local) else panic("only the series are kept")
+  kept = tab.stored(:local, slot) else panic("it was kept")
+  tab.store(:local, slot, kept.replace(" 000", " million"))
+  tab.reload()
+  tab.type(each("Listen to", "Compare with"), "Town")
+  expect tab.has_text(css(".preview"), "nothing to hear") and tab.is_visible("Delete")
+  tab.click("Cancel")
+  expect tab.value("Listen to") == "town" and tab.value("Compare with") == ""
+
+  tab.type("Listen to", "Town")
+  tab.type("Values", "1900, 1e6\n1950, 2e6")
+  tab.click("Use this series")
+  expect own_names(tab) == ["Town"] and tab.texts(css(".value")) == ["1,000,000"]
+}
+
 test "a file is read, with a choice of column and decimal commas" {
   tab = open_tab("/")
   tab.click("Paste a series")
