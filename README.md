@@ -24,7 +24,7 @@ A table that's typed with a comma and a space is read as if it had a tab for eac
 
 ## The rules
 
-Values are kept as exact decimals, so no rounding decides a rule. The *starting value* is the first one above zero. A *score* has the height of each row's tone and the moment of each bell, and the synthesizer is told nothing else about the values. The proofs cover calls that return.
+Values are kept as exact decimals, so no rounding decides a rule. The *starting value* is the first one above zero. A series' *score* has the height of each row's tone and the moment of each bell, and the synthesizer is told nothing else about the values. The proofs cover calls that return.
 
 | Rule | Proved | Only tested |
 |-|-|-|
@@ -33,7 +33,13 @@ Values are kept as exact decimals, so no rounding decides a rule. The *starting 
 | Zero, negative and missing values break the tone. | The cue at a row is silent just when its value is one of those, and a frame that passes such a row is marked as broken. | That the synthesizer falls silent, even for a break that's shorter than a frame. |
 | No growth stretch crosses them. | No stretch has such a row in it. Stretches don't overlap, and each step between two neighboring positive values is in one. | That each stretch is as steady as you asked, and its rate and name. |
 
-It's also proved that steady addition's values lie on a straight line. Choosing that line's two ends is only tested, as are the pitch between whole doublings, the fading layers, and all that's drawn or written on the page. The sound has been measured, but nobody has judged it by ear.
+Steady addition has no score. It's played from a *line*, which has two ends and a length but no rows. These are proved of a line, at any instant:
+
+- It's silent just when it hasn't begun, or its value is zero or less.
+- Its bells for 2, 4, 8… times the start have rung just when it has reached those values. However a listen is cut into frames, none is lost or repeated.
+- Multiplying both its ends by any positive fraction changes no cue.
+
+It's also proved that the values that steady addition has for its rows lie on a straight line. Choosing a line's ends and turning the clock into an instant are only tested, and so it's only tested that the rows along the way change nothing. So are cutting text into cells, the pitch between whole doublings, the fading layers, and all that's drawn or written on the page. The sound has been measured, but nobody has judged it by ear.
 
 Where the brief was silent, these were decided:
 

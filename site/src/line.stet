@@ -1,5 +1,5 @@
 // The sound of steady addition. A line knows nothing of rows, so they can't change it.
-import big { Integer }
+import big { Integer, Nat, power }
 import ./height { heights_of, octave }
 import ./score { Cue }
 
@@ -8,13 +8,19 @@ pub data Line { start: Integer, end: Integer, length: Int } where start.sign() >
 
 // This is multiplied by `length`, which keeps it whole and doesn't change its sound.
 fn Line.value_at(self, instant: Int) -> Integer {
+  claim result.value() == @start.value() * (@length - instant) + @end.value() * instant
+
   @start.mul_int(@length).add(@end.sub(@start).mul_int(instant))
 }
 
+fn Line.start_and_value(self, instant: Int) -> List<Integer?> { [@value_at(0), @value_at(instant)] }
+
 // This is none before the line begins, and once it has reached zero.
 pub fn Line.height_at(self, instant: Int) -> Int? {
+  claim (result is none) == (instant < 0 or @value_at(instant).value() <= 0)
+
   if instant < 0 { return none }
-  heights_of([@value_at(0), @value_at(instant)])[1]
+  heights_of(@start_and_value(instant))[1]
 }
 
 // A line never turns back, so each whole turn that it's above its start is a new doubling.
@@ -41,4 +47,69 @@ pub fn Line.last_heard(self) -> Int {
 fn Line.reaching(self, value: Integer) -> Int {
   instant = value.sub(@start).mul_int(@length).div_rounded(@end.sub(@start), :ceiling)
   instant?.to_int() else panic("the value is between its ends")
+}
+
+// Bell n has rung just when the line has reached 2^n times its start.
+pub proof fn one_bell_per_doubling(line: Line, instant: Int, n: Size) {
+  require instant >= 0, n >= 1
+
+  claim if line.rung_by(instant) returns rung {
+    (rung >= n) == (line.value_at(instant).value() >= line.value_at(0).value() * power(2, n))
+  }
+
+  if line.start_and_value(instant) returns values { height.one_turn_per_doubling(values, 1, n) }
+}
+
+// However a listen is cut into frames, no bell is lost, repeated or taken back.
+pub proof fn frames_share_the_bells(line: Line, from: Int, middle: Int, to: Int) {
+  claim if line.cue(from, middle) returns first
+      and line.cue(middle, to) returns second
+      and line.cue(from, to) returns both {
+    first.bells + second.bells == both.bells
+  }
+
+  claim if from <= to and line.cue(from, to) returns cue { cue.bells >= 0 }
+
+  if 0 <= from <= to and line.rung_by(from) returns rung and rung >= 1 {
+    one_bell_per_doubling(line, from, rung)
+    one_bell_per_doubling(line, to, rung)
+  }
+}
+
+// Multiplying both ends by the same positive amount, `times / over`, changes no frame's cue.
+pub proof fn scaling_keeps_the_cues(
+  line: Line,
+  scaled: Line,
+  times: Nat,
+  over: Nat,
+  from: Int,
+  to: Int,
+) {
+  require is_scaled(line, scaled, times.value(), over.value())
+
+  claim if line.cue(from, to) returns cue and scaled.cue(from, to) returns same { same == cue }
+
+  scaling_keeps_height(line, scaled, times, over, from)
+  scaling_keeps_height(line, scaled, times, over, to)
+}
+
+pub spec fn is_scaled(line: Line, scaled: Line, times: Int, over: Int) -> Bool {
+  times > 0
+    and over > 0
+    and scaled.length == line.length
+    and scaled.start.value() * over == line.start.value() * times
+    and scaled.end.value() * over == line.end.value() * times
+}
+
+proof fn scaling_keeps_height(line: Line, scaled: Line, times: Nat, over: Nat, instant: Int) {
+  require is_scaled(line, scaled, times.value(), over.value())
+
+  claim if line.height_at(instant) returns level and scaled.height_at(instant) returns same {
+    same == level
+  }
+
+  if line.start_and_value(instant) returns values
+      and scaled.start_and_value(instant) returns others {
+    height.scaling_keeps_heights(values, others, times, over)
+  }
 }

@@ -18,3 +18,19 @@ expect line(100, -100, 20).last_heard() == 9
 expect line(100, -100, 21).last_heard() == 10
 expect line(100, 0, 20).last_heard() == 19
 expect line(100, 100, 20).last_heard() == 20
+
+test "the instants that are shown for its bells and its silence are when they're heard" (
+  start: u16,
+  end: i32,
+  length: u32,
+) {
+  drawn = line(Int(start) + 1, end, Int(length) + 1)
+  for doublings in 1..=drawn.rung_by(drawn.length) {
+    instant = drawn.bell_instant(doublings)
+    expect drawn.rung_by(instant - 1) < doublings <= drawn.rung_by(instant)
+  }
+
+  last = drawn.last_heard()
+  expect drawn.height_at(last) is not none
+  expect last == drawn.length or drawn.height_at(last + 1) is none
+}
