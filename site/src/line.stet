@@ -89,8 +89,8 @@ pub proof fn scaling_keeps_the_cues(
 
   claim if line.cue(from, to) returns cue and scaled.cue(from, to) returns same { same == cue }
 
-  scaling_keeps_height(line, scaled, times, over, from)
-  scaling_keeps_height(line, scaled, times, over, to)
+  scaling_keeps_height(line, scaled, times, over, from)  // This gives the bells already rung.
+  scaling_keeps_height(line, scaled, times, over, to)    // This gives the pitch, and the rest.
 }
 
 pub spec fn is_scaled(line: Line, scaled: Line, times: Int, over: Int) -> Bool {
