@@ -1,6 +1,7 @@
 #!/usr/bin/env node
 // Page tests stop at the Speaker port. This opens the built site in Chromium, pastes the longest
 // series that's allowed, and checks that samples reach the output while it plays, and then stop.
+// It does that for a single column, and for the steady addition of a typed table.
 import { spawn, spawnSync } from "node:child_process";
 import { once } from "node:events";
 import { mkdtempSync, readFile, rmSync, writeFileSync } from "node:fs";
@@ -33,15 +34,28 @@ function tapOutput() {
 }
 
 // This runs in the page too. It returns true once the series is the one that's chosen.
-function pasteLongest() {
-  if (document.querySelector(".bells").textContent === "0 of 12 bells") return true;
+function pasteLongest(bells, lineFor) {
+  if (document.querySelector(".bells").textContent === `0 of ${bells} bells`) return true;
   const buttons = [...document.querySelectorAll("button")];
   const press = (name) => buttons.find((button) => button.textContent === name).click();
   const field = document.querySelector("textarea");
   if (!field) return press("Paste a series");
   if (field.value) return press("Use this series");
-  field.value = Array.from({ length: 5000 }, (_, row) => (row % 100 === 50 ? 0 : row + 1)).join("\n");
+  field.value = Array.from({ length: 5000 }, (_, row) => lineFor(row)).join("\n");
   field.dispatchEvent(new Event("input", { bubbles: true }));
+}
+
+// So does this. It returns true once steady addition is the only voice that's heard.
+function hearAddition() {
+  const menu = document.querySelectorAll("select")[1];
+  if (menu.value !== "same_end") {
+    menu.value = "same_end";
+    menu.dispatchEvent(new Event("change", { bubbles: true }));
+    return false;
+  }
+  const mute = document.querySelector("[aria-label='Mute the left voice']");
+  if (mute.ariaPressed !== "true") return mute.click();
+  return document.querySelector(".voice-1 .trend").textContent.endsWith("adds 2,000 per step");
 }
 
 const server = createServer((request, response) => {
@@ -82,6 +96,14 @@ async function waitUntil(expression, session) {
   throw new Error(`This never became true: ${expression}`);
 }
 
+async function playAndPause(session) {
+  const pressesPlay = "document.querySelector('.play').click(), true";
+  await waitUntil(pressesPlay, session);
+  await waitUntil("peak() > 0.05", session);
+  await waitUntil(pressesPlay, session);
+  await waitUntil("peak() < 0.001 && document.querySelector('.play').textContent === 'Play'", session);
+}
+
 const closed = once(browser, "exit").then(() => server.close());
 try {
   const { targetId } = await send("Target.createTarget", { url: "about:blank" });
@@ -90,12 +112,14 @@ try {
   await send("Page.addScriptToEvaluateOnNewDocument", { source: `(${tapOutput})()` }, session);
   await send("Page.navigate", { url: `http://127.0.0.1:${server.address().port}/` }, session);
 
-  await waitUntil(`(${pasteLongest})()`, session);
-  const pressesPlay = "document.querySelector('.play').click(), true";
-  await waitUntil(pressesPlay, session);
-  await waitUntil("peak() > 0.05", session);
-  await waitUntil(pressesPlay, session);
-  await waitUntil("peak() < 0.001 && document.querySelector('.play').textContent === 'Play'", session);
+  const single = (row) => (row % 100 === 50 ? 0 : row + 1);
+  await waitUntil(`(${pasteLongest})(12, ${single})`, session);
+  await playAndPause(session);
+
+  const typed = (row) => `Day ${row},${row % 100 === 50 ? "" : ` ${2 * row + 1}e3`}`;
+  await waitUntil(`(${pasteLongest})(13, ${typed})`, session);
+  await waitUntil(`(${hearAddition})()`, session);
+  await playAndPause(session);
 } finally {
   send("Browser.close");
   await closed;
