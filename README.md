@@ -39,11 +39,11 @@ Steady addition has no score. It's played from a *line*, which has two ends and 
 - Its bells for 2, 4, 8… times the start have rung just when it has reached those values. However a listen is cut into frames, none is lost or repeated.
 - Multiplying both its ends by any positive fraction changes no cue.
 
-It's also proved that the values that steady addition has for its rows lie on a straight line. Choosing a line's ends and turning the clock into an instant are only tested, and so it's only tested that the rows along the way change nothing. So are cutting text into cells, the pitch between whole doublings, the fading layers, and all that's drawn or written on the page. The sound has been measured, but nobody has judged it by ear.
+It's also proved that the values that steady addition has for its rows lie on a straight line. That the rows along the way change nothing is only tested, since it rests on choosing the line's ends and turning the clock into an instant. Cutting text into cells is only tested too, as are the pitch between whole doublings, the fading layers, and all that's drawn or written on the page. The sound has been measured, but nobody has judged it by ear.
 
 Where the brief was silent, these were decided:
 
-- Winning back lost ground rings nothing. Doublings that happen during a break ring as a quick roll when the tone returns.
+- Winning back lost ground rings nothing. Doublings that happen during a break ring as a quick roll when the tone returns. So do a steep line's first bells, and a bell that falls due during a roll waits its turn.
 - "Once" means once in each listen. Dragging rings nothing, and playing a part again rings its bells again.
 - A series' tone glides between rows. Steady addition's follows its line at every moment, from the starting value until the line reaches zero. For both, the figures are those of the nearest row. Long values are cut and not rounded, so that 1.9999 never shows as 2.
 - Steady addition says what it adds or takes away, and has no stretches. Its bells are marked with the time that the line gets there, such as "year 1819.5", or "May +0.25" if the labels aren't times.
