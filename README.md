@@ -43,7 +43,7 @@ It's also proved that the values that steady addition has for its rows lie on a 
 
 Where the brief was silent, these were decided:
 
-- Winning back lost ground rings nothing. Doublings that happen during a break ring as a quick roll when the tone returns. So do a steep line's first bells, and a bell that falls due during a roll waits its turn.
+- Winning back lost ground rings nothing. Doublings that happen during a break ring as a quick roll when the tone returns. A steep line's first bells are a quicker roll, which is over in 0.4 s for up to 66 doublings in 30 s. A bell that falls due during a roll waits its turn.
 - "Once" means once in each listen. Dragging rings nothing, and playing a part again rings its bells again.
 - A series' tone glides between rows. Steady addition's follows its line at every moment, from the starting value until the line reaches zero. For both, the figures are those of the nearest row. Long values are cut and not rounded, so that 1.9999 never shows as 2.
 - Steady addition says what it adds or takes away, and has no stretches. Its bells are marked with the time that the line gets there, such as "year 1819.5", or "May +0.25" if the labels aren't times.

@@ -14,6 +14,7 @@ const partials = [
 const attack_seconds = 0.001
 const widest_spacing_seconds = 0.11
 const roll_seconds = 0.4  // A long queue is rung faster, so that it doesn't fall far behind.
+const hurried_roll_seconds = 0.05
 const inaudible = 0.0001
 
 type Vibration { phase: F64 = 0.0, energy: F64 = 0.0, level: F64 = 0.0 }
@@ -23,19 +24,24 @@ pub type Chime {
   hertz: F64,
   vibrations: List<Vibration> = List.filled(partials.size, Vibration {}),
   waiting: Int = 0,
+  is_hurried: Bool = false,
   rest_left: F64 = 0.0,
 }
 
 pub fn Chime.new(rate: F64, hertz: F64) -> Chime { Chime { rate, hertz } }
 
-pub fn Chime.ring(edit self, strikes: Int) { @waiting += strikes }
+pub fn Chime.ring(edit self, strikes: Int, is_hurried: Bool) {
+  @waiting += strikes
+  @is_hurried = is_hurried
+}
 
 pub fn Chime.is_behind(self) -> Bool { @waiting > 0 }
 
 pub fn Chime.strike_if_due(edit self, seconds: F64) {
   @rest_left = max(@rest_left - seconds, 0.0)
   if @waiting == 0 or @rest_left > 0.0 { return }
-  @rest_left = min(widest_spacing_seconds, roll_seconds / F64(@waiting))
+  roll = if @is_hurried { hurried_roll_seconds } else { roll_seconds }
+  @rest_left = min(widest_spacing_seconds, roll / F64(@waiting))
   @waiting -= 1
   for edit vibration in @vibrations { vibration.energy = 1.0 }
 }

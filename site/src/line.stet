@@ -27,7 +27,7 @@ pub fn Line.height_at(self, instant: Int) -> Int? {
 pub fn Line.rung_by(self, instant: Int) -> Int { max(@height_at(instant) else 0, 0) / octave }
 
 pub fn Line.cue(self, from: Int, to: Int) -> Cue {
-  Cue { height: @height_at(to), bells: @rung_by(to) - @rung_by(from) }
+  Cue { height: @height_at(to), bells: @rung_by(to) - @rung_by(from), is_hurried: true }
 }
 
 // The instant at which one of its bells rings.

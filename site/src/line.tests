@@ -13,7 +13,7 @@ test "a line that ends a hair short of a doubling doesn't ring it" {
   expect Line { start, end: start.mul_int(4).sub_int(1), length: 7 }.cue(0, 7).bells == 1
 }
 
-expect line(100, -100, 20).cue(-1, 5) == Cue { height: -octave }
+expect line(100, -100, 20).cue(-1, 5) == Cue { height: -octave, is_hurried: true }
 expect line(100, -100, 20).last_heard() == 9
 expect line(100, -100, 21).last_heard() == 10
 expect line(100, 0, 20).last_heard() == 19

@@ -14,6 +14,8 @@ pub data Cue {
   // The frame passed a break, so the tone has to be cut even if it has come back already.
   is_broken: Bool = false,
   bells: Int = 0,
+  // Any roll has to be over quickly, so that the next bells are on time.
+  is_hurried: Bool = false,
 }
 
 pub fn Score.new(values: [Integer?]) -> Score {

@@ -30,7 +30,7 @@ pub fn Synth.follow(edit self, cues: [Cue]) {
   for index in 0..@voices.size {
     cue = cues.get(index) else Cue {}
     @voices[index].tone.aim(cue.height.map(in_octaves), cue.is_broken)
-    @voices[index].chime.ring(cue.bells)
+    @voices[index].chime.ring(cue.bells, cue.is_hurried)
   }
 }
 
