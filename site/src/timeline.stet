@@ -3,6 +3,8 @@ import time
 import ./melody { ticks_per_row }
 import ./number { DecimalMark, Number }
 
+part proofs/timeline
+
 // What a stamp counts. Plain numbers are counted in millionths.
 type Scale = numbers | days | months
 
@@ -17,8 +19,18 @@ const units: List<Text> = [
 ]
 
 pub type Timeline { pub readonly stamps: List<Int>, pub readonly unit: Text, scale: Scale }
+  claim @stamps.size >= 2 and are_rising(@stamps)
+  claim every stamp in @stamps { -largest_stamp <= stamp <= largest_stamp }
+
+spec fn are_rising(stamps: [Int]) -> Bool {
+  every later in 0..stamps.size {
+    every earlier in 0..later { stamps[earlier] < stamps[later] }
+  }
+}
 
 pub fn Timeline.even(rows: Size) -> Timeline {
+  require 2 <= rows <= largest_stamp / millionths
+
   Timeline {
     stamps: List.filled_by(rows, row => (row + 1) * millionths),
     unit: "step",
@@ -28,6 +40,8 @@ pub fn Timeline.even(rows: Size) -> Timeline {
 
 // This is none unless the labels are all times of one kind, each later than the last.
 pub fn Timeline.read(labels: [Text], heading: Str, mark: DecimalMark) -> Timeline? {
+  require labels.size >= 2
+
   (scale, _) = try read_stamp(try labels.first(), mark)
   var stamps = List<Int>()
   for label in labels {
@@ -95,18 +109,46 @@ pub fn Timeline.times(self) -> List<F64> {
 // The stamps at which a listen begins and ends. Its progress runs from 0 to 1 between them.
 pub data Span { from: Int, to: Int }
 
-pub fn Timeline.span(self) -> Span { Span { from: @stamps[0], to: @stamps[@stamps.size - 1] } }
+fn Span.progress_at(self, stamp: Int) -> F64 { F64(stamp - @from) / F64(@to - @from) }
+
+pub spec fn Timeline.is_within(self, span: Span) -> Bool {
+  0 < span.to - span.from <= Int.max_value()
+    and every stamp in @stamps { span.from <= stamp <= span.to }
+}
+
+pub fn Timeline.span(self) -> Span {
+  claim @is_within(result)
+
+  Span { from: @stamps[0], to: @stamps[@stamps.size - 1] }
+}
 
 // Two series share a clock if they count time in the same way, and overlap.
 pub fn Timeline.span_with(self, other: Timeline) -> Span? {
+  claim if result is some(shared) { @is_within(shared) and other.is_within(shared) }
+
   (own, theirs) = (@span(), other.span())
   if @scale != other.scale or (@scale == :numbers and @unit != other.unit) { return none }
   if own.to <= theirs.from or theirs.to <= own.from { return none }
   Span { from: min(own.from, theirs.from), to: max(own.to, theirs.to) }
 }
 
-pub fn Timeline.progress_of(self, row: Size, span: Span) -> F64 {
-  F64(@stamps[row] - span.from) / F64(span.to - span.from)
+pub fn Timeline.progress_of(self, row: Size, span: Span) -> F64 { span.progress_at(@stamps[row]) }
+
+fn Timeline.row_reached(self, progress: F64, span: Span) -> Int {
+  claim -1 <= result < @stamps.size
+  claim if @is_within(span) and result >= 0 { @progress_of(result, span) <= progress }
+  claim if @is_within(span) and result + 1 < @stamps.size {
+    not (@progress_of(result + 1, span) <= progress)
+  }
+
+  @stamps.partition_point(stamp => span.progress_at(stamp) <= progress) - 1
+}
+
+// Which of `count` equal steps between two moments is nearest to `progress`.
+fn nearest_step(progress: F64, from: F64, to: F64, count: Int) -> Int {
+  claim 0 <= result <= count
+
+  ((progress - from) / (to - from) * F64(count)).round().to_int_clamped(0, count)
 }
 
 // Before the series begins and after it ends, this is one tick outside it.
@@ -115,12 +157,10 @@ pub fn Timeline.position_at(self, progress: F64, span: Span) -> Int {
   if progress < @progress_of(0, span) { return -1 }
   if progress > @progress_of(last, span) { return last * ticks_per_row + 1 }
 
-  length = F64(span.to - span.from)
-  row = @stamps.partition_point(stamp => F64(stamp - span.from) / length <= progress) - 1
+  row = @row_reached(progress, span)
   if row == last { return last * ticks_per_row }
   (from, to) = (@progress_of(row, span), @progress_of(row + 1, span))
-  ticks = ((progress - from) / (to - from) * F64(ticks_per_row)).round()
-  row * ticks_per_row + ticks.to_int_clamped(0, ticks_per_row)
+  row * ticks_per_row + nearest_step(progress, from, to, ticks_per_row)
 }
 
 // Instants divide time evenly, wherever the rows are. A timeline has at least this many, which is
@@ -130,6 +170,8 @@ const fewest_instants = 1 << 45
 fn Timeline.length(self) -> Int { @span().to - @span().from }
 
 fn Timeline.instants_per_stamp(self) -> Int {
+  claim result >= 1
+
   var count = 1
   while count * @length() < fewest_instants { count *= 2 }
   count
@@ -146,7 +188,7 @@ pub fn Timeline.instants_since(self, first: Size, progress: F64, span: Span) -> 
   whole = @instants_between(first, last)
   if progress < from { return -1 }
   if progress >= to { return whole }
-  ((progress - from) / (to - from) * F64(whole)).round().to_int_clamped(0, whole)
+  nearest_step(progress, from, to, whole)
 }
 
 // The latest row that has been reached, some instants after the row `first`.
@@ -183,4 +225,75 @@ fn Timeline.rounded(self, stamp: Int) -> Int {
   var step = millionths
   while step > 1 and step * 1000 > @length() { step /= 10 }
   (stamp + step / 2).floor_div(step) * step
+}
+
+// As a listen goes on, its position never goes back, whichever clock it's on.
+pub proof fn positions_never_go_back(timeline: Timeline, span: Span, from: F64, to: F64) {
+  require timeline.is_within(span), 0.0 <= from <= to <= 1.0
+
+  claim if timeline.position_at(from, span) returns earlier
+      and timeline.position_at(to, span) returns later {
+    earlier <= later
+  }
+
+  progress_follows_the_rows(timeline, span)
+
+  // Only two moments after the same row need a closer look.
+  row = timeline.row_reached(from, span)
+  if 0 <= row < timeline.stamps.size - 1 {
+    (begins, ends) = (timeline.progress_of(row, span), timeline.progress_of(row + 1, span))
+    steps_never_go_back(from, to, begins, ends, ticks_per_row)
+  }
+}
+
+// A listen begins no later than the first row, and ends no sooner than the last.
+pub proof fn positions_reach_both_ends(timeline: Timeline, span: Span) {
+  require timeline.is_within(span)
+
+  claim if timeline.position_at(0.0, span) returns position { position <= 0 }
+  claim if timeline.position_at(1.0, span) returns position {
+    position >= (timeline.stamps.size - 1) * ticks_per_row
+  }
+
+  progress_follows_the_rows(timeline, span)
+  steps_begin_at_zero(timeline.progress_of(0, span), timeline.progress_of(1, span), ticks_per_row)
+}
+
+pub proof fn instants_never_go_back(
+  timeline: Timeline,
+  first: Size,
+  span: Span,
+  from: F64,
+  to: F64,
+) {
+  require timeline.is_within(span), first < timeline.stamps.size, 0.0 <= from <= to <= 1.0
+
+  claim if timeline.instants_since(first, from, span) returns earlier
+      and timeline.instants_since(first, to, span) returns later {
+    earlier <= later
+  }
+
+  progress_follows_the_rows(timeline, span)
+  last = timeline.stamps.size - 1
+  (begins, ends) = (timeline.progress_of(first, span), timeline.progress_of(last, span))
+  if timeline.instants_between(first, last) returns whole {
+    steps_never_go_back(from, to, begins, ends, whole)
+  }
+}
+
+pub proof fn instants_reach_both_ends(timeline: Timeline, first: Size, span: Span) {
+  require timeline.is_within(span), first < timeline.stamps.size
+
+  claim if timeline.instants_since(first, 0.0, span) returns instant { instant <= 0 }
+  claim if timeline.instants_since(first, 1.0, span) returns instant
+      and timeline.instants_between(first, timeline.stamps.size - 1) returns whole {
+    instant == whole
+  }
+
+  progress_follows_the_rows(timeline, span)
+  last = timeline.stamps.size - 1
+  (begins, ends) = (timeline.progress_of(first, span), timeline.progress_of(last, span))
+  if timeline.instants_between(first, last) returns whole {
+    steps_begin_at_zero(begins, ends, whole)
+  }
 }
