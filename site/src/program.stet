@@ -5,7 +5,8 @@ import ./number { Number }
 import ./score { Cue }
 import ./series { Addition, Series }
 import ./source { Source }
-import ./track { Track, range_of }
+import ./track { range_of }
+import ./voices
 
 pub type Choice = example(Example) | own(id: Text) | addition(Addition) | nothing
 
@@ -44,16 +45,10 @@ live second_series = if @second is :addition(kind) {
   @found_second
 }
 
-pub live shared_span = if @second_series is some(other) {
-  @lead_series.timeline.span_with(other.timeline)
-} else {
-  none
-}
+pub live shared_span = voices.shared_span(@lead_series, @second_series)
 
-pub live tracks = [some(@lead_series), @second_series].filter_map(found => {
-  series = (try found).times(@factor else Number.whole(1))
-  Track(series, @shared_span else series.timeline.span(), @tolerance_percent)
-})
+pub live tracks =
+  voices.tracks_of(@lead_series, @second_series, @factor else Number.whole(1), @tolerance_percent)
 
 pub live range = range_of(@tracks)
 
@@ -85,10 +80,4 @@ pub fn set_factor(text: Str) { @factor_text = text }
 
 pub fn toggle_mute(voice: Int) { @is_muted[voice] = not @is_muted[voice] }
 
-// What each voice does between two moments of a listen.
-pub fn cues(from: F64, to: F64) -> List<Cue> {
-  List.filled_by(@tracks.size, voice => {
-    // A voice that's left alone has no button to bring it back.
-    if @is_muted[voice] and @tracks.size > 1 { Cue {} } else { @tracks[voice].cue(from, to) }
-  })
-}
+pub fn cues(from: F64, to: F64) -> List<Cue> { voices.cues_of(@tracks, @is_muted, from, to) }

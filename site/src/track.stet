@@ -27,8 +27,12 @@ pub type Track {
   pub readonly start: Size,
   span: Span,
 }
+  // No row is left outside the listen.
+  claim @series.timeline.is_within(@span)
 
 pub fn Track.new(take series: Series, span: Span, tolerance_percent: Int) -> Track {
+  proved require series.timeline.is_within(span)
+
   start = starting_row(series.values) else panic("a series with nothing positive is refused")
   if series.is_straight {
     return Track { course: :line(line_of(series, start)), phases: [], series, start, span }
