@@ -76,6 +76,17 @@ pub proof fn frames_share_the_bells(line: Line, from: Int, middle: Int, to: Int)
   }
 }
 
+pub proof fn a_whole_listen_rings_every_bell(line: Line, from: Int, n: Size) {
+  require from <= 0, n >= 1
+
+  claim if line.cue(from, line.length) returns cue {
+    (cue.bells >= n) == (line.end.value() >= line.start.value() * power(2, n))
+  }
+
+  one_bell_per_doubling(line, 0, 1)
+  one_bell_per_doubling(line, line.length, n)
+}
+
 // Multiplying both ends by the same positive amount, `times / over`, changes no frame's cue.
 pub proof fn scaling_keeps_the_cues(
   line: Line,

@@ -17,6 +17,7 @@ pub type Series {
   exponent: Int,
   divisor: Integer,
 }
+  claim @values.size == @timeline.stamps.size
 
 pub fn Series.new(name: Str, labels: [Text], timeline: Timeline, numbers: [Number?]) -> Series {
   require labels.size == numbers.size, timeline.stamps.size == numbers.size

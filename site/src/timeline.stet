@@ -259,6 +259,21 @@ pub proof fn positions_reach_both_ends(timeline: Timeline, span: Span) {
   steps_begin_at_zero(timeline.progress_of(0, span), timeline.progress_of(1, span), ticks_per_row)
 }
 
+// The position gets to each row by that row's moment, and doesn't pass it sooner.
+pub proof fn positions_keep_time(timeline: Timeline, span: Span, row: Size, progress: F64) {
+  require timeline.is_within(span), row < timeline.stamps.size, 0.0 <= progress <= 1.0
+
+  claim if timeline.position_at(progress, span) returns position {
+    if timeline.progress_of(row, span) <= progress {
+      position >= row * ticks_per_row
+    } else {
+      position <= row * ticks_per_row
+    }
+  }
+
+  progress_follows_the_rows(timeline, span)
+}
+
 pub proof fn instants_never_go_back(
   timeline: Timeline,
   first: Size,

@@ -1,5 +1,6 @@
 // A series with all that has been worked out about it, ready to be played and drawn.
-import ./height { in_octaves, octave, starting_row }
+import big { power }
+import ./height { exact, in_octaves, octave, starting_row }
 import ./line { Line }
 import ./melody { ticks_per_row }
 import ./score { Cue, Score }
@@ -29,6 +30,7 @@ pub type Track {
 }
   // No row is left outside the listen.
   claim @series.timeline.is_within(@span)
+  claim @start < @series.values.size
 
 pub fn Track.new(take series: Series, span: Span, tolerance_percent: Int) -> Track {
   proved require series.timeline.is_within(span)
@@ -44,6 +46,9 @@ pub fn Track.new(take series: Series, span: Span, tolerance_percent: Int) -> Tra
 }
 
 fn line_of(series: Series, first: Size) -> Line {
+  claim series.values[first] == result.start and series.values.last() == some(some(result.end))
+  claim result.length == series.timeline.instants_between(first, series.values.size - 1)
+
   last = series.values.size - 1
   (some(start), some(end)) =
     (series.values[first], series.values[last]) else panic("a line has no gaps")
@@ -171,4 +176,105 @@ pub fn range_of(tracks: [Track]) -> Range {
     low: (octaves.min() else 0.0).floor().to_int_clamped(),
     high: (octaves.max() else 0.0).ceil().to_int_clamped(low: 1),
   }
+}
+
+// However a listen is cut into frames, no bell is lost, repeated or taken back.
+pub proof fn frames_share_the_bells(track: Track, from: F64, middle: F64, to: F64) {
+  require 0.0 <= from <= middle <= to <= 1.0
+
+  claim if track.cue(from, middle) returns first
+      and track.cue(middle, to) returns second
+      and track.cue(from, to) returns both {
+    first.bells + second.bells == both.bells
+  }
+
+  claim if track.cue(from, to) returns cue { cue.bells >= 0 }
+
+  match track.course {
+    :score(played) => {
+      timeline.positions_never_go_back(track.series.timeline, track.span, from, to)
+      if track.position_at(from) returns earlier and track.position_at(to) returns later {
+        score.frames_share_the_bells(played, earlier, earlier, later)
+      }
+    }
+    :line(played) => {
+      timeline.instants_never_go_back(track.series.timeline, track.start, track.span, from, to)
+      if track.instant_at(from) returns earlier and track.instant_at(to) returns later {
+        line.frames_share_the_bells(played, earlier, earlier, later)
+      }
+    }
+  }
+}
+
+// Whether a row's value is at least 2^n times the starting value.
+pub spec fn has_doubled(series: Series, row: Size, n: Int) -> Bool {
+  row < series.values.size
+    and starting_row(series.values) is some(start)
+    and exact(series.values[row]) >= exact(series.values[start]) * power(2, n)
+}
+
+// A whole listen has an nth bell just when some value is 2^n times the start.
+pub proof fn a_listen_rings_each_doubling(series: Series, span: Span, percent: Size, n: Size) {
+  require series.timeline.is_within(span), not series.is_straight, n >= 1
+
+  claim if Track(series, span, percent) returns track and track.cue(0.0, 1.0) returns cue {
+    (cue.bells >= n) == any row in 0..series.values.size { has_doubled(series, row, n) }
+  }
+
+  timeline.positions_reach_both_ends(series.timeline, span)
+  if series.timeline.position_at(0.0, span) returns from
+      and series.timeline.position_at(1.0, span) returns to
+      and Score(series.values) returns played {
+    score.a_whole_listen_rings_every_bell(series.values, from, to)
+    if n <= played.bells.size {
+      score.one_bell_per_doubling(series.values, played.bells[n - 1].row, n)
+    }
+
+    prove every row in 0..series.values.size {
+      if has_doubled(series, row, n) { n <= played.bells.size }
+    } by {
+      score.one_bell_per_doubling(series.values, row, n)
+    }
+  }
+}
+
+// Steady addition never turns back, so its last value says how many bells a whole listen has.
+pub proof fn a_line_rings_each_doubling(series: Series, span: Span, percent: Size, n: Size) {
+  require series.timeline.is_within(span), series.is_straight, n >= 1
+
+  claim if Track(series, span, percent) returns track and track.cue(0.0, 1.0) returns cue {
+    (cue.bells >= n) == has_doubled(series, series.values.size - 1, n)
+  }
+
+  start = starting_row(series.values) else return
+  timeline.instants_reach_both_ends(series.timeline, start, span)
+  if line_of(series, start) returns played
+      and series.timeline.instants_since(start, 0.0, span) returns from {
+    line.a_whole_listen_rings_every_bell(played, from, n)
+  }
+}
+
+// A frame that passes a zero, negative or missing value is marked as broken, unless the frame
+// before it had just ended in that silence.
+pub proof fn bad_values_break_the_tone(
+  series: Series,
+  span: Span,
+  percent: Size,
+  row: Size,
+  before: F64,
+  from: F64,
+  to: F64,
+) {
+  require series.timeline.is_within(span), not series.is_straight
+  require row < series.values.size, exact(series.values[row]) <= 0
+  require 0.0 <= from < series.timeline.progress_of(row, span) <= to <= 1.0
+
+  claim if Track(series, span, percent) returns track
+      and track.cue(before, from) returns previous
+      and track.cue(from, to) returns cue {
+    cue.is_broken or previous.height is none
+  }
+
+  timeline.positions_keep_time(series.timeline, span, row, from)
+  timeline.positions_keep_time(series.timeline, span, row, to)
 }
