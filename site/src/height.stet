@@ -72,6 +72,20 @@ pub spec fn is_scaled(values: [Integer?], scaled: [Integer?], times: Int, over: 
     and every row in 0..values.size { exact(scaled[row]) * over == exact(values[row]) * times }
 }
 
+pub proof fn scaling_keeps_the_start(
+  values: [Integer?],
+  scaled: [Integer?],
+  times: Nat,
+  over: Nat,
+) {
+  require is_scaled(values, scaled, times.value(), over.value())
+
+  claim every row in 0..values.size { (exact(scaled[row]) > 0) == (exact(values[row]) > 0) }
+  claim starting_row(scaled) == starting_row(values)
+
+  prove every row in 0..values.size { is_positive(scaled[row]) == is_positive(values[row]) }
+}
+
 // A height depends only on a ratio of two values, from which the factor cancels.
 pub proof fn scaling_keeps_heights(values: [Integer?], scaled: [Integer?], times: Nat, over: Nat) {
   require is_scaled(values, scaled, times.value(), over.value())
@@ -80,9 +94,7 @@ pub proof fn scaling_keeps_heights(values: [Integer?], scaled: [Integer?], times
     same == heights
   }
 
-  prove every row in 0..values.size { is_positive(scaled[row]) == is_positive(values[row]) }
-  prove starting_row(scaled) == starting_row(values)
-
+  scaling_keeps_the_start(values, scaled, times, over)
   start = starting_row(values) else return
   prove every row in 0..values.size {
     if height_above(values[row], values[start]) returns height

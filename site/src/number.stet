@@ -1,5 +1,5 @@
 // Numbers as people write them, kept exactly.
-import big { Integer }
+import big { Integer, power }
 
 // The number is `digits` times ten to the power `exponent`.
 pub data Number { digits: Integer, exponent: Int = 0 }
@@ -22,8 +22,8 @@ pub fn Number.read(text: Str, mark: DecimalMark = :point) -> Number? {
   for ornament in ornaments { plain = plain.replace(ornament, "") }
   for group_mark in group_marks { plain = plain.replace(group_mark, " ") }
 
-  (signed, power) = plain.trim().cut('e')
-  exponent = try (power else "0").to_int()
+  (signed, tens) = plain.trim().cut('e')
+  exponent = try (tens else "0").to_int()
   if not (-largest_exponent <= exponent <= largest_exponent) { return none }
 
   unsigned = signed.strip_prefix("-") else signed.strip_prefix("+") else signed
@@ -48,7 +48,11 @@ fn ungrouped(whole: Str, mark: DecimalMark) -> Text? {
 
 pub fn Number.whole(value: Int) -> Number { Number { digits: Integer.from_int(value) } }
 
-pub fn Number.is_positive(self) -> Bool { @digits.sign() > 0 }
+pub fn Number.is_positive(self) -> Bool {
+  claim result == (@digits.value() > 0)
+
+  @digits.sign() > 0
+}
 
 pub fn Number.times(self, other: Number) -> Number {
   Number { digits: @digits.mul(other.digits), exponent: @exponent + other.exponent }
@@ -61,8 +65,26 @@ pub fn Number.over(self, divisor: Integer) -> Number {
   Number { digits: division.quotient, exponent: @exponent - places }
 }
 
+// A number in units of 10^exponent, which have to be small enough to keep it whole. To the rules, a
+// missing number is the same as a zero.
+pub spec fn exact_units(number: Number?, exponent: Int) -> Int {
+  if number is some(known) {
+    known.digits.value() * power(10, known.exponent - exponent)
+  } else {
+    0
+  }
+}
+
+pub spec fn are_whole_in(numbers: [Number?], exponent: Int) -> Bool {
+  every number in numbers {
+    if number is some(known) { exponent <= known.exponent }
+  }
+}
+
 // How many units of 10^exponent the number holds, leaving out any part of one.
 pub fn Number.in_units(self, exponent: Int) -> Integer {
+  claim if exponent <= @exponent { result.value() == exact_units(self, exponent) }
+
   if exponent <= @exponent { return @digits.mul(ten_to(@exponent - exponent)) }
   division = @digits.div_rem_truncated(ten_to(exponent - @exponent)) else panic("it isn't zero")
   division.quotient
@@ -100,8 +122,8 @@ fn without_end_zeros(digits: Str) -> Text {
   if digits.strip_suffix("0") is some(rest) { without_end_zeros(rest) } else { digits }
 }
 
-pub fn superscript(power: Int) -> Text {
-  "{power}".bytes
+pub fn superscript(exponent: Int) -> Text {
+  "{exponent}".bytes
     .map(byte => if byte == '-' { Text("⁻") } else { superscripts[byte - '0'] })
     .join("")
 }

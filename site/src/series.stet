@@ -1,8 +1,8 @@
 // A series that can be played.
-import big { Integer }
+import big { Integer, Nat, power }
 import ./addition
-import ./height { is_positive, starting_row }
-import ./number { Number }
+import ./height { exact, is_positive, starting_row }
+import ./number { Number, are_whole_in, exact_units }
 import ./timeline { Timeline }
 
 // A row's real value is its entry in `values`, times 10^exponent, over `divisor`. All the rows
@@ -21,6 +21,15 @@ pub type Series {
 
 pub fn Series.new(name: Str, labels: [Text], timeline: Timeline, numbers: [Number?]) -> Series {
   require labels.size == numbers.size, timeline.stamps.size == numbers.size
+
+  // No digit is lost, however far apart the numbers are in size.
+  claim are_whole_in(numbers, result.exponent)
+  claim result.values.size == numbers.size and every row, number in numbers {
+    exact(result.values[row]) == exact_units(number, result.exponent)
+      and (result.values[row] is none) == (number is none)
+  }
+
+  claim result.timeline == timeline and not result.is_straight
 
   exponent = numbers.filter_map(number => number?.exponent).min() else 0
   values = numbers.map(number => number?.in_units(exponent))
@@ -66,11 +75,15 @@ pub fn Series.gain_from(self, first: Size) -> Number? {
   gain.times(@timeline.exact_stamps_per_unit()).over(@divisor.mul_int(stamps))
 }
 
-pub fn Series.times(self, factor: Number) -> Series {
-  claim if factor.digits.value() > 0 {
-    height.is_scaled(@values, result.values, factor.digits.value(), 1)
-  }
+// Whether `scaled` is `series` with every value multiplied by the fraction `times / over`.
+pub spec fn is_scaled(series: Series, scaled: Series, times: Int, over: Int) -> Bool {
+  height.is_scaled(series.values, scaled.values, times, over)
+    and scaled.timeline == series.timeline
+    and scaled.is_straight == series.is_straight
+}
 
+pub fn Series.times(self, factor: Number) -> Series {
+  claim if factor.digits.value() > 0 { is_scaled(self, result, factor.digits.value(), 1) }
   claim result.timeline == @timeline
 
   values = @values.map(value => value?.mul(factor.digits))
@@ -82,20 +95,76 @@ pub table Addition | title: Str {
   first_pace       | "Steady addition, at the first step’s pace"
 }
 
-// This is none unless there are two positive values to draw a line through.
-pub fn Series.by_addition(self, kind: Addition) -> Series? {
-  from = try starting_row(@values)
-  later = @values[from + 1..]
+// The two rows that steady addition goes through.
+fn rows_for(values: [Integer?], kind: Addition) -> (Size, Size)? {
+  claim if result is none {
+    every later in 0..values.size {
+      every earlier in 0..later { exact(values[earlier]) <= 0 or exact(values[later]) <= 0 }
+    }
+  }
+
+  claim if result is some((from, to)) {
+    starting_row(values) == from
+      and from < to < values.size
+      and exact(values[to]) > 0
+      and match kind {
+        :same_end => every row in to + 1..values.size { exact(values[row]) <= 0 }
+        :first_pace => every row in from + 1..to { exact(values[row]) <= 0 }
+      }
+  }
+
+  from = try starting_row(values)
+  later = values[from + 1..]
   to = from + 1 + try match kind {
     :same_end => later.find_last_where(value => is_positive(value))
     :first_pace => later.find_where(value => is_positive(value))
   }
 
+  (from, to)
+}
+
+// This is none unless there are two positive values to draw a line through.
+pub fn Series.by_addition(self, kind: Addition) -> Series? {
+  claim (result is none) == (rows_for(@values, kind) is none)
+  claim if result is some(line) and rows_for(@values, kind) is some((from, to)) {
+    line.is_straight and line.timeline == @timeline and every row, value in line.values {
+      exact(value) == addition.on_line(@values, @timeline.stamps, from, to, row)
+    }
+  }
+
+  (from, to) = try rows_for(@values, kind)
   Series {
     ..self,
     name: kind.title,
     values: addition.line_through(@values, @timeline.stamps, from, to),
     is_straight: true,
     divisor: @divisor.mul_int(@timeline.stamps[to] - @timeline.stamps[from]),
+  }
+}
+
+// Multiplying a series' values multiplies its steady addition by the same amount.
+pub proof fn scaling_scales_the_addition(
+  series: Series,
+  scaled: Series,
+  times: Nat,
+  over: Nat,
+  kind: Addition,
+) {
+  require is_scaled(series, scaled, times.value(), over.value())
+
+  claim if series.by_addition(kind) returns line and scaled.by_addition(kind) returns other {
+    (line is none) == (other is none)
+      and if line is some(plain) and other is some(larger) {
+        is_scaled(plain, larger, times.value(), over.value())
+      }
+  }
+
+  height.scaling_keeps_the_start(series.values, scaled.values, times, over)
+  prove rows_for(scaled.values, kind) == rows_for(series.values, kind)
+  (from, to) = rows_for(series.values, kind) else return
+  stamps = series.timeline.stamps
+  prove every row in 0..stamps.size {
+    addition.on_line(scaled.values, stamps, from, to, row) * over.value()
+      == addition.on_line(series.values, stamps, from, to, row) * times.value()
   }
 }
