@@ -64,21 +64,20 @@ fn logarithm(scaled_ratio: Nat) -> Int {
 
 pub fn in_octaves(height: Int) -> F64 { F64(height) / F64(octave) }
 
-// Whether `scaled` is `values` with every value multiplied by the fraction `times / over`.
-pub spec fn is_scaled(values: [Integer?], scaled: [Integer?], times: Int, over: Int) -> Bool {
-  times > 0
-    and over > 0
-    and scaled.size == values.size
-    and every row in 0..values.size { exact(scaled[row]) * over == exact(values[row]) * times }
+// The fraction `times / over`, whose parts may be of any size.
+pub spec data Fraction { times: Int, over: Int }
+
+pub spec fn Fraction.is_positive(self) -> Bool { @times > 0 and @over > 0 }
+
+// Whether `scaled` is `values` with every value multiplied by `factor`.
+pub spec fn is_scaled(values: [Integer?], scaled: [Integer?], factor: Fraction) -> Bool {
+  factor.is_positive() and scaled.size == values.size and every row in 0..values.size {
+    exact(scaled[row]) * factor.over == exact(values[row]) * factor.times
+  }
 }
 
-pub proof fn scaling_keeps_the_start(
-  values: [Integer?],
-  scaled: [Integer?],
-  times: Nat,
-  over: Nat,
-) {
-  require is_scaled(values, scaled, times.value(), over.value())
+pub proof fn scaling_keeps_the_start(values: [Integer?], scaled: [Integer?], factor: Fraction) {
+  require is_scaled(values, scaled, factor)
 
   claim every row in 0..values.size { (exact(scaled[row]) > 0) == (exact(values[row]) > 0) }
   claim starting_row(scaled) == starting_row(values)
@@ -87,14 +86,14 @@ pub proof fn scaling_keeps_the_start(
 }
 
 // A height depends only on a ratio of two values, from which the factor cancels.
-pub proof fn scaling_keeps_heights(values: [Integer?], scaled: [Integer?], times: Nat, over: Nat) {
-  require is_scaled(values, scaled, times.value(), over.value())
+pub proof fn scaling_keeps_heights(values: [Integer?], scaled: [Integer?], factor: Fraction) {
+  require is_scaled(values, scaled, factor)
 
   claim if heights_of(values) returns heights and heights_of(scaled) returns same {
     same == heights
   }
 
-  scaling_keeps_the_start(values, scaled, times, over)
+  scaling_keeps_the_start(values, scaled, factor)
   start = starting_row(values) else return
   prove every row in 0..values.size {
     if height_above(values[row], values[start]) returns height
@@ -107,23 +106,23 @@ pub proof fn scaling_keeps_heights(values: [Integer?], scaled: [Integer?], times
         and scaled[row] is some(c)
         and scaled[start] is some(d)
         and a.value() > 0 {
-      scaling_keeps_ratio(a.magnitude, b.magnitude, c.magnitude, d.magnitude, times, over)
-      scaling_keeps_ratio(b.magnitude, a.magnitude, d.magnitude, c.magnitude, times, over)
+      scaling_keeps_ratio(a.magnitude, b.magnitude, c.magnitude, d.magnitude, factor)
+      scaling_keeps_ratio(b.magnitude, a.magnitude, d.magnitude, c.magnitude, factor)
     }
   }
 }
 
 // Here `c` and `d` are `a` and `b` after scaling.
-proof fn scaling_keeps_ratio(a: Nat, b: Nat, c: Nat, d: Nat, times: Nat, over: Nat) {
-  require times.value() > 0, over.value() > 0, b.value() > 0, d.value() > 0
-  require c.value() * over.value() == a.value() * times.value()
-  require d.value() * over.value() == b.value() * times.value()
+proof fn scaling_keeps_ratio(a: Nat, b: Nat, c: Nat, d: Nat, factor: Fraction) {
+  require factor.is_positive(), b.value() > 0, d.value() > 0
+  require c.value() * factor.over == a.value() * factor.times
+  require d.value() * factor.over == b.value() * factor.times
 
   claim if ratio(a, b) returns before and ratio(c, d) returns after { before == after }
 
   unit = power(2, binary_places)
-  common_factor_cancels(a.value() * unit, b.value(), times.value())
-  common_factor_cancels(c.value() * unit, d.value(), over.value())
+  common_factor_cancels(a.value() * unit, b.value(), factor.times)
+  common_factor_cancels(c.value() * unit, d.value(), factor.over)
   if ratio(a, b) returns before and ratio(c, d) returns after { before.equals_by_value(after) }
 }
 

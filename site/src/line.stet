@@ -1,6 +1,6 @@
 // The sound of steady addition. A line knows nothing of rows, so they can't change it.
-import big { Integer, Nat, power }
-import ./height { heights_of, octave }
+import big { Integer, power }
+import ./height { Fraction, heights_of, octave }
 import ./score { Cue }
 
 // It goes straight from `start`, at instant 0, to `end`, at instant `length`.
@@ -87,33 +87,31 @@ pub proof fn a_whole_listen_rings_every_bell(line: Line, from: Int, n: Size) {
   one_bell_per_doubling(line, line.length, n)
 }
 
-// Multiplying both ends by the same positive amount, `times / over`, changes no frame's cue.
+// Multiplying both ends by the same positive amount changes no frame's cue.
 pub proof fn scaling_keeps_the_cues(
   line: Line,
   scaled: Line,
-  times: Nat,
-  over: Nat,
+  factor: Fraction,
   from: Int,
   to: Int,
 ) {
-  require is_scaled(line, scaled, times.value(), over.value())
+  require is_scaled(line, scaled, factor)
 
   claim if line.cue(from, to) returns cue and scaled.cue(from, to) returns same { same == cue }
 
-  scaling_keeps_height(line, scaled, times, over, from)  // This gives the bells already rung.
-  scaling_keeps_height(line, scaled, times, over, to)    // This gives the pitch, and the rest.
+  scaling_keeps_height(line, scaled, factor, from)  // This gives the bells already rung.
+  scaling_keeps_height(line, scaled, factor, to)    // This gives the pitch, and the rest.
 }
 
-pub spec fn is_scaled(line: Line, scaled: Line, times: Int, over: Int) -> Bool {
-  times > 0
-    and over > 0
+pub spec fn is_scaled(line: Line, scaled: Line, factor: Fraction) -> Bool {
+  factor.is_positive()
     and scaled.length == line.length
-    and scaled.start.value() * over == line.start.value() * times
-    and scaled.end.value() * over == line.end.value() * times
+    and scaled.start.value() * factor.over == line.start.value() * factor.times
+    and scaled.end.value() * factor.over == line.end.value() * factor.times
 }
 
-proof fn scaling_keeps_height(line: Line, scaled: Line, times: Nat, over: Nat, instant: Int) {
-  require is_scaled(line, scaled, times.value(), over.value())
+proof fn scaling_keeps_height(line: Line, scaled: Line, factor: Fraction, instant: Int) {
+  require is_scaled(line, scaled, factor)
 
   claim if line.height_at(instant) returns level and scaled.height_at(instant) returns same {
     same == level
@@ -121,6 +119,6 @@ proof fn scaling_keeps_height(line: Line, scaled: Line, times: Nat, over: Nat, i
 
   if line.start_and_value(instant) returns values
       and scaled.start_and_value(instant) returns others {
-    height.scaling_keeps_heights(values, others, times, over)
+    height.scaling_keeps_heights(values, others, factor)
   }
 }

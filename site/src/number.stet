@@ -127,3 +127,11 @@ pub fn superscript(exponent: Int) -> Text {
     .map(byte => if byte == '-' { Text("⁻") } else { superscripts[byte - '0'] })
     .join("")
 }
+
+pub proof fn units_convert(number: Number?, large: Int, small: Int) {
+  require small <= large, if number is some(known) { large <= known.exponent }
+
+  claim exact_units(number, small) == exact_units(number, large) * power(10, large - small)
+
+  if number is some(known) { big.exponents_add(10, known.exponent - large, large - small) }
+}

@@ -1,8 +1,8 @@
 // A score is all that the synthesizer is ever told about a series of rows. It has no values in it.
-import big { Integer, Nat, power }
+import big { Integer, power }
 import ./bells { Bell, bells_of }
 import ./corners { corners_of }
-import ./height { exact, heights_of, is_scaled, starting_row }
+import ./height { Fraction, exact, heights_of, is_scaled, starting_row }
 import ./melody
 import ./stretches { Stretch, stretches_of }
 
@@ -43,18 +43,13 @@ pub fn Score.stretches(self, times: [F64], percent: Int) -> List<Stretch> {
   stretches_of(@heights, corners_of(times, @heights, (1.0 + F64(percent) / 100.0).log2()))
 }
 
-// Multiplying every value by the same positive amount, `times / over`, never changes the score.
-pub proof fn scaling_keeps_the_score(
-  values: [Integer?],
-  scaled: [Integer?],
-  times: Nat,
-  over: Nat,
-) {
-  require is_scaled(values, scaled, times.value(), over.value())
+// Multiplying every value by the same positive amount never changes the score.
+pub proof fn scaling_keeps_the_score(values: [Integer?], scaled: [Integer?], factor: Fraction) {
+  require is_scaled(values, scaled, factor)
 
   claim if Score(values) returns score and Score(scaled) returns same { same == score }
 
-  height.scaling_keeps_heights(values, scaled, times, over)
+  height.scaling_keeps_heights(values, scaled, factor)
 }
 
 // A value that's 2^n times the start has rung bell n by its row. And bell n is only ever at a row

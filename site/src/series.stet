@@ -1,7 +1,7 @@
 // A series that can be played.
-import big { Integer, Nat, power }
+import big { Integer, power }
 import ./addition
-import ./height { exact, is_positive, starting_row }
+import ./height { Fraction, exact, is_positive, starting_row }
 import ./number { Number, are_whole_in, exact_units }
 import ./timeline { Timeline }
 
@@ -75,15 +75,18 @@ pub fn Series.gain_from(self, first: Size) -> Number? {
   gain.times(@timeline.exact_stamps_per_unit()).over(@divisor.mul_int(stamps))
 }
 
-// Whether `scaled` is `series` with every value multiplied by the fraction `times / over`.
-pub spec fn is_scaled(series: Series, scaled: Series, times: Int, over: Int) -> Bool {
-  height.is_scaled(series.values, scaled.values, times, over)
+// Whether `scaled` is `series` with every value multiplied by `factor`.
+pub spec fn is_scaled(series: Series, scaled: Series, factor: Fraction) -> Bool {
+  height.is_scaled(series.values, scaled.values, factor)
     and scaled.timeline == series.timeline
     and scaled.is_straight == series.is_straight
 }
 
 pub fn Series.times(self, factor: Number) -> Series {
-  claim if factor.digits.value() > 0 { is_scaled(self, result, factor.digits.value(), 1) }
+  claim if factor.digits.value() > 0 {
+    is_scaled(self, result, Fraction { times: factor.digits.value(), over: 1 })
+  }
+
   claim result.timeline == @timeline
 
   values = @values.map(value => value?.mul(factor.digits))
@@ -142,29 +145,67 @@ pub fn Series.by_addition(self, kind: Addition) -> Series? {
   }
 }
 
+// Numbers that are written in other units make a scaled series, however each of them is written.
+// `unit` is any power of ten in which they're all whole.
+pub proof fn scaling_scales_the_series(
+  name: Str,
+  labels: [Text],
+  timeline: Timeline,
+  numbers: [Number?],
+  scaled: [Number?],
+  unit: Int,
+  factor: Fraction,
+) {
+  require labels.size == numbers.size == scaled.size == timeline.stamps.size
+  require factor.is_positive(), are_whole_in(numbers, unit), are_whole_in(scaled, unit)
+  require any number in numbers { exact_units(number, unit) > 0 }
+  require every row, number in numbers {
+    exact_units(scaled[row], unit) * factor.over == exact_units(number, unit) * factor.times
+  }
+
+  claim if Series(name, labels, timeline, numbers) returns series
+      and Series(name, labels, timeline, scaled) returns other {
+    is_scaled(series, other, in_own_units(factor, series.exponent - unit, other.exponent - unit))
+  }
+
+  if Series(name, labels, timeline, numbers) returns series
+      and Series(name, labels, timeline, scaled) returns other {
+    prove unit <= series.exponent and unit <= other.exponent
+    own = in_own_units(factor, series.exponent - unit, other.exponent - unit)
+    prove every row in 0..numbers.size {
+      exact(other.values[row]) * own.over == exact(series.values[row]) * own.times
+    } by {
+      number.units_convert(numbers[row], series.exponent, unit)
+      number.units_convert(scaled[row], other.exponent, unit)
+    }
+  }
+}
+
+// Each series keeps its values in a power of ten of its own, which changes the factor between them.
+pub spec fn in_own_units(factor: Fraction, from: Int, to: Int) -> Fraction {
+  Fraction { times: factor.times * power(10, from), over: factor.over * power(10, to) }
+}
+
 // Multiplying a series' values multiplies its steady addition by the same amount.
 pub proof fn scaling_scales_the_addition(
   series: Series,
   scaled: Series,
-  times: Nat,
-  over: Nat,
+  factor: Fraction,
   kind: Addition,
 ) {
-  require is_scaled(series, scaled, times.value(), over.value())
+  require is_scaled(series, scaled, factor)
 
   claim if series.by_addition(kind) returns line and scaled.by_addition(kind) returns other {
     (line is none) == (other is none)
-      and if line is some(plain) and other is some(larger) {
-        is_scaled(plain, larger, times.value(), over.value())
-      }
+      and if line is some(plain) and other is some(larger) { is_scaled(plain, larger, factor) }
   }
 
-  height.scaling_keeps_the_start(series.values, scaled.values, times, over)
+  height.scaling_keeps_the_start(series.values, scaled.values, factor)
   prove rows_for(scaled.values, kind) == rows_for(series.values, kind)
   (from, to) = rows_for(series.values, kind) else return
   stamps = series.timeline.stamps
   prove every row in 0..stamps.size {
-    addition.on_line(scaled.values, stamps, from, to, row) * over.value()
-      == addition.on_line(series.values, stamps, from, to, row) * times.value()
+    addition.on_line(scaled.values, stamps, from, to, row) * factor.over
+      == addition.on_line(series.values, stamps, from, to, row) * factor.times
   }
 }

@@ -1,6 +1,6 @@
 // A series with all that has been worked out about it, ready to be played and drawn.
-import big { Nat, power }
-import ./height { exact, in_octaves, octave, starting_row }
+import big { power }
+import ./height { Fraction, exact, in_octaves, octave, starting_row }
 import ./line { Line }
 import ./melody { ticks_per_row }
 import ./score { Cue, Score }
@@ -279,19 +279,17 @@ pub proof fn bad_values_break_the_tone(
   timeline.positions_keep_time(series.timeline, span, row, to)
 }
 
-// Multiplying every value by the same positive amount, `times / over`, changes no frame's cue.
+// Multiplying every value by the same positive amount changes no frame's cue.
 pub proof fn scaling_keeps_the_cues(
   plain: Series,
   scaled: Series,
-  times: Nat,
-  over: Nat,
+  factor: Fraction,
   span: Span,
   percent: Size,
   from: F64,
   to: F64,
 ) {
-  require series.is_scaled(plain, scaled, times.value(), over.value()),
-    plain.timeline.is_within(span)
+  require series.is_scaled(plain, scaled, factor), plain.timeline.is_within(span)
 
   claim if Track(plain, span, percent) returns track
       and Track(scaled, span, percent) returns other
@@ -300,14 +298,14 @@ pub proof fn scaling_keeps_the_cues(
     same == cue
   }
 
-  height.scaling_keeps_the_start(plain.values, scaled.values, times, over)
-  score.scaling_keeps_the_score(plain.values, scaled.values, times, over)
+  height.scaling_keeps_the_start(plain.values, scaled.values, factor)
+  score.scaling_keeps_the_score(plain.values, scaled.values, factor)
   start = starting_row(plain.values) else return
   if plain.is_straight
       and line_of(plain, start) returns first
       and line_of(scaled, start) returns second
       and plain.timeline.instants_since(start, from, span) returns earlier
       and plain.timeline.instants_since(start, to, span) returns later {
-    line.scaling_keeps_the_cues(first, second, times, over, earlier, later)
+    line.scaling_keeps_the_cues(first, second, factor, earlier, later)
   }
 }

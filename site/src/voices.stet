@@ -1,4 +1,5 @@
 // Turns the series that have been chosen into the cues that the page plays.
+import ./height { Fraction }
 import ./number { Number }
 import ./score { Cue }
 import ./series { Series }
@@ -15,6 +16,10 @@ pub fn tracks_of(
   factor: Number,
   tolerance_percent: Int,
 ) -> List<Track> {
+  claim result.size == if second is none { 1 } else { 2 }
+  claim result[0].series == lead.times(factor)
+  claim if second is some(series) { result[1].series == series.times(factor) }
+
   shared = shared_span(lead, second)
   var tracks: List<Track> = [track_of(lead, shared, factor, tolerance_percent)]
   if second is some(series) {
@@ -43,4 +48,66 @@ pub fn cues_of(tracks: [Track], is_muted: [Bool], from: F64, to: F64) -> List<Cu
     // A voice that's left alone has no button to bring it back.
     if is_muted[voice] and tracks.size > 1 { Cue {} } else { tracks[voice].cue(from, to) }
   })
+}
+
+// Each voice has the same cue in each frame, whatever its series has been multiplied by, and
+// whichever positive number is typed into "Multiply by". `leads`, `seconds` and `typed` each have
+// one listen's choice and then the other's, and `factors` has the two voices' factors.
+pub proof fn scaling_keeps_the_cues(
+  leads: (Series, Series),
+  seconds: (Series?, Series?),
+  typed: (Number, Number),
+  factors: (Fraction, Fraction),
+  percent: Size,
+  is_muted: [Bool],
+  from: F64,
+  to: F64,
+) {
+  require typed.0.is_positive(), typed.1.is_positive(), is_muted.size == 2
+  require series.is_scaled(leads.0, leads.1, factors.0)
+  require (seconds.0 is none) == (seconds.1 is none)
+  require if seconds is (some(plain), some(scaled)) { series.is_scaled(plain, scaled, factors.1) }
+
+  claim if tracks_of(leads.0, seconds.0, typed.0, percent) returns tracks
+      and tracks_of(leads.1, seconds.1, typed.1, percent) returns others
+      and cues_of(tracks, is_muted, from, to) returns cues
+      and cues_of(others, is_muted, from, to) returns same {
+    same == cues
+  }
+
+  shared = shared_span(leads.0, seconds.0)
+  scaling_keeps_a_cue(leads, typed, factors.0, shared, percent, from, to)
+  if seconds is (some(plain), some(scaled)) {
+    scaling_keeps_a_cue((plain, scaled), typed, factors.1, shared, percent, from, to)
+  }
+}
+
+proof fn scaling_keeps_a_cue(
+  pair: (Series, Series),
+  typed: (Number, Number),
+  factor: Fraction,
+  shared: Span?,
+  percent: Size,
+  from: F64,
+  to: F64,
+) {
+  require typed.0.is_positive(), typed.1.is_positive(), series.is_scaled(pair.0, pair.1, factor)
+  require if shared is some(span) { pair.0.timeline.is_within(span) }
+
+  claim if track_of(pair.0, shared, typed.0, percent) returns one
+      and track_of(pair.1, shared, typed.1, percent) returns other
+      and one.cue(from, to) returns cue
+      and other.cue(from, to) returns same {
+    same == cue
+  }
+
+  if pair.0.times(typed.0) returns plain and pair.1.times(typed.1) returns scaled {
+    whole = Fraction {
+      times: factor.times * typed.1.digits.value(),
+      over: factor.over * typed.0.digits.value(),
+    }
+
+    span = shared else plain.timeline.span()
+    track.scaling_keeps_the_cues(plain, scaled, whole, span, percent, from, to)
+  }
 }
