@@ -11,8 +11,14 @@ import ./speaker { BrowserSpeaker, Speaker }
 import ./stage { Stage }
 import ./stretch_table { Stretches }
 import ./transport { Transport }
+import ./voices
 
 with Speaker = BrowserSpeaker {}
+
+// Whatever is played is silence, or else cues from voices.stet, just as it gave them.
+claim before Speaker.play(cues) {
+  cues.is_empty() or any voices.cues_of returned given { given == cues }
+}
 
 view Page() {
   <main class="page dark" on.keydown={keys.press(event)}>

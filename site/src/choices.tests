@@ -1,5 +1,7 @@
+import random
 import test_tabs { BrowserTab, css, open_tab, wait }
 import ./ear { Ear, bells_heard, cues_heard, is_silent }
+import ./score { Cue }
 import ./speaker { Speaker }
 
 with test_tabs, Speaker = Ear {}
@@ -20,11 +22,15 @@ test "steady addition is halfway to the end at half time" {
     == ["×1 year 1800", "×2 year 1819.5", "×4 year 1858.5", "×8 year 1936.6"]
 }
 
-fn open_comparison(text: Str, kind: Addition) -> BrowserTab {
-  tab = open_tab("/")
+fn paste(tab: BrowserTab, text: Str) {
   tab.click("Paste a series")
   tab.type("Values", text)
   tab.click("Use this series")
+}
+
+fn open_comparison(text: Str, kind: Addition) -> BrowserTab {
+  tab = open_tab("/")
+  paste(tab, text)
   tab.type("Compare with", kind.title)
   tab
 }
@@ -120,6 +126,59 @@ test "multiplying changes the figures, and not one cue" {
   wait(11s)
   both = Speaker.play.calls.map(call => call.args.cues).filter(cues => cues.size == 2)
   expect plain.size >= 100 and both == plain + plain
+}
+
+// A table, and the same one in other units. Its rows are unevenly spaced, some are silent, and they
+// aren't all written with the same number of places.
+fn drawn_tables(seed: u64, name: Str, first_day: Int) -> (Text, Text) {
+  var dice = random.new(seed)
+  var plain = "Day\t{name}", scaled = "Day\tScaled {name}", day = first_day
+  (factor, exponent) = (dice.below(1_000_000) + 2, dice.below(201) - 100)
+  for row in 0..8 {
+    plain.add("\n{day}\t")
+    scaled.add("\n{day}\t")
+    day += 1 + dice.below(30)
+    is_positive = row is 2 | 6  // Steady addition needs two.
+    if not is_positive and dice.below(6) == 0 { continue }
+    value = if is_positive { 1 + dice.below(4 << row) } else { (dice.below(12) - 3) * (1 << row) }
+    plain.add("{value}")
+    scaled.add("{value * factor}.{"0".repeat(row % 3)}e{exponent}")
+  }
+
+  (plain, scaled)
+}
+
+// Both voices' cues, for each frame of a listen of 10 s.
+fn listen(tab: BrowserTab) -> List<List<Cue>> {
+  earlier = Speaker.play.calls.size
+  tab.click("Play")
+  wait(11s)
+  Speaker.play.calls[earlier..].map(call => call.args.cues).filter(cues => cues.size == 2)
+}
+
+// A run takes seconds, so this has a few seeds. voices.tests draws thousands of cases with no page.
+test "two voices sound the same when they're pasted in other units and then multiplied" {
+  set_time_limit(120s)
+  seed = u64(each(0..6))
+  (hares, lynx) = (drawn_tables(2 * seed, "hares", 0), drawn_tables(2 * seed + 1, "lynx", 5))
+  addition = Addition.all.get(Int(seed % 3))
+  tab = open_tab("/")
+  tab.set_frame_rate(10)
+  tab.type("Length", "10 s")
+  paste(tab, lynx.0)
+  paste(tab, hares.0)
+  tab.type("Compare with", addition?.title else "lynx")
+  plain = listen(tab)
+  expect plain.size >= 100 and bells_heard() + bells_heard(voice: 1) > 0
+
+  paste(tab, lynx.1)
+  paste(tab, hares.1)
+  tab.type("Compare with", addition?.title else "Scaled lynx")
+  tab.type(
+    "Multiply by",
+    ["0.37", "7e300", "1,001", "3e-300", "1.000000000000000001", "9"][Int(seed)],
+  )
+  expect tab.has_text(css(".story"), "Every value is multiplied") and listen(tab) == plain
 }
 
 test "a factor that isn't positive is explained and left out" {

@@ -26,11 +26,15 @@ fn Drawn.stamps(self, begins: Int) -> List<Int> {
   stamps
 }
 
-fn Drawn.series(self, begins: Int = 0) -> Series {
+// This is `digits` times 10^exponent.
+data Factor { digits: u32 = 1, exponent: i8 = 0 } where digits > 0
+
+fn Drawn.series(self, begins: Int = 0, factor: Factor = Factor {}) -> Series {
   var text = "Day\tSize"
   stamps = @stamps(begins)
   for row, value in @values() {
-    text.add("\n{stamps[row]}e-6\t{value.map(it => "{it}") else ""}")
+    cell = value.map(it => "{it * factor.digits}.{"0".repeat(row % 3)}e{factor.exponent}")
+    text.add("\n{stamps[row]}e-6\t{cell else ""}")
   }
 
   Source { text }.read().series
@@ -143,4 +147,28 @@ test "steady addition rings each doubling on its way once, however its rows are 
   }
 
   expect rung == doublings
+}
+
+test "text in other units gives both voices the same cues, whatever it's then multiplied by" (
+  lead: Drawn,
+  second: Drawn,
+  addition: Addition?,
+  factors: (Factor, Factor, Factor),
+  frames: List<Frame>,
+) {
+  var listens = List<List<List<Cue>>>()
+  for (of_lead, of_second, typed) in [(Factor {}, Factor {}, Factor {}), factors] {
+    series = lead.series(factor: of_lead)
+    other = if addition is some(kind) {
+      series.by_addition(kind)
+    } else {
+      some(second.series(factor: of_second))
+    }
+
+    factor = Number.read("{typed.digits}e{typed.exponent}") else panic("it's a number")
+    tracks = tracks_of(series, other, factor, 10)
+    listens.push(moments_in(tracks, frames).map(to => cues_of(tracks, unmuted, to / 2.0, to)))
+  }
+
+  expect listens[1] == listens[0]
 }
