@@ -39,6 +39,8 @@ pub fn Score.cue(self, from: Int, to: Int) -> Cue {
 // far above a value.
 pub fn Score.stretches(self, times: [F64], percent: Int) -> List<Stretch> {
   claim every stretch in result { stretches.is_unbroken(@heights, stretch) }
+  claim stretches.are_in_order(result)
+  claim stretches.cover_each_step(@heights, result)
 
   stretches_of(@heights, corners_of(times, @heights, (1.0 + F64(percent) / 100.0).log2()))
 }

@@ -10,16 +10,26 @@ pub spec fn is_unbroken(heights: [Int?], stretch: Stretch) -> Bool {
     and every row in stretch.first..=stretch.last { heights[row] is not none }
 }
 
+pub spec fn are_in_order(stretches: [Stretch]) -> Bool {
+  every later in 0..stretches.size {
+    every earlier in 0..later { stretches[earlier].last <= stretches[later].first }
+  }
+}
+
+pub spec fn cover_each_step(heights: [Int?], stretches: [Stretch]) -> Bool {
+  every row in 1..heights.size {
+    if heights[row - 1] is not none and heights[row] is not none {
+      any stretch in stretches { has_step(stretch, row) }
+    }
+  }
+}
+
 pub fn stretches_of(heights: [Int?], is_corner: [Bool]) -> List<Stretch> {
   require is_corner.size == heights.size
 
   claim every stretch in result { is_unbroken(heights, stretch) }
-  claim every index in 1..result.size { result[index - 1].last <= result[index].first }
-  claim every row in 1..heights.size {
-    if heights[row - 1] is not none and heights[row] is not none {
-      any stretch in result { has_step(stretch, row) }
-    }
-  }
+  claim are_in_order(result)
+  claim cover_each_step(heights, result)
 
   var stretches = List<Stretch>(), first = 0
   for row, height in heights {

@@ -5,6 +5,7 @@ import ./line { Line }
 import ./melody { ticks_per_row }
 import ./score { Cue, Score }
 import ./series { Series }
+import ./stretches { Stretch }
 import ./timeline { Span }
 
 pub table Pace | title: Str {
@@ -35,13 +36,36 @@ pub type Track {
 pub fn Track.new(take series: Series, span: Span, tolerance_percent: Int) -> Track {
   proved require series.timeline.is_within(span)
 
+  // No phase has a zero, negative or missing value in it.
+  claim every phase in result.phases {
+    phase.first < phase.last < series.values.size
+      and every row in phase.first..=phase.last { exact(series.values[row]) > 0 }
+  }
+
+  // They're in order, and no two share a step.
+  claim every later, phase in result.phases {
+    every earlier in 0..later { result.phases[earlier].last <= phase.first }
+  }
+
+  // Each step between two positive values is in one, unless this is steady addition.
+  claim if series.is_straight {
+    result.phases.is_empty()
+  } else {
+    every row in 1..series.values.size {
+      if exact(series.values[row - 1]) > 0 and exact(series.values[row]) > 0 {
+        any phase in result.phases { phase.first < row <= phase.last }
+      }
+    }
+  }
+
   start = starting_row(series.values) else panic("a series with nothing positive is refused")
   if series.is_straight {
     return Track { course: :line(line_of(series, start)), phases: [], series, start, span }
   }
 
   score = Score(series.values)
-  phases = phases_of(series, score, tolerance_percent)
+  stretches = score.stretches(series.timeline.times(), tolerance_percent)
+  phases = phases_of(series, score, stretches, tolerance_percent)
   Track { course: :score(score), phases, series, start, span }
 }
 
@@ -63,10 +87,19 @@ pub fn pace_along(line: Line) -> Pace {
   }
 }
 
-fn phases_of(series: Series, score: Score, tolerance_percent: Int) -> List<Phase> {
+fn phases_of(
+  series: Series,
+  score: Score,
+  stretches: [Stretch],
+  tolerance_percent: Int,
+) -> List<Phase> {
+  claim result.size == stretches.size and every index, stretch in stretches {
+    result[index].first == stretch.first and result[index].last == stretch.last
+  }
+
   level_band = (1.0 + F64(min(tolerance_percent, 5)) / 100.0).log2()
   var phases = List<Phase>()
-  for stretch in score.stretches(series.timeline.times(), tolerance_percent) {
+  for stretch in stretches {
     (first, last) = (stretch.first, stretch.last)
     from = in_octaves(score.heights[first] else panic("a stretch is unbroken"))
     to = in_octaves(score.heights[last] else panic("a stretch is unbroken"))
