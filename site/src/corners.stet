@@ -3,12 +3,13 @@
 // corners. The rules about breaks are kept by stretches.stet, whatever is suggested.
 import ./height { in_octaves }
 
-type Point { row: Size, time: F64, octaves: F64 }
+// A stamp is kept whole, since a float can't tell close rows apart when they're far from the first.
+type Point { row: Size, stamp: Int, octaves: F64 }
 
 // Marks enough corners that no value is more than `tolerance` octaves from the line between two.
-pub fn corners_of(times: [F64], heights: [Int?], tolerance: F64) -> List<Bool> {
+pub fn corners_of(stamps: [Int], heights: [Int?], tolerance: F64) -> List<Bool> {
   var is_corner = List.filled(heights.size, false)
-  for run in unbroken_runs(times, heights) {
+  for run in unbroken_runs(stamps, heights) {
     for corner in without_needless(run, split(run, tolerance), tolerance) {
       is_corner[run[corner].row] = true
     }
@@ -17,12 +18,12 @@ pub fn corners_of(times: [F64], heights: [Int?], tolerance: F64) -> List<Bool> {
   is_corner
 }
 
-fn unbroken_runs(times: [F64], heights: [Int?]) -> List<List<Point>> {
+fn unbroken_runs(stamps: [Int], heights: [Int?]) -> List<List<Point>> {
   var runs = List<List<Point>>()
   for row, height in heights {
     level = height else continue
     if row == 0 or heights[row - 1] is none { runs.push([]) }
-    runs[runs.size - 1].push(Point { row, time: times[row], octaves: in_octaves(level) })
+    runs[runs.size - 1].push(Point { row, stamp: stamps[row], octaves: in_octaves(level) })
   }
 
   runs
@@ -62,9 +63,10 @@ fn without_needless(run: [Point], ends: [Int], tolerance: F64) -> List<Int> {
 // The point that's furthest from the line between the ends, if it's further than `tolerance`.
 fn worst_stray(points: [Point], tolerance: F64) -> Int? {
   (first, last) = (points[0], points[points.size - 1])
+  length = F64(last.stamp - first.stamp)
   var worst: Int? = none, furthest = tolerance
   for index in 1..points.size - 1 {
-    share = (points[index].time - first.time) / (last.time - first.time)
+    share = F64(points[index].stamp - first.stamp) / length
     distance =
       (points[index].octaves - first.octaves - share * (last.octaves - first.octaves)).abs()
     if distance > furthest { (worst, furthest) = (index, distance) }

@@ -37,12 +37,12 @@ pub fn Score.cue(self, from: Int, to: Int) -> Cue {
 
 // A stretch counts as steady if no value is more than `percent` above its line, nor the line that
 // far above a value.
-pub fn Score.stretches(self, times: [F64], percent: Int) -> List<Stretch> {
+pub fn Score.stretches(self, stamps: [Int], percent: Int) -> List<Stretch> {
   claim every stretch in result { stretches.is_unbroken(@heights, stretch) }
   claim stretches.are_in_order(result)
   claim stretches.cover_each_step(@heights, result)
 
-  stretches_of(@heights, corners_of(times, @heights, (1.0 + F64(percent) / 100.0).log2()))
+  stretches_of(@heights, corners_of(stamps, @heights, (1.0 + F64(percent) / 100.0).log2()))
 }
 
 // Multiplying every value by the same positive amount never changes the score.

@@ -29,6 +29,29 @@ test "a looser tolerance gives fewer stretches" {
   expect 1 < tab.count(css(".hear")) < usual
 }
 
+test "each percentage on offer allows a value that's just within it, and no more" {
+  percent = each(2, 5, 10, 25, 50)
+  tab = open_tab("/")
+
+  // Steady growth from 1,000 to 16,000 in four years is at 2,000 after one.
+  var text = "Year\tSize"
+  (inside, outside) = (1.0 + (F64(percent) - 0.01) / 100.0, 1.0 + (F64(percent) + 0.01) / 100.0)
+  for decade, off in [inside, 1.0 / inside, outside, 1.0 / outside] {
+    year = 1900 + 10 * decade
+    text.add("\n{year}\t1000\n{year + 1}\t{2000.0 * off}\n{year + 4}\t16000\n{year + 5}\t0")
+  }
+
+  tab.click("Paste a series")
+  tab.type("Values", text)
+  tab.click("Use this series")
+  tab.type("Compare with", "Size")
+  tab.type("How steady", "Values within {percent}% of steady")
+  periods: List<Text> = [
+    "1900 to 1904", "1910 to 1914", "1920 to 1921", "1921 to 1924", "1930 to 1931", "1931 to 1934",
+  ]
+  expect tab.texts(css(".hear")) == periods + periods
+}
+
 test "one stretch can be heard, and Play then goes on past it" {
   tab = open_tab("/")
   tab.set_frame_rate(10)

@@ -1,13 +1,13 @@
 import ./corners { corners_of }
 import ./height { octave }
 
-fn divide(times: [F64], octaves: [Int?]) -> List<(Int, Int)> {
+fn divide(stamps: [Int], octaves: [Int?]) -> List<(Int, Int)> {
   heights = octaves.map(level => level.map(it => it * octave))
-  stretches_of(heights, corners_of(times, heights, 0.25)).map(it => (Int(it.first), Int(it.last)))
+  stretches_of(heights, corners_of(stamps, heights, 0.25)).map(it => (Int(it.first), Int(it.last)))
 }
 
 fn divide_evenly(octaves: [Int?]) -> List<(Int, Int)> {
-  divide(List.filled_by(octaves.size, row => F64(row)), octaves)
+  divide(List.filled_by(octaves.size, row => Int(row)), octaves)
 }
 
 expect divide_evenly([0, 1, 2, 3]) == [(0, 3)]
@@ -19,8 +19,8 @@ test "a break ends a stretch, even if growth goes on at the same rate" {
 }
 
 test "growth is steady in time, and not in rows" {
-  expect divide([0.0, 10.0, 50.0, 60.0], [0, 1, 5, 6]) == [(0, 3)]
-  expect divide([0.0, 10.0, 50.0], [0, 1, 2]) == [(0, 1), (1, 2)]
+  expect divide([0, 10, 50, 60], [0, 1, 5, 6]) == [(0, 3)]
+  expect divide([0, 10, 50], [0, 1, 2]) == [(0, 1), (1, 2)]
 }
 
 // The tolerance is a quarter of an octave, and this measures in whole numbers.

@@ -102,10 +102,6 @@ pub fn Timeline.units_between(self, first: Size, last: Size) -> F64 {
   F64(@stamps[last] - @stamps[first]) / @stamps_per_unit()
 }
 
-pub fn Timeline.times(self) -> List<F64> {
-  List.filled_by(@stamps.size, row => @units_between(0, row))
-}
-
 // The stamps at which a listen begins and ends. Its progress runs from 0 to 1 between them.
 pub data Span { from: Int, to: Int }
 

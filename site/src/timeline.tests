@@ -2,6 +2,8 @@ fn timeline(labels: [Text], heading: Str = "") -> Timeline {
   Timeline.read(labels, heading, :point) else panic("those are times")
 }
 
+fn Timeline.times(self) -> List<F64> { List.filled_by(@stamps.size, row => @units_between(0, row)) }
+
 expect timeline(["1800", "1900", "1950"]).times() == [0.0, 100.0, 150.0]
 expect timeline(["1800", "1900"]).unit == "year"
 expect timeline(["0", "0.5"], heading: "Time (hours)").unit == "hour"

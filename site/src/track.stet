@@ -64,7 +64,7 @@ pub fn Track.new(take series: Series, span: Span, tolerance_percent: Int) -> Tra
   }
 
   score = Score(series.values)
-  stretches = score.stretches(series.timeline.times(), tolerance_percent)
+  stretches = score.stretches(series.timeline.stamps, tolerance_percent)
   phases = phases_of(series, score, stretches, tolerance_percent)
   Track { course: :score(score), phases, series, start, span }
 }

@@ -1,6 +1,7 @@
 import ./examples { Example }
 import ./helpers { addition_to, track_of }
 import ./series { Addition }
+import ./source { Source }
 
 test "the town's eras are found again from its numbers" {
   town = track_of(Example.town.source().text)
@@ -123,4 +124,72 @@ test "steady addition sounds its line at every moment, whichever rows lie along 
     rung += cue.bells
     expect rung == doublings
   }
+}
+
+// A sample comes `(wait + 1) << shift` millionths of a day after the last, and may begin a new
+// trend. Its `wobble` puts it up to twice the tolerance off that trend, and with none it's missing.
+data Sample { wait: u8, shift: Shift, new_trend: i8?, wobble: i8? }
+
+type Shift = Int where 0 <= it <= 48
+type Samples = List<Sample> where 1 <= it.size <= 40
+type Percent = Int where 1 <= it <= 100
+
+fn points_of(samples: [Sample], percent: Int) -> List<(Int, F64?)> {
+  waits = samples.map(sample => (Int(sample.wait) + 1) << sample.shift)
+  var points: List<(Int, F64?)> = [(0, 1.0)]
+  var time = 0, level = 1.0, trend = 3.0
+  for row, sample in samples {
+    if sample.new_trend is some(doublings) { trend = F64(doublings) / 4.0 }
+    time += waits[row]
+    level *= (trend * F64(waits[row]) / F64(waits.sum())).exp2()
+    off = sample.wobble.map(it => (1.0 + F64(percent) / 100.0).pow(F64(it) / 64.0))
+    points.push((time, off.map(it => level * it)))
+  }
+
+  points
+}
+
+fn value_of(point: (Int, F64?)) -> F64 { point.1 else panic("a stretch has crossed a break") }
+
+// The most by which a value is above steady growth between the ends, or that is above a value.
+fn worst_percent(points: [(Int, F64?)]) -> F64 {
+  (first, last) = (points[0], points[points.size - 1])
+  var worst = 1.0
+  for point in points {
+    share = F64(point.0 - first.0) / F64(last.0 - first.0)
+    steady = value_of(first) * (value_of(last) / value_of(first)).pow(share)
+    worst = max(worst, max(value_of(point) / steady, steady / value_of(point)))
+  }
+
+  (worst - 1.0) * 100.0
+}
+
+// Two heights, each off by a millionth of an octave, move a percentage by less than this.
+const rounding_percent = 0.0003
+
+test "each stretch is as steady as was asked, at its own rate, and no two neighbors are as one" (
+  samples: Samples,
+  percent: Percent,
+) {
+  points = points_of(samples, percent)
+  lines = points.map(((time, value)) => "{time}e-6\t{value.map(it => "{it}") else ""}")
+  series = Source { text: lines.join("\n") }.read().series
+  phases = Track(series, series.timeline.span(), percent).phases
+  for index, phase in phases {
+    expect worst_percent(points[phase.first..phase.last + 1]) < F64(percent) + rounding_percent
+
+    (first, last) = (points[phase.first], points[phase.last])
+    doublings = (value_of(last) / value_of(first)).log2()
+    expect (phase.rate * F64(last.0 - first.0) / 1e6).is_near(doublings, 2e-6)
+
+    if index > 0 and phases[index - 1].last == phase.first {
+      both = points[phases[index - 1].first..phase.last + 1]
+      expect worst_percent(both) > F64(percent) - rounding_percent
+    }
+  }
+}
+
+test "a spike isn't steady, however long after the first row it comes" {
+  spiked = track_of("-4e12 1\n-1 0\n0 1\n0.000001 100\n0.000002 1")
+  expect spiked.phases.map(phase => phase.pace) == [:grows, :shrinks]
 }
