@@ -1,5 +1,6 @@
 import math { tau }
 import ./height { octave }
+import ./strikes { Sound }
 
 const rate = 16_000.0
 
@@ -69,6 +70,87 @@ test "bells that are cued together are each struck, once" {
   peaks = List.filled_by(sound.size / 320, piece => peak(sound[piece * 320..(piece + 1) * 320]))
   jumps = List.filled_by(peaks.size - 1, at => peaks[at + 1] > peaks[at] * 1.15)
   expect jumps.count(is_jump => is_jump) == strikes
+}
+
+data Frame { cues: List<Cue>, blocks: Int = 1 }
+
+// Plays the frames, and goes on until a bell that was still owed would have been struck.
+fn perform(frames: [Frame], sample_rate: F64, block_size: Int) -> Sound {
+  var synths = [Synth(sample_rate), Synth(sample_rate)]
+  var sound = Sound {
+    rate: sample_rate,
+    block_size,
+    is_duet: frames[0].cues.size > 1,
+    samples: [],
+    tones: [],
+  }
+
+  for frame in frames {
+    synths[0].follow(frame.cues)
+    synths[1].follow(frame.cues.map(cue => Cue { ..cue, bells: 0 }))
+    for _ in 0..frame.blocks { add_block(edit sound, edit synths) }
+  }
+
+  while synths[0].owes_bells() { add_block(edit sound, edit synths) }
+  for _ in 0..(0.15 * sample_rate).to_int_clamped() by block_size {
+    add_block(edit sound, edit synths)
+  }
+
+  sound
+}
+
+fn add_block(edit sound: Sound, edit synths: [Synth]) {
+  var block = List.filled(sound.block_size * channels, F32(0.0))
+  synths[0].fill(edit block)
+  for sample in block { sound.samples.push(F64(sample)) }
+  synths[1].fill(edit block)
+  for sample in block { sound.tones.push(F64(sample)) }
+}
+
+test "a long roll has a strike for every bell, hurried or not, in a browser's blocks" {
+  set_time_limit(120s)
+  cue = Cue { bells: each(2, 66, 700), is_hurried: each(false, true) }
+  expect perform([Frame { cues: [cue] }], 48_000.0, 128).strikes(0).size == cue.bells
+}
+
+test "each voice strikes just its own bells, at its own pace" {
+  (slow, quick) = each((0, 1), (1, 0))
+  var cues = List.filled(2, Cue { height: 0, bells: 12 })
+  cues[quick] = Cue { height: octave / 3, bells: 66, is_hurried: true }
+  sound = perform([Frame { cues }], 44_100.0, 128)
+  (slow_roll, quick_roll) = (sound.strikes(slow), sound.strikes(quick))
+  expect slow_roll.size == 12 and slow_roll[0] == 0.0 and slow_roll[11] > 0.6
+  expect quick_roll.size == 66 and quick_roll[0] == 0.0 and quick_roll[65] < 0.4
+}
+
+data Part { height: i16?, is_broken: Bool, bells: Few, is_hurried: Bool }
+type Few = Int where 0 <= it <= 20
+
+// A step with no parts is a pause. One with no blocks comes along with the next.
+data Step { parts: (Part, Part)?, blocks: Few }
+type Steps = List<Step> where it.size <= 8
+
+fn Part.cue(self) -> Cue {
+  Cue {
+    height: @height.map(it => Int(it) * 1_000),
+    is_broken: @is_broken,
+    bells: @bells,
+    is_hurried: @is_hurried,
+  }
+}
+
+test "every bell that's cued is struck once, through rolls, breaks and pauses" (steps: Steps) {
+  var frames: List<Frame> = [Frame { cues: [Cue {}, Cue {}] }]
+  for step in steps {
+    cues: List<Cue> = if step.parts is some((left, right)) { [left.cue(), right.cue()] } else { [] }
+    frames.push(Frame { cues, blocks: step.blocks })
+  }
+
+  // These blocks last as long as a recording's, with fewer samples to work out.
+  sound = perform(frames, 3_200.0, 8)
+  for voice in 0..2 {
+    expect sound.strikes(voice).size == frames.sum(frame => frame.cues.get(voice)?.bells else 0)
+  }
 }
 
 test "two voices come from two sides" {
