@@ -1,4 +1,6 @@
 import test_tabs { becomes_true, open_tab }
+import ./helpers { addition_to, track_of }
+import ./strikes { recorded }
 
 test "the saved sound is a WAV file, whose bytes don't depend on the units" with test_tabs {
   set_time_limit(120s)
@@ -43,4 +45,30 @@ test "steady addition is saved the same whatever its rows or its units" with tes
 
   [alone, with_row, plain, scaled] = tab.downloads() else panic("four were saved")
   expect with_row.body == alone.body and scaled.body == plain.body
+}
+
+test "the saved sound has one strike for each doubling, in each ear" with test_tabs {
+  set_time_limit(120s)
+  tab = open_tab("/")
+  tab.type("Length", "10 s")
+
+  // It loses ground, leaps during a break, and ends on its twentieth doubling.
+  text = "Mice\n3\n13\n2\n20\n0\n50000\n{3 << 20}"
+  tab.click("Paste a series")
+  tab.type("Values", text)
+  tab.click("Use this series")
+  tab.type("Compare with", "Steady addition, to the same end")
+  tab.click("Save the sound")
+  expect becomes_true(5s, () => tab.downloads().size == 1)
+
+  tracks = [track_of(text), addition_to(text, :same_end)]
+  script = List.filled_by(
+    4_000,
+    at => tracks.map(track => track.cue(F64(at) / 4_000.0, F64(at + 1) / 4_000.0)),
+  )
+  sound = recorded(tab.downloads()[0].body, script)
+  for voice in 0..2 {
+    times = sound.strikes(voice)
+    expect times.size == 20 and times[19] == 9.9975
+  }
 }

@@ -2,6 +2,8 @@
 // loudness, so this follows the sound with a bell of its own. For each block it tries that bell
 // both struck and left alone, and the samples have to match one of the two.
 import ./chime { Chime }
+import ./recording { Recording }
+import ./score { Cue }
 
 // What was heard, and the same listen with no bells cued. Each has left and right samples in turn.
 pub data Sound { rate: F64, block_size: Int, is_duet: Bool, samples: List<F64>, tones: List<F64> }
@@ -44,4 +46,28 @@ pub fn Sound.strikes(self, voice: Int) -> List<F64> {
   }
 
   times
+}
+
+// The sound in a WAV file. `script` has the cues for its pieces, of which only the tones are used.
+pub fn recorded(wav: [u8], script: [List<Cue>]) -> Sound {
+  samples = samples_in(wav)
+  var tones = Recording()
+  for piece in 0..samples.size / 160 {
+    tones.add_piece(script.get(piece)?.map(cue => Cue { ..cue, bells: 0 }) else [])
+  }
+
+  Sound {
+    rate: 32_000.0,
+    block_size: 80,
+    is_duet: script[0].size > 1,
+    samples,
+    tones: samples_in(tones.wav()),
+  }
+}
+
+fn samples_in(wav: [u8]) -> List<F64> {
+  List.filled_by((wav.size - 44) / 2, at => {
+    word = wav.le16(44 + 2 * at) else panic("it's inside the file")
+    F64(i16.wrap(word)) / 32_767.0
+  })
 }
