@@ -32,7 +32,9 @@ pub fn Chime.new(rate: F64, hertz: F64) -> Chime { Chime { rate, hertz } }
 
 pub fn Chime.ring(edit self, strikes: Int, is_hurried: Bool) {
   @waiting += strikes
-  @is_hurried = is_hurried
+
+  // A pause or a muted voice cues no bells, and mustn't slow a roll that has begun.
+  if strikes > 0 { @is_hurried = is_hurried }
 }
 
 pub fn Chime.is_behind(self) -> Bool { @waiting > 0 }

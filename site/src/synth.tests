@@ -123,6 +123,13 @@ test "each voice strikes just its own bells, at its own pace" {
   expect quick_roll.size == 66 and quick_roll[0] == 0.0 and quick_roll[65] < 0.4
 }
 
+test "a quick roll stays quick when the listen is paused, or its voice is muted" {
+  rolling = Frame { cues: [Cue {}, Cue { bells: 66, is_hurried: true }] }
+  silent = Frame { cues: List.filled(each(0, 2), Cue {}) }
+  roll = perform([rolling, silent], 48_000.0, 128).strikes(1)
+  expect roll.size == 66 and roll[65] < 0.4
+}
+
 data Part { height: i16?, is_broken: Bool, bells: Few, is_hurried: Bool }
 type Few = Int where 0 <= it <= 20
 
