@@ -23,7 +23,7 @@ pub type Chime {
   rate: F64,
   hertz: F64,
   vibrations: List<Vibration> = List.filled(partials.size, Vibration {}),
-  waiting: Int = 0,
+  pub readonly waiting: Int = 0,
   is_hurried: Bool = false,
   rest_left: F64 = 0.0,
 }
@@ -31,6 +31,8 @@ pub type Chime {
 pub fn Chime.new(rate: F64, hertz: F64) -> Chime { Chime { rate, hertz } }
 
 pub fn Chime.ring(edit self, strikes: Int, is_hurried: Bool) {
+  claim @waiting == old @waiting + strikes
+
   @waiting += strikes
 
   // A pause or a muted voice cues no bells, and mustn't slow a roll that has begun.
@@ -40,6 +42,15 @@ pub fn Chime.ring(edit self, strikes: Int, is_hurried: Bool) {
 pub fn Chime.is_behind(self) -> Bool { @waiting > 0 }
 
 pub fn Chime.strike_if_due(edit self, seconds: F64) {
+  // A bell leaves the queue only by being struck, and nothing else is struck.
+  claim if @waiting == old @waiting {
+    identical(@vibrations, old @vibrations)
+  } else {
+    old @waiting != 0
+      and @waiting == old @waiting - 1
+      and every vibration in @vibrations { vibration.energy == 1.0 }
+  }
+
   @rest_left = max(@rest_left - seconds, 0.0)
   if @waiting == 0 or @rest_left > 0.0 { return }
   roll = if @is_hurried { hurried_roll_seconds } else { roll_seconds }
@@ -50,6 +61,8 @@ pub fn Chime.strike_if_due(edit self, seconds: F64) {
 
 // The next sample, from -1 to 1.
 pub fn Chime.next(edit self) -> F64 {
+  claim @waiting == old @waiting
+
   var sum = 0.0
   for index, partial in partials {
     edit vibration = @vibrations[index]

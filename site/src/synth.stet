@@ -26,6 +26,10 @@ pub fn Synth.new(rate: F64) -> Synth {
 
 // Takes a cue for each voice. A voice that has none falls silent, though its bell rings on.
 pub fn Synth.follow(edit self, cues: [Cue]) {
+  claim @voices.size == old @voices.size and every index, voice in @voices {
+    voice.chime.waiting == (old @voices)[index].chime.waiting + (cues.get(index)?.bells else 0)
+  }
+
   if not cues.is_empty() { @is_duet = cues.size > 1 }
   for index in 0..@voices.size {
     cue = cues.get(index) else Cue {}
