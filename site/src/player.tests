@@ -1,4 +1,4 @@
-import test_tabs { open_tab, wait }
+import test_tabs { css, open_tab, wait }
 import ./ear { Ear, bells_heard, heights_heard, is_silent }
 
 with test_tabs, Speaker = Ear {}
@@ -21,6 +21,35 @@ test "a listen rings each bell once, at any frame rate and through any pauses" {
 
   // The town ends at about 1,900 times its size, and passes 512 times on the way up twice.
   expect bells_heard() == 10 and is_silent()
+}
+
+test "a series inside a longer one rings each bell once, whatever is changed during the listen" {
+  set_time_limit(120s)
+  tab = open_tab("/")
+  tab.set_frame_rate(10)
+  tab.click("Paste a series")
+  tab.type("Values", "Year, Voles\n1850, 5\n1851, 20\n1900, 0\n1940, 10\n1951, 160")
+  tab.click("Use this series")
+  tab.type("Compare with", "Savings at 5% a year")
+  expect tab.has_text(css(".story"), "share a clock")
+  tab.type("Length", "20 s")
+  tab.click("Play")
+
+  // The clock is then at 1844.
+  wait(4s)
+  expect bells_heard() == 0 and bells_heard(voice: 1) == 3
+  for (control, choice) in [
+    ("Length", "10 s"),
+    ("Multiply by", "3"),
+    ("How steady", "Values within 2% of steady"),
+  ] {
+    tab.type(control, choice)
+    wait(1s)
+  }
+
+  expect bells_heard() == 2
+  wait(6s)
+  expect bells_heard() == 5 and bells_heard(voice: 1) == 15 and is_silent()
 }
 
 test "the tone breaks once for the town's missing records" {
