@@ -89,6 +89,43 @@ pub proof fn a_whole_listen_rings_every_bell(values: [Integer?], from: Int, to: 
   }
 }
 
+// The nth bell is cued on the way into `row`, if that's the first to reach 2^n times the start.
+pub proof fn bells_keep_time(values: [Integer?], row: Size, n: Size, from: Int, to: Int) {
+  require row < values.size, n >= 1, from <= 0
+  require starting_row(values) is some(start) and every other in 0..=row {
+    (exact(values[other]) >= exact(values[start]) * power(2, n)) == (other == row)
+  }
+
+  claim if Score(values) returns score and score.cue(from, to) returns cue {
+    (cue.bells >= n or to < row * melody.ticks_per_row)
+      and (cue.bells < n or to > (row - 1) * melody.ticks_per_row)
+  }
+
+  height.one_turn_per_doubling(values, 0, 1)
+  one_bell_per_doubling(values, row, n)
+  if Score(values) returns score {
+    one_bell_per_doubling(values, score.bells[n - 1].row, n)
+    prove score.bells[n - 1].row == row
+    prove every bell in score.bells { from < bell.position }
+    prove score.rung_by(from) == 0
+    prove every index in 0..n { score.bells[index].row <= row }
+    prove every index in n - 1..score.bells.size { score.bells[index].row >= row }
+    count_up_to(score, n, to)
+  }
+}
+
+proof fn count_up_to(score: Score, n: Size, position: Int) {
+  require 1 <= n <= score.bells.size, Int.min_value() <= position <= Int.max_value()
+
+  claim if every index in 0..n { score.bells[index].position <= position } {
+    score.rung_by(position) >= n
+  }
+
+  claim if every index in n - 1..score.bells.size { score.bells[index].position > position } {
+    score.rung_by(position) < n
+  }
+}
+
 // The tone is silent at just the rows that are zero, negative or missing, and is cut by any frame
 // that passes one.
 pub proof fn bad_values_break_the_tone(values: [Integer?], row: Size, from: Int, to: Int) {

@@ -271,6 +271,34 @@ pub proof fn a_listen_rings_each_doubling(series: Series, span: Span, percent: S
   }
 }
 
+// A bell has rung by the moment of the first row to reach its doubling, and not before the moment
+// of the row before that.
+pub proof fn bells_keep_time(
+  series: Series,
+  span: Span,
+  percent: Size,
+  row: Size,
+  n: Size,
+  progress: F64,
+) {
+  require series.timeline.is_within(span), not series.is_straight, 0.0 <= progress <= 1.0
+  require row >= 1, n >= 1, has_doubled(series, row, n)
+  require every earlier in 0..row { not has_doubled(series, earlier, n) }
+
+  claim if Track(series, span, percent) returns track and track.cue(0.0, progress) returns cue {
+    (cue.bells >= n or not (track.progress_of(row) <= progress))
+      and (cue.bells < n or track.progress_of(row - 1) <= progress)
+  }
+
+  timeline.positions_reach_both_ends(series.timeline, span)
+  timeline.positions_keep_time(series.timeline, span, row - 1, progress)
+  timeline.positions_keep_time(series.timeline, span, row, progress)
+  if series.timeline.position_at(0.0, span) returns from
+      and series.timeline.position_at(progress, span) returns to {
+    score.bells_keep_time(series.values, row, n, from, to)
+  }
+}
+
 // Steady addition never turns back, so its last value says how many bells a whole listen has.
 pub proof fn a_line_rings_each_doubling(series: Series, span: Span, percent: Size, n: Size) {
   require series.timeline.is_within(span), series.is_straight, n >= 1
