@@ -81,8 +81,6 @@ pub proof fn scaling_keeps_the_start(values: [Integer?], scaled: [Integer?], fac
 
   claim every row in 0..values.size { (exact(scaled[row]) > 0) == (exact(values[row]) > 0) }
   claim starting_row(scaled) == starting_row(values)
-
-  prove every row in 0..values.size { is_positive(scaled[row]) == is_positive(values[row]) }
 }
 
 // A height depends only on a ratio of two values, from which the factor cancels.

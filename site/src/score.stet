@@ -105,11 +105,7 @@ pub proof fn bells_keep_time(values: [Integer?], row: Size, n: Size, from: Int, 
   one_bell_per_doubling(values, row, n)
   if Score(values) returns score {
     one_bell_per_doubling(values, score.bells[n - 1].row, n)
-    prove score.bells[n - 1].row == row
     prove every bell in score.bells { from < bell.position }
-    prove score.rung_by(from) == 0
-    prove every index in 0..n { score.bells[index].row <= row }
-    prove every index in n - 1..score.bells.size { score.bells[index].row >= row }
     count_up_to(score, n, to)
   }
 }

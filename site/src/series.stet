@@ -201,6 +201,8 @@ pub proof fn scaling_scales_the_addition(
   }
 
   height.scaling_keeps_the_start(series.values, scaled.values, factor)
+
+  // Both lines go through the same two rows.
   prove rows_for(scaled.values, kind) == rows_for(series.values, kind)
   (from, to) = rows_for(series.values, kind) else return
   stamps = series.timeline.stamps

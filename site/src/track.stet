@@ -359,8 +359,11 @@ pub proof fn scaling_keeps_the_cues(
     same == cue
   }
 
-  height.scaling_keeps_the_start(plain.values, scaled.values, factor)
+  // A series of rows has the same score.
   score.scaling_keeps_the_score(plain.values, scaled.values, factor)
+
+  // Steady addition has a line that starts at the same row, with both its ends scaled.
+  height.scaling_keeps_the_start(plain.values, scaled.values, factor)
   start = starting_row(plain.values) else return
   if plain.is_straight
       and line_of(plain, start) returns first

@@ -26,10 +26,6 @@ proof fn share_is_in_range(share: Int, whole: Int) {
 
   claim 0.0 <= F64(share) / F64(whole) <= 1.0
   claim if share > 0 { F64(share) / F64(whole) > 0.0 }
-
-  prove 0.0 <= F64(share) <= F64(whole)
-  prove 1.0 <= F64(whole) <= 1e19
-  prove if share > 0 { F64(share) >= 1.0 }
 }
 
 proof fn progress_never_goes_back(span: Span, earlier: Int, later: Int) {
@@ -62,9 +58,5 @@ proof fn steps_begin_at_zero(from: F64, to: F64, count: Int) {
   claim if from == 0.0 and from < to <= 1.0 { nearest_step(0.0, from, to, count) == 0 }
 
   if not (from == 0.0 and from < to <= 1.0) { return }
-  prove 0.0 < to - from <= 1.0
   prove 0.0 - from == 0.0
-  prove (0.0 - from) / (to - from) == 0.0
-  prove 0.0 <= F64(count) <= 1e19
-  prove (0.0 - from) / (to - from) * F64(count) == 0.0
 }
