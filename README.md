@@ -24,22 +24,28 @@ A table that's typed with a comma and a space is read as if it had a tab for eac
 
 ## The rules
 
-Values are kept as exact decimals, so no rounding decides a rule. The *starting value* is the first one above zero. A series' *score* has the height of each row's tone and the moment of each bell, and the synthesizer is told nothing else about the values. The proofs cover calls that return.
+Values are kept as exact decimals, so no rounding decides a rule. The *starting value* is the first one above zero. A series' *score* has the height of each row's tone and the moment of each bell, and the synthesizer is told nothing else about the values. A *cue* is what one voice does during one frame.
+
+The proofs begin with the numbers and times that have been read, and end with the cues. They cover calls that return, and hold on a series' own clock or a shared one.
 
 | Rule | Proved | Only tested |
 |-|-|-|
-| Multiplying every value by the same positive amount never changes the sound. | The score is the same after multiplying by any positive fraction. | Reading the values from text. That the page then sends the synthesizer the same cues, for steady addition too, and saves the same WAV bytes. |
-| A bell rings exactly once for each new doubling of the starting value. | The score has one bell for each of 2, 4, 8… times the start that's reached, on the way into the first row to reach it, and no others. None is in a silence, or before the tone gets there. However a listen is cut into frames, their cues add up to those bells. | Turning the clock into a place in the score, pausing, and that the synthesizer strikes each bell that it's cued. |
-| Zero, negative and missing values break the tone. | The cue at a row is silent just when its value is one of those, and a frame that passes such a row is marked as broken. | That the synthesizer falls silent, even for a break that's shorter than a frame. |
-| No growth stretch crosses them. | No stretch has such a row in it. Stretches don't overlap, and each step between two neighboring positive values is in one. | That each stretch is as steady as you asked, and its rate and name. |
+| Multiplying every value by the same positive amount never changes the sound. | Each voice has the same cue in each frame, whichever positive fraction its numbers have been multiplied by, and whichever positive number is in "Multiply by". That goes for steady addition too. | Reading the numbers from text. That the page passes on what you chose, and saves the same WAV bytes. |
+| A bell rings exactly once for each new doubling of the starting value. | A whole listen cues one bell for each of 2, 4, 8… times the start that's reached, and no others. Each is cued on the way into the first row to reach it. However a listen is cut into frames, none is lost, repeated or taken back. In the score, none is in a silence, or before the tone gets there. | That each frame begins where the last one ended, through pauses too. That the samples have one strike for each bell, on its own voice, in long and quick rolls and in the saved file. |
+| Zero, negative and missing values break the tone. | In the score, a row is silent just when its value is one of those. A frame that passes such a row is marked as broken, unless the frame before it ended in silence. | That the synthesizer falls silent, even for a break that's shorter than a frame. |
+| No growth stretch crosses them. | No stretch has such a row in it. Stretches are in order and don't overlap, and each step between two neighboring positive values is in one. | That each stretch is as steady as you asked, to within 0.0003 of a percentage point, and its rate and name. |
 
-Steady addition has no score. It's played from a *line*, which has two ends and a length but no rows. These are proved of a line, at any instant:
+Steady addition has no score. It's played from a *line*, which has two ends and a length but no rows. These are proved of it:
 
-- It's silent just when it hasn't begun, or its value is zero or less.
-- Its bells for 2, 4, 8… times the start have rung just when it has reached those values. However a listen is cut into frames, none is lost or repeated.
-- Multiplying both its ends by any positive fraction changes no cue.
+- Its rows' values lie on the straight line through the starting value and the last positive one, or the next. It's only missing if there aren't two.
+- At any instant, the line is silent just when it hasn't begun, or its value is zero or less. Its bells for 2, 4, 8… times the start have rung just when it has reached those values.
+- A whole listen cues a bell for each doubling up to its last row's value, and no others. However that's cut into frames, none is lost, repeated or taken back.
 
-It's also proved that the values that steady addition has for its rows lie on a straight line. That the rows along the way change nothing is only tested, since it rests on choosing the line's ends and turning the clock into an instant. Cutting text into cells is only tested too, as are the pitch between whole doublings, the fading layers, and all that's drawn or written on the page. The sound has been measured, but nobody has judged it by ear.
+It's also proved that the speaker is only given silence, or cues just as voices.stet made them, which rests on Stet's experimental model of a page. In the synthesizer, it's proved that a cue's bells join their own voice's queue, and that the step that takes one off strikes it. That the queue empties is only tested.
+
+That the clock moves evenly between rows is only tested, and so is that the rows along steady addition's way don't change it. So are cutting text into cells, the pitch between whole doublings, the fading layers, and all that's drawn or written on the page. In a real browser, a script checks that sound starts and stops, but it doesn't count the bells. The sound has been measured, but nobody has judged it by ear.
+
+These are checked at run time: a series has at least two rows, a time and a label for each, and a value above zero.
 
 Where the brief was silent, these were decided:
 
@@ -58,8 +64,8 @@ It's all in site/src, and the first three groups have no vars or views.
 
 | Job | Files |
 |-|-|
-| The rules | height, melody, bells, corners, stretches, addition, and score and line, which state the main claims |
-| Reading and describing a series | number, sheet, timeline, source, series, examples, track, wording |
+| The rules | height, melody, bells, corners, stretches, addition, score, line, and track and voices, which state the main claims |
+| Reading and describing a series | number, sheet, timeline (with lemmas in proofs/), source, series, examples, wording |
 | Sound and geometry | tone, chime, synth, recording, helix, chart_layout |
 | State | library, program, player, speaker |
 | Views | app, and the rest |
