@@ -26,7 +26,7 @@ A table that's typed with a comma and a space is read as if it had a tab for eac
 
 Values are kept as exact decimals, so no rounding decides a rule. The *starting value* is the first one above zero. A series' *score* has the height of each row's tone and the moment of each bell, and the synthesizer is told nothing else about the values. A *cue* is what one voice does during one frame.
 
-The proofs begin with the numbers and times that have been read, and end with the cues. They cover calls that return, and hold on a series' own clock or a shared one.
+The proofs begin with the numbers and times that have been read, and end with the cues. They cover calls that return, and hold on a series' own clock or a shared one. A voice that's muted is cued no tone and no bells.
 
 | Rule | Proved | Only tested |
 |-|-|-|
