@@ -100,3 +100,10 @@ test "any jumble is read or refused" (picks: List<u8>, column: Int?, has_decimal
 test "commas that may have cut a number in two are pointed out" {
   expect pasted("Year,Size\n1800,900\n1810,1,200").notes[0].contains("more cells")
 }
+
+test "a value whose heading mentions a unit isn't taken for the time" {
+  text = "Date,Cases per day,Total\n2020-03-01,1,1\n2020-03-02,4,5\n2020-03-03,16,21"
+  series = pasted(text).series
+  expect series.name == "Cases per day"
+  expect rows(series) == ["2020-03-01: 1", "2020-03-02: 4", "2020-03-03: 16"]
+}
