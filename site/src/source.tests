@@ -107,3 +107,39 @@ test "a value whose heading mentions a unit isn't taken for the time" {
   expect series.name == "Cases per day"
   expect rows(series) == ["2020-03-01: 1", "2020-03-02: 4", "2020-03-03: 16"]
 }
+
+// Each is a heading, and the three labels under it.
+const label_samples: List<List<Text>> = [
+  ["Date", "2020-03-01", "2020-03-02", "2020-03-09"],
+  ["When", "2020-03", "2020-04", "2020-09"],
+  ["Census", "1800", "1850", "1900"],
+  ["", "1800", "1850", "1900"],
+  ["t", "1", "2", "3"],
+  ["Time", "09:00", "09:30", "10:00"],
+  ["Date", "3/1/2020", "3/2/2020", "3/9/2020"],
+  ["Month", "Jan", "Feb", "Mar"],
+  ["Time (hours)", "0", "0.5", "2"],
+]
+
+const value_headings: List<Text> = [
+  "People", "Cases per day", "Fold change", "Area (square km)", "Steps", "Hours worked",
+  "Sales last year", "Cases (7 day average)",
+]
+
+test "times in the first column are the labels, whatever the values are called" (
+  pick: u8,
+  names: (u8, u8, u8),
+  is_newest_first: Bool,
+) {
+  labels = label_samples[pick % label_samples.size]
+  headings = [names.0, names.1, names.2].map(name => value_headings[name % value_headings.size])
+  var lines = List.filled_by(3, row => "{labels[row + 1]}\t1{row}\t2{row}\t3{row}")
+  if is_newest_first { lines.reverse() }
+  text = "{labels[0]}\t{headings.join("\t")}\n{lines.join("\n")}"
+  for column in 1..=3 {
+    series = Source { text, column }.read().series
+    expect series.name == headings[column - 1]
+    expect rows(series).sorted()
+      == List.filled_by(3, row => "{labels[row + 1]}: {column}{row}").sorted()
+  }
+}
