@@ -3,7 +3,7 @@ import json { Json }
 import ./number { DecimalMark, Number }
 import ./series { Series }
 import ./sheet
-import ./timeline { Timeline, is_time, unit_named }
+import ./timeline { Timeline, is_time, is_time_heading, unit_named }
 
 pub const most_rows = 5_000
 
@@ -51,13 +51,7 @@ pub fn Source.table(self) -> Table {
   }
 
   var headings = List.filled(width, Text(""))
-  top = rows.first() else headings
-  label_column: Int? = if width == 1 {
-    none
-  } else {
-    Int(top[..width - 1].find_where(cell => unit_named(cell) is not none) else 0)
-  }
-
+  label_column = label_column_of(rows, @mark())
   usual_column = (label_column else -1) + 1
   value_column = if @column is some(chosen) and usual_column <= chosen < width {
     chosen
@@ -67,6 +61,26 @@ pub fn Source.table(self) -> Table {
 
   if has_headings(rows, label_column, value_column, @mark()) { headings = rows.remove(0) }
   Table { headings, label_column, value_column, rows, is_ragged }
+}
+
+// The labels are in the first column, unless the times come after something like a place's name.
+fn label_column_of(rows: [List<Text>], mark: DecimalMark) -> Int? {
+  top = try rows.first()
+  if top.size == 1 { return none }
+  if is_time_heading(top[0]) { return 0 }
+
+  // Numbers in order may only be counting the rows, so they give way to "Year", but not to "Steps".
+  is_timed = are_times(rows[1..].map(row => row[0]), mark)
+  named = top[..top.size - 1].find_where(
+    heading => unit_named(heading) is not none and (not is_timed or is_time_heading(heading))
+  )
+
+  Int(named else 0)
+}
+
+fn are_times(labels: [Text], mark: DecimalMark) -> Bool {
+  labels.size >= 2
+    and [labels, labels.reversed()].any(order => Timeline.read(order, "", mark) is not none)
 }
 
 fn has_headings(
@@ -119,6 +133,10 @@ fn Table.put_in_time(
 ) -> (List<Text>, Timeline) {
   even = Timeline.even(@rows.size)
   column = @label_column else return (List.filled_by(@rows.size, row => "{row + 1}"), even)
+  if column > 0 {
+    notes.push("The times are read from column {column + 1}, and not the first.")
+  }
+
   labels = @cells(column)
   if Timeline.read(labels, @headings[column], mark) is some(timeline) { return (labels, timeline) }
   if Timeline.read(labels.reversed(), @headings[column], mark) is some(timeline) {

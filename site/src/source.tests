@@ -49,6 +49,20 @@ test "the values follow the column of times, unless another is chosen" {
   expect Source { text, column: 9 }.read().series.name == "Hares"
 }
 
+test "times are found after a name, a code or a row's number, and that's said" {
+  text = each(
+    "Place,Census year,Hares\nMoor,2000,8\nMoor,2001,9",
+    "Code,Years since 1 AD,Hares\n840,2000,8\n840,2001,9",
+    ",Year,Hares\n57,2000,8\n58,2001,9",
+    "No.,Time (years),Hares\n1,2000,8\n2,2001,9",
+  )
+  expect rows(pasted(text).series) == ["2000: 8", "2001: 9"]
+  expect pasted(text).notes == ["The times are read from column 2, and not the first."]
+}
+
+expect pasted("Decade,Births per year,Deaths\n1800s,5,1\n1810s,6,2").series.name
+  == "Births per year"
+
 expect rows(pasted("5\t\n10\t").series) == ["1: 5", "2: 10"]
 expect pasted("") fails :too_short
 expect pasted("Size\n5") fails :too_short

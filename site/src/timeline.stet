@@ -66,10 +66,24 @@ fn read_stamp(label: Str, mark: DecimalMark) -> (Scale, Int)? {
   if -largest_stamp <= stamp <= largest_stamp { (:numbers, stamp) } else { none }
 }
 
-// The unit that a heading such as "Time (hours)" names.
+fn plain_words(heading: Str) -> List<Text> {
+  heading.lower_ascii().replace("(", " ").replace(")", " ").words().list().map(word => Text(word))
+}
+
+// Whether a heading names a time and nothing else, as "Year", "Date" and "Time (hours)" do.
+pub fn is_time_heading(heading: Str) -> Bool {
+  match plain_words(heading) {
+    ["date" | "time"] => true
+    [word] => units.has(word)
+    ["time", ..] => unit_named(heading) is not none
+    else => false
+  }
+}
+
+// The unit that a heading such as "Time (hours)" names. "Cases per day" doesn't count days.
 pub fn unit_named(heading: Str) -> Text? {
-  plain = heading.lower_ascii().replace("(", " ").replace(")", " ")
-  for word in plain.words() {
+  for word in plain_words(heading) {
+    if word == "per" { return none }
     unit = word.strip_suffix("s") else word
     if units.has(unit) { return unit }
   }
