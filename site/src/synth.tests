@@ -1,6 +1,8 @@
 import math { tau }
 import ./height { octave }
+import ./helpers { addition_to, track_of }
 import ./strikes { Sound }
+import ./track { Track }
 
 const rate = 16_000.0
 
@@ -61,6 +63,34 @@ test "a break that's shorter than a frame is heard, and the tone comes back with
   after = listen(edit synth, [Cue { height: octave / 4, is_broken: true }], 90)
   expect peak(after[500..600]) < 0.005
   expect strength(after[800..], 1569.75) > 0.07
+}
+
+// The tone's peak in each 5 ms of a listen, and of a moment after it. The bells are left out.
+fn tone_levels(track: Track, frames: Int, frame_ms: Int) -> List<F64> {
+  var synth = Synth(rate), samples = List<F64>()
+  for frame in 0..frames {
+    cue = track.cue(F64(frame) / F64(frames), F64(frame + 1) / F64(frames))
+    samples.append(listen(edit synth, [Cue { ..cue, bells: 0 }], frame_ms))
+  }
+
+  samples.append(listen(edit synth, [], 150))
+  List.filled_by(samples.size / 80, at => peak(samples[at * 80..(at + 1) * 80]))
+}
+
+const clearly_heard = 0.1
+
+test "daily values with blank weekends are heard, at the pace of 5,000 rows in 30 s" {
+  days = List.filled_by(168, day => if day % 7 < 5 { "{100 + day}" } else { "?" })
+  levels = tone_levels(track_of(days.join("\n")), 500, 2)
+  expect levels.count(level => level > clearly_heard) >= 80
+}
+
+test "a value that comes and goes within a frame is heard, and not just its bells" {
+  track = each(
+    track_of("0 0\n1010 0\n1011 5\n1012 80\n1013 0\n2000 0"),
+    addition_to("0 100\n1 50\n2000 900", :first_pace),
+  )
+  expect tone_levels(track, 60, 16).any(level => level > clearly_heard)
 }
 
 test "bells that are cued together are each struck, once" {
