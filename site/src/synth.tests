@@ -93,6 +93,40 @@ test "a value that comes and goes within a frame is heard, and not just its bell
   expect tone_levels(track, 60, 16).any(level => level > clearly_heard)
 }
 
+// A row comes `2^shift` ms after the last, so it may last for many frames or a small part of one.
+data Row { shift: Shift, is_silent: Bool }
+type Shift = Int where 0 <= it <= 8
+type Rows = List<Row> where 1 <= it.size <= 10
+
+test "each value is heard and each break is silent, however brief, and the tone doesn't linger" (
+  rows: Rows,
+  frame_ms: Few,
+) {
+  if rows.all(row => row.is_silent) { return }
+  var text = "0\t0", times = List<Int>()
+  for index, row in rows {
+    times.push((times.last() else 0) + (1 << row.shift))
+    text.add("\n{times[index]}\t{if row.is_silent { 0 } else { index + 1 }}")
+  }
+
+  // One more silent row makes the listen a whole number of frames.
+  frames = times[rows.size - 1] / (frame_ms + 1) + 1
+  length = frames * (frame_ms + 1)
+  levels = tone_levels(track_of("{text}\n{length}\t0"), frames, frame_ms + 1)
+  var last_note_ends = 0
+  for index, row in rows {
+    near = levels[max(times[index] - 40, 0) / 5..(times[index] + 100) / 5]
+    if row.is_silent {
+      expect near.any(level => level < 0.01)
+    } else {
+      expect near.any(level => level > clearly_heard)
+      last_note_ends = (times[index] + (times.get(index + 1) else length)) / 2
+    }
+  }
+
+  expect levels[(last_note_ends + 120) / 5..].all(level => level < 0.01)
+}
+
 test "bells that are cued together are each struck, once" {
   strikes = each(0, 1, 4)
   var synth = Synth(rate)
