@@ -34,13 +34,13 @@ The proofs begin with the numbers and times that have been read, and end with th
 |-|-|-|
 | Multiplying every value by the same positive amount never changes the sound. | Each voice has the same cue in each frame, whichever positive fraction its numbers have been multiplied by, and whichever positive number is in "Multiply by". That goes for steady addition too. | Reading the numbers from text. That the page passes on what you chose, and saves the same WAV bytes. |
 | A bell rings exactly once for each new doubling of the starting value. | A whole listen cues one bell for each of 2, 4, 8… times the start that's reached, and no others. Each is cued on the way into the first row to reach it. However a listen is cut into frames, none is lost, repeated or taken back. In the score, none is in a silence, or before the tone gets there. | That each frame begins where the last one ended, through pauses too. That the samples have one strike for each bell, on its own voice, in long and quick rolls and in the saved file. |
-| Zero, negative and missing values break the tone. | In the score, a row is silent just when its value is one of those. A frame that passes such a row is marked as broken, unless the frame before it ended in silence. | That the synthesizer falls silent, even for a break that's shorter than a frame. |
+| Zero, negative and missing values break the tone. | In the score, a row is silent just when its value is one of those. A frame that passes such a row is marked as broken, unless the frame before it ended in silence. A frame that passes any other row has a tone. | That the synthesizer falls silent for each break and sounds between them, even when either is shorter than a frame. |
 | No growth stretch crosses them. | No stretch has such a row in it. Stretches are in order and don't overlap, and each step between two neighboring positive values is in one. | That each stretch is as steady as you asked, to within 0.0003 of a percentage point, and its rate and name. |
 
 Steady addition has no score. It's played from a *line*, which has two ends and a length but no rows. These are proved of it:
 
 - Its rows' values lie on the straight line through the starting value and the last positive one, or the next. It's only missing if there aren't two.
-- At any instant, the line is silent just when it hasn't begun, or its value is zero or less. Its bells for 2, 4, 8… times the start have rung just when it has reached those values.
+- At any instant, the line is silent just when it hasn't begun, or its value is zero or less. A frame has a tone if any instant in it does. Its bells for 2, 4, 8… times the start have rung just when it has reached those values.
 - A whole listen cues a bell for each doubling up to its last row's value, and no others. However that's cut into frames, none is lost, repeated or taken back.
 
 It's also proved that the speaker is only given silence, or cues just as voices.stet made them, which rests on Stet's experimental model of a page. In the synthesizer, it's proved that a cue's bells join their own voice's queue, and that the step that takes one off strikes it. That the queue empties is only tested.
@@ -52,6 +52,7 @@ These are checked at run time: a series has at least two rows, a time and a labe
 Where the brief was silent, these were decided:
 
 - Winning back lost ground rings nothing. Doublings that happen during a break ring as a quick roll when the tone returns. A steep line's first bells are a quicker roll, which is over in 0.4 s for up to 66 doublings in 30 s. A bell that falls due during a roll waits its turn.
+- A note or a break lasts at least 0.04 s, so that it can be heard. Those that come faster run together into a flutter, which may trail the picture by a tenth of a second.
 - "Once" means once in each listen. Dragging rings nothing, and playing a part again rings its bells again.
 - A series' tone glides between rows. Steady addition's follows its line at every moment, from the starting value until the line reaches zero. For both, the figures are those of the nearest row. Long values are cut and not rounded, so that 1.9999 never shows as 2.
 - Steady addition says what it adds or takes away, and has no stretches. Its bells are marked with the time that the line gets there, such as "year 1819.5", or "May +0.25" if the labels aren't times.

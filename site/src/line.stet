@@ -27,7 +27,13 @@ pub fn Line.height_at(self, instant: Int) -> Int? {
 pub fn Line.rung_by(self, instant: Int) -> Int { max(@height_at(instant) else 0, 0) / octave }
 
 pub fn Line.cue(self, from: Int, to: Int) -> Cue {
-  Cue { height: @height_at(to), bells: @rung_by(to) - @rung_by(from), is_hurried: true }
+  height = @height_at(to)
+  Cue {
+    height,
+    passed_height: if height is none and to >= 0 { @height_at(max(from, 0)) } else { none },
+    bells: @rung_by(to) - @rung_by(from),
+    is_hurried: true,
+  }
 }
 
 // The instant at which one of its bells rings.
@@ -87,6 +93,19 @@ pub proof fn a_whole_listen_rings_every_bell(line: Line, from: Int, n: Size) {
   one_bell_per_doubling(line, line.length, n)
 }
 
+// A frame has a tone just when the line is above zero at some instant in it.
+pub proof fn a_frame_sounds_what_it_passes(line: Line, from: Int, instant: Int, to: Int) {
+  require from <= instant <= to
+
+  claim if line.cue(from, to) returns cue {
+    cue.has_tone() or instant < 0 or line.value_at(instant).value() <= 0
+  }
+
+  claim if line.cue(from, to) returns cue and cue.has_tone() {
+    to >= 0 and line.value_at(max(from, 0)).value() > 0
+  }
+}
+
 // Multiplying both ends by the same positive amount changes no frame's cue.
 pub proof fn scaling_keeps_the_cues(
   line: Line,
@@ -100,7 +119,8 @@ pub proof fn scaling_keeps_the_cues(
   claim if line.cue(from, to) returns cue and scaled.cue(from, to) returns same { same == cue }
 
   scaling_keeps_height(line, scaled, factor, from)  // This gives the bells already rung.
-  scaling_keeps_height(line, scaled, factor, to)    // This gives the pitch, and the rest.
+  scaling_keeps_height(line, scaled, factor, to)  // This gives the pitch, and the rest.
+  scaling_keeps_height(line, scaled, factor, 0)  // A first frame may pass this and end in silence.
 }
 
 pub spec fn is_scaled(line: Line, scaled: Line, factor: Fraction) -> Bool {

@@ -38,3 +38,19 @@ pub fn breaks_between(heights: [Int?], from: Int, to: Int) -> Bool {
 
   false
 }
+
+// The height of the last row that sounds between two positions, which may be inside one frame too.
+pub fn last_height_between(heights: [Int?], from: Int, to: Int) -> Int? {
+  claim (result is not none)
+    == any row, height in heights { height is not none and from <= row * ticks_per_row <= to }
+  claim if result is not none {
+    any row, height in heights { height == result and from <= row * ticks_per_row <= to }
+  }
+
+  for row in reverse 0..min(to.floor_div(ticks_per_row) + 1, heights.size) {
+    if row * ticks_per_row < from { return none }
+    if heights[row] is some(level) { return level }
+  }
+
+  none
+}

@@ -11,12 +11,16 @@ pub type Score { pub readonly heights: List<Int?>, pub readonly bells: List<Bell
 // What one voice does during one frame.
 pub data Cue {
   height: Int? = none,
+  // A height that the frame passed before it ended in silence, so that a brief note isn't lost.
+  passed_height: Int? = none,
   // The frame passed a break, so the tone has to be cut even if it has come back already.
   is_broken: Bool = false,
   bells: Int = 0,
   // Any roll has to be over quickly, so that the next bells are on time.
   is_hurried: Bool = false,
 }
+
+pub spec fn Cue.has_tone(self) -> Bool { @height is not none or @passed_height is not none }
 
 pub fn Score.new(values: [Integer?]) -> Score {
   heights = heights_of(values)
@@ -28,8 +32,21 @@ pub fn Score.rung_by(self, position: Int) -> Int { @bells.count(bell => bell.pos
 pub fn Score.cue(self, from: Int, to: Int) -> Cue {
   claim result.bells == @rung_by(to) - @rung_by(from)
 
+  // A frame that stays inside a silence has no tone.
+  claim if result.has_tone() and melody.height_at(@heights, to) returns none {
+    any row, level in @heights {
+      level is not none and from <= row * melody.ticks_per_row <= to
+    }
+  }
+
+  height = melody.height_at(@heights, to)
   Cue {
-    height: melody.height_at(@heights, to),
+    height,
+    passed_height: if height is none {
+      melody.last_height_between(@heights, from, to)
+    } else {
+      none
+    },
     is_broken: melody.breaks_between(@heights, from, to),
     bells: @rung_by(to) - @rung_by(from),
   }

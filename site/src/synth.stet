@@ -33,7 +33,11 @@ pub fn Synth.follow(edit self, cues: [Cue]) {
   if not cues.is_empty() { @is_duet = cues.size > 1 }
   for index in 0..@voices.size {
     cue = cues.get(index) else Cue {}
-    @voices[index].tone.aim(cue.height.map(in_octaves), cue.is_broken)
+    @voices[index].tone.aim(
+      cue.height.map(in_octaves),
+      cue.passed_height.map(in_octaves),
+      cue.is_broken,
+    )
     @voices[index].chime.ring(cue.bells, cue.is_hurried)
   }
 }

@@ -65,9 +65,10 @@ test "a break that's shorter than a frame is heard, and the tone comes back with
   expect strength(after[800..], 1569.75) > 0.07
 }
 
-// The tone's peak in each 5 ms of a listen, and of a moment after it. The bells are left out.
+// The tone's peak in each 5 ms, from 40 ms before a listen until just after it. It has no bells.
 fn tone_levels(track: Track, frames: Int, frame_ms: Int) -> List<F64> {
-  var synth = Synth(rate), samples = List<F64>()
+  var synth = Synth(rate)
+  var samples = listen(edit synth, [], 40)
   for frame in 0..frames {
     cue = track.cue(F64(frame) / F64(frames), F64(frame + 1) / F64(frames))
     samples.append(listen(edit synth, [Cue { ..cue, bells: 0 }], frame_ms))
@@ -115,7 +116,7 @@ test "each value is heard and each break is silent, however brief, and the tone 
   levels = tone_levels(track_of("{text}\n{length}\t0"), frames, frame_ms + 1)
   var last_note_ends = 0
   for index, row in rows {
-    near = levels[max(times[index] - 40, 0) / 5..(times[index] + 100) / 5]
+    near = levels[times[index] / 5..(40 + times[index] + 100) / 5]
     if row.is_silent {
       expect near.any(level => level < 0.01)
     } else {
@@ -124,7 +125,7 @@ test "each value is heard and each break is silent, however brief, and the tone 
     }
   }
 
-  expect levels[(last_note_ends + 120) / 5..].all(level => level < 0.01)
+  expect levels[(40 + last_note_ends + 120) / 5..].all(level => level < 0.01)
 }
 
 test "bells that are cued together are each struck, once" {

@@ -8,7 +8,7 @@ pub const layer_count = 7
 const lowest_hertz = 41.25
 const glide_seconds = 0.02
 const fade_seconds = 0.006
-const shortest_break_seconds = 0.04
+const shortest_seconds = 0.04  // A note or a break is held for long enough to be heard.
 const inaudible = 0.0001
 
 // How many octaves above the lowest pitch a layer is.
@@ -43,31 +43,46 @@ pub type Tone {
   target: F64? = none,
   octaves: F64 = 0.0,
   volume: F64 = 0.0,
-  break_left: F64 = 0.0,
+  is_open: Bool = false,
+  // The tone can't start or stop again until this runs out. Meanwhile, it notes what it owes.
+  hold_left: F64 = 0.0,
+  owes_break: Bool = false,
+  owed_note: F64? = none,
 }
 
 pub fn Tone.new(rate: F64, timbre: Timbre) -> Tone {
   Tone { rate, wave: if timbre == :pure { pure_wave } else { reedy_wave } }
 }
 
-// A target of none is silence. A break is held for long enough to be heard, however brief it was.
-pub fn Tone.aim(edit self, target: F64?, is_broken: Bool) {
-  ends_sound = is_broken or target is none
-  if ends_sound and @is_open() { @break_left = shortest_break_seconds }
+// A target of none is silence, and `passed` is a pitch on the way to that.
+pub fn Tone.aim(edit self, target: F64?, passed: F64?, is_broken: Bool) {
   @target = target
+  if @is_open {
+    if is_broken or target is none { @owes_break = true }
+  } else if (target else passed) is some(pitch) {
+    @owed_note = pitch
+  }
 }
 
-fn Tone.is_open(self) -> Bool { @target is not none and @break_left == 0.0 }
+fn Tone.start_or_stop(edit self) {
+  if @is_open and @owes_break {
+    (@is_open, @owes_break, @owed_note) = (false, false, @target)
+    @hold_left = shortest_seconds
+  } else if @owed_note.take() is some(pitch) {
+    // After a silence the tone comes in at its new pitch, since nothing is known of what lay
+    // between.
+    (@is_open, @owes_break, @octaves) = (true, @target is none, pitch)
+    @hold_left = shortest_seconds
+  }
+}
 
 // Moves the pitch on by some time. That's too slow to do for each sample, so it's done for each
 // block.
 pub fn Tone.retune(edit self, seconds: F64) {
-  @break_left = max(@break_left - seconds, 0.0)
-  if @target is some(target) and @is_open() {
-    // After a silence the tone comes in at its new pitch, since nothing is known of what lay
-    // between.
-    share = if @volume < 0.01 { 1.0 } else { min(seconds / glide_seconds, 1.0) }
-    @octaves += (target - @octaves) * share
+  @hold_left = max(@hold_left - seconds, 0.0)
+  if @hold_left == 0.0 { @start_or_stop() }
+  if @target is some(target) and @is_open and not @owes_break {
+    @octaves += (target - @octaves) * min(seconds / glide_seconds, 1.0)
   }
 
   for index in 0..layer_count {
@@ -79,7 +94,7 @@ pub fn Tone.retune(edit self, seconds: F64) {
 
 // The next sample, from -1 to 1.
 pub fn Tone.next(edit self) -> F64 {
-  wanted = if @is_open() { 1.0 } else { 0.0 }
+  wanted = if @is_open { 1.0 } else { 0.0 }
   if wanted == 0.0 and @volume < inaudible { return 0.0 }
   @volume += (wanted - @volume) / (fade_seconds * @rate)
 

@@ -340,6 +340,35 @@ pub proof fn bad_values_break_the_tone(
   timeline.positions_keep_time(series.timeline, span, row, to)
 }
 
+// A frame that passes a value above zero has a tone, however brief the value is.
+pub proof fn good_values_sound_the_tone(
+  series: Series,
+  span: Span,
+  percent: Size,
+  row: Size,
+  from: F64,
+  to: F64,
+) {
+  require series.timeline.is_within(span), not series.is_straight
+  require row < series.values.size, exact(series.values[row]) > 0
+  require 0.0 <= from <= to <= 1.0, series.timeline.progress_of(row, span) <= to
+
+  claim if Track(series, span, percent) returns track
+      and from < series.timeline.progress_of(row, span)
+      and track.cue(from, to) returns cue {
+    cue.has_tone()
+  }
+
+  // A listen's first frame also has the row that it begins on.
+  claim if Track(series, span, percent) returns track and track.cue(0.0, to) returns cue {
+    cue.has_tone()
+  }
+
+  timeline.positions_reach_both_ends(series.timeline, span)
+  timeline.positions_keep_time(series.timeline, span, row, from)
+  timeline.positions_keep_time(series.timeline, span, row, to)
+}
+
 // Multiplying every value by the same positive amount changes no frame's cue.
 pub proof fn scaling_keeps_the_cues(
   plain: Series,
