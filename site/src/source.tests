@@ -157,3 +157,9 @@ test "times in the first column are the labels, whatever the values are called" 
       == List.filled_by(3, row => "{labels[row + 1]}: {column}{row}").sorted()
   }
 }
+
+test "in a table with only spaces, the end of a label isn't taken for a missing value" {
+  expect rows(pasted("Day 1 10\nDay 2 20\nDay 3\nDay 4 80").series)
+    == ["Day 1: 10", "Day 2: 20", "Day 3: ?", "Day 4: 80"]
+  expect Score(pasted("Jan 2020 10\nFeb 2020\nMar 2020 40").series.values).bells.size == 2
+}
