@@ -87,3 +87,30 @@ expect cut("Day, Size\nDay 1, 5\nDay 2\nDay 3") == ["Day|Size", "Day 1|5", "Day 
 expect cut("1,000, 5\n2,000\n3,000, 7") == ["1,000|5", "2,000", "3,000|7"]
 expect cut("Year,Size\n1800, 1,200\n1810, 2,400") == ["Year|Size", "1800|1,200", "1810|2,400"]
 expect cut("0,5, 1,5\n1,5,", mark: :comma) == ["0,5|1,5", "1,5|"]
+
+fn numbered_label(style: u8, row: Int) -> Text {
+  match style % 5 {
+    0 => "Day {row + 1}"
+    1 => "{["Jan", "Feb", "Mar", "Apr"][row % 4]} {2020 + row / 4}"
+    2 => "March {row + 1} 2020"
+    3 => "End of week {row}"
+    else => "Q{row % 4 + 1}"
+  }
+}
+
+test "a table with only spaces has the cells that were typed, whichever values are left out" (
+  style: u8,
+  values: List<i16?>,
+  has_headings: Bool,
+) {
+  // A label with no value can only be told by its likeness to one that has a value.
+  var table: List<List<Text>> = if has_headings { [["Day", "Cells"]] } else { [] }
+  for row, value in values + [1, 2, 3, 4] {
+    label = numbered_label(style, row)
+    table.push(if value is some(number) { [label, "{number}"] } else { [label] })
+  }
+
+  // Otherwise it's mostly single words, and so a single column.
+  if table.count(row => row.join(" ").has(' ')) * 2 <= table.size { return }
+  expect rows_of(table.map(row => row.join(" ")).join("\n"), :point) == table
+}
