@@ -24,6 +24,8 @@ A table that's typed with a comma and a space is read as if it had a tab for eac
 - Every such comma separates, so a label such as `"May 1, 2020"` needs its quotes. A space alone separates nothing there.
 - A row that's left short by a forgotten space, as in `1850,170`, is cut at every comma. A lone `4,100` stays one number, unless another row plainly lacks its space.
 
+In a table with only spaces, a space can't also group digits. If its labels are words, each line's last word is its value, unless the whole line is like another's label, as `Day 3` is beside `Day 4 80`, or `Feb 2020` beside `Jan 2020 10`. Then its value is missing.
+
 ## The rules
 
 Values are kept as exact decimals, so no rounding decides a rule. The *starting value* is the first one above zero. A series' *score* has the height of each row's tone and the moment of each bell, and the synthesizer is told nothing else about the values. A *cue* is what one voice does during one frame.

@@ -108,7 +108,7 @@ fn split_at_spaces(lines: [Text], mark: DecimalMark) -> List<List<Text>> {
 
   // A label such as "Day 1" has spaces of its own, so there only the last word is a value.
   if rows.count(words => words is [first, ..] and Number.read(first, mark) is none) * 2 > filled {
-    return rows.map(words => label_and_value(words))
+    return labels_and_values(rows, mark)
   }
 
   // A heading such as "Year Town population" may have more words than there are columns.
@@ -116,9 +116,28 @@ fn split_at_spaces(lines: [Text], mark: DecimalMark) -> List<List<Text>> {
   rows.map(words => joined_from(max(width - 1, 0), words))
 }
 
-fn label_and_value(words: [Text]) -> List<Text> {
-  if words.size < 2 { return words }
-  [words[..words.size - 1].join(" "), words[words.size - 1]]
+// "Day 3" has no value if another row's label is "Day 4", and nor has "Feb 2020" beside "Jan 2020".
+fn labels_and_values(rows: [List<Text>], mark: DecimalMark) -> List<List<Text>> {
+  filled = rows.filter(words => words.size > 1)
+  labels = Set.of(filled.flat_map(words => likenesses(words[..words.size - 1], mark)))
+  rows.map(words => {
+    if words.size < 2 { return words }
+    if likenesses(words, mark).any(it => labels.has(it)) { return [words.join(" ")] }
+    [words[..words.size - 1].join(" "), words[words.size - 1]]
+  })
+}
+
+// Longer lines aren't compared, since the work grows with the square of their length.
+const most_label_words = 6
+
+// A label that ends in a number, with a blank for each word that may change from row to row. That's
+// any word if it ends in a year, and otherwise just the number, so "Start 1" isn't like "Day 1".
+fn likenesses(words: [Text], mark: DecimalMark) -> List<Text> {
+  if not (2 <= words.size <= most_label_words) { return [] }
+  last = words.size - 1
+  if Number.read(words[last], mark) is none { return [] }
+  blanks = if words[last].size == 4 { List.filled_by(words.size, at => at) } else { [last] }
+  blanks.map(at => "{words[..at].join(" ")}\t{words[at + 1..].join(" ")}")
 }
 
 fn joined_from(column: Size, words: [Text]) -> List<Text> {

@@ -18,6 +18,7 @@ expect cut("\"900\"\n\n\"1,200\"") == ["900", "", "1,200"]
 expect cut("Day,Count\n1,100\n2,200") == ["Day|Count", "1|100", "2|200"]
 expect cut("1800,120\n1810,") == ["1800|120", "1810|"]
 expect cut("Day 1 5\nDay 2 10") == ["Day 1|5", "Day 2|10"]
+expect cut("Start 1\nDay 1 10\nDay 2 20") == ["Start|1", "Day 1|10", "Day 2|20"]
 expect cut("1, 2, 4") == ["1", "2", "4"]
 expect cut("1,2,,4") == ["1", "2", "", "4"]
 expect cut("1,5\n2,25", mark: :comma) == ["1,5", "2,25"]
