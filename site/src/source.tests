@@ -163,3 +163,13 @@ test "in a table with only spaces, the end of a label isn't taken for a missing 
     == ["Day 1: 10", "Day 2: 20", "Day 3: ?", "Day 4: 80"]
   expect Score(pasted("Jan 2020 10\nFeb 2020\nMar 2020 40").series.values).bells.size == 2
 }
+
+test "a blank in a single column is missing, even if an empty column was copied with it" {
+  series = pasted(each("5\t\n\t\n20\t", "5\t\n\n20", "\t5\n\t\n\t20", "5;\n;\n20;")).series
+  expect rows(series) == ["1: 5", "2: ?", "3: 20"]
+}
+
+test "ditto marks beside the values lose no row" {
+  series = pasted("1800\t40\tcensus\n1810\t80\t\"\n1820\t0\t\"\n1830\t320\tguess").series
+  expect rows(series) == ["1800: 40", "1810: 80", "1820: 0", "1830: 320"]
+}
