@@ -173,3 +173,33 @@ test "ditto marks beside the values lose no row" {
   series = pasted("1800\t40\tcensus\n1810\t80\t\"\n1820\t0\t\"\n1830\t320\tguess").series
   expect rows(series) == ["1800: 40", "1810: 80", "1820: 0", "1830: 320"]
 }
+
+const remarks: List<Text> = ["", "census", "\"", "5\" of rain"]
+
+test "empty columns and remarks beside the values change no row" (
+  middle: List<(i16?, u8)>,
+  has_years: Bool,
+  empty_columns: (Bool, Bool),
+) {
+  separator = each("\t", ";", ",", ", ")
+  (before, after) = (
+    if empty_columns.0 and not has_years { separator } else { "" },
+    if empty_columns.1 { separator } else { "" },
+  )
+
+  var lines = List<Text>(), expected = List<Text>()
+  for row, (value, pick) in [(some(i16(1)), u8(0))] + middle + [(some(i16(2)), u8(0))] {
+    cell = value.map(it => "{it}") else ""
+    label = if has_years { 1800 + row } else { row + 1 }
+    cells: List<Text> = if has_years {
+      ["{label}", cell, remarks[pick % remarks.size]]
+    } else {
+      [cell]
+    }
+
+    lines.push("{before}{cells.join(separator)}{after}")
+    expected.push("{label}: {value.map(it => Number.whole(it).shown()) else "?"}")
+  }
+
+  expect rows(pasted(lines.join("\n")).series) == expected
+}
