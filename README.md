@@ -14,7 +14,7 @@ A web page that plays a growing quantity as an endlessly rising tone. Each doubl
 - **Multiply** every value by any positive number, and hear nothing change.
 - **Save the sound** as a WAV file.
 
-You can paste one column of values, or a table whose first column has years, numbers, or dates such as 2020-03 or 2020-03-01. Rows are placed by their times, so they needn't be evenly spaced, and a year that's left out isn't a missing value. A cell that's blank or can't be read is one. The dialog says what it understood before you use it. The limits are 5,000 rows, 400 digits and an exponent of ±400.
+You can paste one column of values, or a table whose first column has years, numbers, or dates such as 2020-03 or 2020-03-01. Rows are placed by their times, so they needn't be evenly spaced, and a year that's left out isn't a missing value. A cell that's blank or can't be read is one, but a wholly blank line in a table is only spacing. The dialog says what it understood before you use it. The limits are 5,000 rows, 400 digits and an exponent of ±400.
 
 If the first column has something else, such as a place's name or a row's number, the times may come later, under a heading such as "Year". The dialog says when it has taken them from there.
 

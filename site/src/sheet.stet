@@ -10,8 +10,24 @@ pub fn rows_of(text: Str, mark: DecimalMark) -> List<List<Text>> {
   if rows is [only] { return only.map(cell => List<Text>.filled(1, cell)) }
 
   // In a single column an empty line is a missing value, but in a table it's only spacing.
-  if rows.all(row => row.size == 1) { return rows }
+  if only_filled_column(rows) is some(column) {
+    return rows.map(row => List<Text>.filled(1, row.get(column) else ""))
+  }
+
   rows.filter(row => row.any(cell => not cell.is_empty()))
+}
+
+fn only_filled_column(rows: [List<Text>]) -> Int? {
+  var found: Int? = none
+  for row in rows {
+    for column, cell in row {
+      if cell.is_empty() { continue }
+      if found is some(other) and other != column { return none }
+      found = column
+    }
+  }
+
+  found
 }
 
 // Leaves out the blank lines at each end.
@@ -88,14 +104,18 @@ fn words_of(line: Str) -> List<Text> {
 }
 
 fn split_at(separator: csv.Separator, lines: [Text]) -> List<List<Text>> {
+  plain = lines.map(line => line.split(separator).list().map(cell => Text(cell.trim())))
+
+  // A quote that's alone in its cell is a ditto mark, and mustn't join its line to later ones.
+  if not plain.any(row => row.any(cell => cell.starts_with("\"") and cell.size > 1)) {
+    return plain
+  }
+
   text = csv.repair(lines.join("\n"), separator)
   var reader = csv.reader_with_blank_lines(text, separator)
 
   // If a quote was left open, the quotes are kept as text, and show up as unreadable cells.
-  rows = reader.read_all() catch _ {
-    lines.map(line => line.split(separator).list().map(cell => Text(cell)))
-  }
-
+  rows = reader.read_all() catch _ { return plain }
   rows.map(row => row.map(cell => Text(cell.trim())))
 }
 
