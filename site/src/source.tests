@@ -203,3 +203,14 @@ test "empty columns and remarks beside the values change no row" (
 
   expect rows(pasted(lines.join("\n")).series) == expected
 }
+
+test "a heading that's a year isn't the starting value" {
+  series = pasted("Month,2019,2020\nJan,5,6\nFeb,10,12\nMar,20,24").series
+  expect series.name == "2019" and rows(series) == ["Jan: 5", "Feb: 10", "Mar: 20"]
+}
+
+test "a first value isn't taken for a heading without saying so" {
+  expect pasted("c. 1800, 40\n1850, 170\n1900, 12500").notes
+    == ["The first row is taken as headings, so “40” is a name and not a value."]
+  expect pasted("~40\n80\n160").notes.any(note => note.contains("“~40”"))
+}
