@@ -214,3 +214,26 @@ test "a first value isn't taken for a heading without saying so" {
     == ["The first row is taken as headings, so “40” is a name and not a value."]
   expect pasted("~40\n80\n160").notes.any(note => note.contains("“~40”"))
 }
+
+const first_labels: List<Text> = ["1800", "c. 1800", "1800*", "Start", "", "Day 0"]
+const first_values: List<Text> = ["40", "~40", "40*", "about 40", "4o", "1.2 million"]
+
+test "a first row with a figure in it is played, or else the dialog names the figure" {
+  (label, value) = (each(0..first_labels.size), each(0..first_values.size))
+  (before, later) = each(
+    ("", "80\n160"),
+    ("{first_labels[label]}\t", "1850\t80\n1900\t160"),
+    ("{first_labels[label]}\t", "Feb\t80\nMar\t160"),
+  )
+  reading = pasted("{before}{first_values[value]}\n{later}")
+  is_played = reading.series.values.size == 3 and reading.series.value_at(0)?.shown() == "40"
+  expect is_played or reading.notes.any(note => note.contains("“{first_values[value]}”"))
+}
+
+test "a first row that names the times is headings, whatever the values are called" {
+  heading = each("Month", "Date", "year", "Time (hours)")
+  name = each("Sales", "2020", "", "NA", "10%")
+  (first, second) = each(("Jan", "Feb"), ("1", "2"))
+  expect rows(pasted("{heading}\t{name}\n{first}\t5\n{second}\t10").series)
+    == ["{first}: 5", "{second}: 10"]
+}
