@@ -16,7 +16,7 @@ A web page that plays a growing quantity as an endlessly rising tone. Each doubl
 
 You can paste one column of values, or a table whose first column has years, numbers, or dates such as 2020-03 or 2020-03-01. Rows are placed by their times, so they needn't be evenly spaced, and a year that's left out isn't a missing value. A cell that's blank or can't be read is one, but a wholly blank line in a table is only spacing. The dialog says what it understood before you use it. The limits are 5,000 rows, 400 digits and an exponent of ±400.
 
-If the first column has something else, such as a place's name or a row's number, the times may come later, under a heading such as "Year". The dialog says when it has taken them from there.
+If the first column has something else, such as a place's name or a row's number, the times may come later, under a heading such as "Year". The dialog says when it has taken them from there. It also warns if a first row that it took as headings may hold a value.
 
 A table that's typed with a comma and a space is read as if it had a tab for each comma that comes before a space or ends a line. Text can't always settle what's meant, so there are limits:
 

@@ -91,6 +91,7 @@ fn has_headings(
 ) -> Bool {
   [top, next, ..] = rows else return false
   if label_column is some(column) {
+    if is_time_heading(top[column]) { return true }
     if is_time(top[column], mark) { return false }
     if is_time(next[column], mark) and top[column] != "" { return true }
   }
@@ -114,6 +115,7 @@ pub fn Source.read(self) -> Reading fails Refusal {
     )
   }
 
+  if table.note_on_headings() is some(note) { notes.push(note) }
   (labels, timeline) = table.put_in_time(@mark(), edit notes)
   cells = table.cells(table.value_column)
   numbers = cells.map(cell => Number.read(cell, @mark()))
@@ -123,6 +125,14 @@ pub fn Source.read(self) -> Reading fails Refusal {
   names = [@name.trim(), table.headings[table.value_column]]
   name = names.first_where(it => it != "") else "My series"
   Reading { series: Series(name, labels, timeline, numbers), notes }
+}
+
+// A heading with a figure in it may have been meant as the starting value.
+fn Table.note_on_headings(self) -> Text? {
+  heading = @headings[@value_column]
+  if not heading.bytes.any(byte => byte.is_digit()) { return none }
+  if @label_column is some(column) and is_time_heading(@headings[column]) { return none }
+  "The first row is taken as headings, so “{heading}” is a name and not a value."
 }
 
 // Returns the rows' labels and times, after turning the table over if its newest row came first.
