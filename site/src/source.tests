@@ -237,3 +237,12 @@ test "a first row that names the times is headings, whatever the values are call
   expect rows(pasted("{heading}\t{name}\n{first}\t5\n{second}\t10").series)
     == ["{first}: 5", "{second}: 10"]
 }
+
+test "a number that's cut in two is pointed out, however long the first row is" {
+  text = each(
+    "Year Town population\n1800 400\n1850 1 700\n1900 1.2 million",
+    "Year,People,Note\n1800,400\n1850,1,700",
+    "1900,12,500\n1800,400",
+  )
+  expect pasted(text).notes.any(note => note.contains("more cells"))
+}
