@@ -246,3 +246,25 @@ test "a number that's cut in two is pointed out, however long the first row is" 
   )
   expect pasted(text).notes.any(note => note.contains("more cells"))
 }
+
+test "there's a warning just when some values have been cut at their thousands" (
+  values: List<u16>,
+  ends_in_separator: Bool,
+) {
+  (separator, headings) = (
+    each(",", " "),
+    each("", "Year|People\n", "Year|Town|population\n", "Year|People|Note|Source\n"),
+  )
+
+  // If every value were cut, nothing would tell the table from one with another column.
+  var sizes = values.map(value => Int(value)), text = headings.replace("|", separator)
+  sizes.insert(values.size / 2, 400)
+  sizes.push(7)
+  for row, size in sizes {
+    text.add("{1800 + row},{size.with_commas()}".replace(",", separator))
+    text.add(if ends_in_separator { "{separator}\n" } else { "\n" })
+  }
+
+  expect pasted(text).notes.any(note => note.contains("more cells"))
+    == sizes.any(size => size > 999)
+}
