@@ -45,7 +45,7 @@ fn Source.mark(self) -> DecimalMark {
 pub fn Source.table(self) -> Table {
   var rows = sheet.rows_of(@text, @mark())
   width = rows.map(row => (row.find_last_where(cell => cell != "") else 0) + 1).max() else 1
-  is_ragged = rows.first() is some(first) and first.size < width
+  lengths = rows.map(row => Int(row.size))
   for edit row in rows {
     row = List.filled_by(width, column => Text(row.get(column) else ""))
   }
@@ -60,7 +60,14 @@ pub fn Source.table(self) -> Table {
   }
 
   if has_headings(rows, label_column, value_column, @mark()) { headings = rows.remove(0) }
+  is_ragged = are_ragged(lengths, lengths.size - rows.size, width)
   Table { headings, label_column, value_column, rows, is_ragged }
+}
+
+// A row that's just a label isn't short, and headings may be longer than the rows below them.
+fn are_ragged(lengths: [Int], heading_rows: Size, width: Int) -> Bool {
+  below = lengths[heading_rows..].filter(length => length > 1)
+  (lengths.first() else width) < width or (width > 2 and below.min() != below.max())
 }
 
 // The labels are in the first column, unless the times come after something like a place's name.
@@ -110,9 +117,7 @@ pub fn Source.read(self) -> Reading fails Refusal {
   if table.rows.size < 2 { fail Refusal.too_short }
   if table.rows.size > most_rows { fail Refusal.too_long }
   if table.is_ragged {
-    notes.push(
-      "Some rows have more cells than the first. Was a number split at a comma or a space?"
-    )
+    notes.push("Some rows have more cells than others. Was a number split at a comma or a space?")
   }
 
   if table.note_on_headings() is some(note) { notes.push(note) }
