@@ -265,6 +265,7 @@ test "there's a warning just when some values have been cut at their thousands" 
     text.add(if ends_in_separator { "{separator}\n" } else { "\n" })
   }
 
-  expect pasted(text).notes.any(note => note.contains("more cells"))
-    == sizes.any(size => size > 999)
+  reading = pasted(text)
+  whole = List.filled_by(sizes.size, row => "{1800 + row}: {sizes[row].with_commas()}")
+  expect reading.notes.any(note => note.contains("more cells")) == (rows(reading.series) != whole)
 }
