@@ -24,3 +24,5 @@ test "every digit is kept" (value: Int, places: u8) {
   expect Number.read("{value.with_commas()}e-{places}")
     == Number { digits: Integer.from_int(value), exponent: -Int(places) }
 }
+
+expect Number.read("3€50") is none
