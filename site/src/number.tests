@@ -26,3 +26,14 @@ test "every digit is kept" (value: Int, places: u8) {
 }
 
 expect Number.read("3€50") is none
+
+test "a sign for money or a percentage is read at either end of a number, and nowhere inside it" (
+  whole: u32,
+  cents: u8,
+  place: u8,
+) {
+  (plain, sign) = ("{Int(whole).with_commas()}.{cents}", ornaments[each(0..ornaments.size)])
+  at = place % (plain.size + 1)
+  marked = concat([plain.bytes[..at], sign, plain.bytes[at..]]).utf8_lossy()
+  expect Number.read(marked) == if 0 < at < plain.size { none } else { Number.read(plain) }
+}
