@@ -18,6 +18,7 @@ const group_marks: List<Text> = [" ", "\u{a0}", "\u{202f}", "'", "’"]
 
 // Reads numbers such as "1,200", "$0.05", "−3" and "6.02e23".
 pub fn Number.read(text: Str, mark: DecimalMark = :point) -> Number? {
+  if has_ornament_inside(text) { return none }
   var plain = text.replace("−", "-").lower_ascii()
   for ornament in ornaments { plain = plain.replace(ornament, "") }
   for group_mark in group_marks { plain = plain.replace(group_mark, " ") }
@@ -34,6 +35,13 @@ pub fn Number.read(text: Str, mark: DecimalMark = :point) -> Number? {
     digits: Integer.from_sign_and_magnitude(signed.starts_with("-"), magnitude),
     exponent: exponent - fraction.size,
   }
+}
+
+// Leaving the sign out of "3€50" would make it 350.
+fn has_ornament_inside(text: Str) -> Bool {
+  first = text.bytes.find_where(byte => byte.is_digit()) else return false
+  last = text.bytes.find_last_where(byte => byte.is_digit()) else first
+  ornaments.any(ornament => text.bytes[first..last].contains(ornament))
 }
 
 // Groups have to be of three digits, so that "1,5" or "0,125" is never taken for 15 or 125.
