@@ -70,3 +70,18 @@ test "the figures, the chart and the spiral agree in the middle of a decline" {
   expect tab.attribute(css(".sharp .back .pace-grows"), "d")?.starts_with("M 402,636 ") == true
   expect tab.attribute(css(".sharp .back .pace-shrinks"), "d")?.starts_with("M 402,241.3 ") == true
 }
+
+// What's written beside the first two turns of the spiral, for a series that doubles once.
+fn marks_beside_turns(heading: Str, first: Str, second: Str) -> List<Text> {
+  tab = open_tab("/")
+  tab.click("Paste a series")
+  tab.type("Values", "{heading}\tCells\n{first}\t1\n{second}\t2")
+  tab.click("Use this series")
+  tab.type("Moment", "1000")
+  tab.texts(css(".reached .when"))
+}
+
+test "a bell's time keeps all of its digits" {
+  expect marks_beside_turns("Generation", "1000", "50000")
+    == ["generation 1000", "generation 50000"]
+}
