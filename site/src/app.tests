@@ -85,3 +85,16 @@ test "a bell's time keeps all of its digits" {
   expect marks_beside_turns("Generation", "1000", "50000")
     == ["generation 1000", "generation 50000"]
 }
+
+test "a bell's time is whole, or else shows where it was cut" {
+  label = each("Jan", "21 November 2021", "Сентябрь 2021 года", "Wednesday 21 November 2021")
+  marks = marks_beside_turns("When", label, label)
+  expect marks.size == 2
+  for mark in marks {
+    expect if label.char_count() <= 20 {
+      mark == label
+    } else {
+      mark.strip_suffix("…") is some(kept) and kept.size > 14 and label.starts_with(kept)
+    }
+  }
+}
