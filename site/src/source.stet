@@ -1,5 +1,6 @@
 // Reads a series from pasted text, and says what it had to assume.
 import json { Json }
+import unicode
 import ./number { DecimalMark, Number }
 import ./series { Series }
 import ./sheet
@@ -168,7 +169,8 @@ fn note_on_cells(cells: [Text], mark: DecimalMark, is_one_column: Bool) -> Text?
   unreadable = cells.filter(cell => is_unreadable(cell, mark))
   if unreadable.first() is some(cell) {
     count = unreadable.size.with_noun("value", "values")
-    return "{count} couldn’t be read, such as “{cell.first_bytes(30)}”, and will count as missing."
+    sample = unicode.truncate(cell, 30)
+    return "{count} couldn’t be read, such as “{sample}”, and will count as missing."
   }
 
   if is_one_column and mark == :point and cells.all(cell => cell.has(',')) {

@@ -1,4 +1,5 @@
 // Draws one track's spiral, with a bell at the end of each turn.
+import unicode
 import ./helix { Arc, Camera, Light, Side, picture_height }
 import ./track { Pace, Range, Track }
 import ./wording
@@ -6,9 +7,9 @@ import ./wording
 const label_width = 150.0
 const tail_sparks = 14
 
-// A row's label is cut to fit beside its bell. A time between rows may be longer, and is squeezed.
+// A long time is squeezed to fit beside its bell, and a longer one is cut.
 const time_width = 108.0
-const longest_label = 14
+const longest_unsqueezed = 14
 const longest_time = 20
 
 // This is a share of the whole listen, so faster growth has a longer tail.
@@ -69,8 +70,8 @@ view Rung(track: Track, camera: Camera, turn: Int, rung: Int) {
     <text x="24" y={if @is_reached { -1 } else { 6 }}>
       {wording.multiple(turn)}
       if @is_reached {
-        when = when_reached(track, turn)
-        squeezed: F64? = if when.size > longest_label { time_width } else { none }
+        when = unicode.truncate(when_reached(track, turn), longest_time)
+        squeezed: F64? = if when.char_count() > longest_unsqueezed { time_width } else { none }
         <tspan class="when" x="20" dy="1.1em" textLength={squeezed} lengthAdjust="spacingAndGlyphs">
           " {when}"
         </tspan>
@@ -80,14 +81,10 @@ view Rung(track: Track, camera: Camera, turn: Int, rung: Int) {
 }
 
 fn when_reached(track: Track, turn: Int) -> Text {
-  if turn == 0 {
-    return track.series.when(track.start).first_bytes(longest_label)
-  }
-
+  if turn == 0 { return track.series.when(track.start) }
   match track.course {
-    :score(score) => track.series.when(score.bells[turn - 1].row).first_bytes(longest_label)
-    :line(line) =>
-      track.series.when_after(track.start, line.bell_instant(turn)).first_bytes(longest_time)
+    :score(score) => track.series.when(score.bells[turn - 1].row)
+    :line(line) => track.series.when_after(track.start, line.bell_instant(turn))
   }
 }
 
