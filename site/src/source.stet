@@ -75,10 +75,10 @@ fn are_ragged(lengths: [Int], heading_rows: Size, width: Int) -> Bool {
 fn label_column_of(rows: [List<Text>], mark: DecimalMark) -> Int? {
   top = try rows.first()
   if top.size == 1 { return none }
-  if is_time_heading(top[0]) { return 0 }
+  if unit_named(top[0]) is not none { return 0 }
 
-  // Numbers in order may only be counting the rows, so they give way to "Year", but not to "Steps".
-  is_timed = are_times(rows[1..].map(row => row[0]), mark)
+  // Row numbers or dates give way to a column such as "Year", but not to one such as "Steps".
+  is_timed = is_time_heading(top[0]) or are_times(rows[1..].map(row => row[0]), mark)
   named = top[..top.size - 1].find_where(
     heading => unit_named(heading) is not none and (not is_timed or is_time_heading(heading))
   )
