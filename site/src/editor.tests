@@ -152,6 +152,7 @@ test "a series plays even if there's no room to keep it" {
 // Tests check each invariant as they go, which is slow, so test/real_sound.mjs has the longest
 // series.
 test "a long series rings every bell, though its breaks are shorter than a frame" {
+  set_time_limit(120s)
   tab = open_tab("/")
   tab.set_frame_rate(10)
   paste(tab, List.filled_by(300, row => "{if row % 10 == 5 { 0 } else { row + 1 }}").join("\n"))
