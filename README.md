@@ -6,6 +6,16 @@ A web page that plays a growing quantity as an endlessly rising tone. Each doubl
     stet release        # writes the site to site/dist. Its sound needs https, or a local address
     stet prove --thorough && stet test --thorough --scripts
 
+## Questions for the owner
+
+The brief doesn't settle these. Each says what the page does today.
+
+- **Should times be allowed to count down?** Under "Years ago", the rows 3000, 2000, 1000 are taken as newest first and reversed, so growth plays as decline. The dialog says so, but the only way round it is to write -3000.
+- **Is `2008-09` a school year?** It's read as September 2008, with no warning. If every label could be a month, as they can from 2000-01 to 2011-12, the rows are 13 months apart, and rates are 8% too low.
+- **Should two series whose labels aren't times share a clock?** They do, row for row, so "1800s" is played beside "1950s". Each could fill the listen instead.
+- **Should Escape keep what was typed in the dialog?** It discards it, as Cancel does.
+- **Should the dialog show every row?** It shows the first and the last. That's the only sign when text with no headings is misread: `1 200` above `2 400` is two columns, and `1,100` above `2,200` and `3,` is one.
+
 ## Using it
 
 - **Play** one of seven invented series, or **paste a series** of your own, which stays in your browser.
@@ -14,7 +24,7 @@ A web page that plays a growing quantity as an endlessly rising tone. Each doubl
 - **Multiply** every value by any positive number, and hear nothing change.
 - **Save the sound** as a WAV file.
 
-You can paste one column of values, or a table whose first column has years, numbers, or dates such as 2020-03 or 2020-03-01. Rows are placed by their times, so they needn't be evenly spaced, and a year that's left out isn't a missing value. A cell that's blank or can't be read is one, but a wholly blank line in a table is only spacing. The dialog says what it understood before you use it. The limits are 5,000 rows, 400 digits and an exponent of ±400.
+You can paste one column of values, or a table whose first column has years, numbers, or dates such as 2020-03 or 2020-03-01. Rows are placed by their times, so they needn't be evenly spaced, and a year that's left out isn't a missing value. A cell that's blank or can't be read is one, but a wholly blank line in a table is only spacing. The dialog says what it understood before you use it. The limits are 5,000 rows, 400 digits and an exponent of ±400, and times are cut to six decimal places.
 
 If the first column has something else, such as a place's name or a row's number, the times may come later, under a heading such as "Year". The dialog says when it has taken them from there. It also warns if a first row that it took as headings may hold a value.
 
@@ -47,7 +57,7 @@ Steady addition has no score. It's played from a *line*, which has two ends and 
 
 It's also proved that the speaker is only given silence, or cues just as voices.stet made them, which rests on Stet's experimental model of a page. In the synthesizer, it's proved that a cue's bells join their own voice's queue, and that the step that takes one off strikes it. That the queue empties is only tested.
 
-That the clock moves evenly between rows is only tested, and so is that the rows along steady addition's way don't change it. So are cutting text into cells, the pitch between whole doublings, the fading layers, and all that's drawn or written on the page. In a real browser, a script checks that sound starts and stops, but it doesn't count the bells. The sound has been measured, but nobody has judged it by ear.
+That the clock moves evenly between rows is only tested, and so is that the rows along steady addition's way don't change it. So are cutting text into cells, which pitch is cued, that a tone isn't marked as broken without cause, the fading layers, and all that's drawn or written on the page. In a real browser, a script checks that sound starts and stops, but it doesn't count the bells. The sound has been measured, but nobody has judged it by ear.
 
 These are checked at run time: a series has at least two rows, a time and a label for each, and a value above zero.
 
