@@ -6,16 +6,6 @@ A web page that plays a growing quantity as an endlessly rising tone. Each doubl
     stet release        # writes the site to site/dist. Its sound needs https, or a local address
     stet prove --thorough && stet test --thorough --scripts
 
-## Questions for the owner
-
-The brief doesn't settle these. Each says what the page does today.
-
-- **Should times be allowed to count down?** Under "Years ago", the rows 3000, 2000, 1000 are taken as newest first and reversed, so growth plays as decline. The dialog says so, but the only way round it is to write -3000.
-- **Is `2008-09` a school year?** It's read as September 2008, with no warning. If every label could be a month, as they can from 2000-01 to 2011-12, the rows are 13 months apart, and rates are 8% too low.
-- **Should two series whose labels aren't times share a clock?** They do, row for row, so "1800s" is played beside "1950s". Each could fill the listen instead.
-- **Should Escape keep what was typed in the dialog?** It discards it, as Cancel does.
-- **Should the dialog show every row?** It shows the first and the last. That's the only sign when text with no headings is misread: `1 200` above `2 400` is two columns, and `1,100` above `2,200` and `3,` is one.
-
 ## Using it
 
 - **Play** one of seven invented series, or **paste a series** of your own, which stays in your browser.
@@ -60,6 +50,18 @@ It's also proved that the speaker is only given silence, or cues just as voices.
 That the clock moves evenly between rows is only tested, and so is that the rows along steady addition's way don't change it. So are cutting text into cells, which pitch is cued, that a tone isn't marked as broken without cause, the fading layers, and all that's drawn or written on the page. In a real browser, a script checks that sound starts and stops, but it doesn't count the bells. The sound has been measured, but nobody has judged it by ear.
 
 These are checked at run time: a series has at least two rows, a time and a label for each, and a value above zero.
+
+The owner settled these:
+
+- **Times count down** if they're numbers, none is negative, and their heading's last word is "ago", "BP", "BC" or "BCE", in any case, with or without brackets. The largest is then the earliest, whichever way up the table is, and the dialog says so.
+  - Under BC or BCE, 3000 is the year -3000, just as if that had been typed.
+  - Under "ago" or BP, a time is shown as the table has it, such as "3000 years ago", and never as negative. Such a series shares a clock only with another that counts back in the same unit.
+  - In a heading such as "Million years" or "Thousands of years", the thousand, million or billion is part of the unit.
+- **School years.** If every label is a year and then the next, as in 2008-09, 2008/09, 2008–09, 2008-2009 or 1999-00, each is a year, placed at the first of its two. It's shown as typed, may share a clock with calendar years, and the dialog says that it took them as school or financial years. That doesn't apply if their heading has the word "month" or "months".
+- Counting down, or writing school years, never changes the sound of a series played alone. It's that of the same values at the same intervals in plain years.
+- **The dialog lists exactly the rows that are played,** in their order, each with its time or label and its value. A silent row says so, and one that couldn't be read shows what was typed. The list scrolls, and follows each change within a second.
+- Two series whose labels aren't times share a clock, row for row.
+- Escape discards what was typed in the dialog, as Cancel does.
 
 Where the brief was silent, these were decided:
 
