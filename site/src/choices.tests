@@ -1,6 +1,7 @@
 import random
 import test_tabs { BrowserTab, css, open_tab, wait }
 import ./ear { Ear, bells_heard, cues_heard, is_silent }
+import ./helpers { paste }
 import ./score { Cue }
 import ./speaker { Speaker }
 
@@ -20,12 +21,6 @@ test "steady addition is halfway to the end at half time" {
   expect tab.texts(css(".value")) == ["4,588,236", "1,227"]
   expect tab.texts(css(".voice-1 .reached text"))
     == ["×1 year 1800", "×2 year 1819.5", "×4 year 1858.5", "×8 year 1936.6"]
-}
-
-fn paste(tab: BrowserTab, text: Str) {
-  tab.click("Paste a series")
-  tab.type("Values", text)
-  tab.click("Use this series")
 }
 
 fn open_comparison(text: Str, kind: Addition) -> BrowserTab {

@@ -1,14 +1,9 @@
 import test_tabs { BrowserTab, css, open_tab, wait }
 import ./ear { Ear, bells_heard }
+import ./helpers { paste }
 import ./speaker { Speaker }
 
 with test_tabs, Speaker = Ear {}
-
-fn paste(tab: BrowserTab, text: Str) {
-  tab.click("Paste a series")
-  tab.type("Values", text)
-  tab.click("Use this series")
-}
 
 fn own_names(tab: BrowserTab) -> List<Text> {
   tab.texts(css("label:first-child optgroup[label=Yours] option"))
