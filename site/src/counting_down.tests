@@ -1,6 +1,10 @@
 // Tables whose times count down, from the text to what's heard and shown.
 import test_tabs { becomes_true, css, open_tab }
-import ./helpers { addition_to, bell_seconds, paste, track_of }
+import ./helpers {
+  Steps, addition_to, bell_seconds, elapsed, in_plain_years, paste, sound_of, table_of, track_of,
+}
+import ./source { Source }
+import ./timeline { Timeline }
 
 const people = "Years ago, People\n3000, 100\n2000, 200\n1000, 400\n0, 1600"
 const others = "Year, Others\n-2000, 10\n1000, 80"
@@ -75,4 +79,121 @@ test "a heading that only looks like a countdown isn't one" with test_tabs {
   expect tab.is_visible("doubles every 50.0 years")
   paste(tab, "Year (negative is BC), People\n-1000, 100\n1000, 400")
   expect tab.is_visible("doubles every 1,000 years") and tab.is_visible("-1000 to 1000")
+}
+
+// The labels that count down to `last`.
+fn down_to(last: Int, steps: Steps) -> List<Text> {
+  times = elapsed(steps)
+  times.map(time => "{last + times[steps.size] - time}")
+}
+
+test "counting down sounds like plain years at the same intervals, either way up" (
+  steps: Steps,
+  last: u32,
+  is_newest_first: Bool,
+  picks: (u8, u8, u8),
+) {
+  start = ["Years ", "days\u{a0}", "", "Age ", "Time before now, "][picks.0 % 5]
+  word = ["ago", "AGO", "BP", "bp", "BC", "Bc", "BCE", "bce"][picks.1 % 8]
+  ending = [Text(word), "({word})", "[{word}]", "(years {word})"][picks.2 % 4]
+  text = table_of(start + ending, down_to(last, steps), steps, is_newest_first: is_newest_first)
+  expect sound_of(text) == sound_of(in_plain_years(steps))
+
+  notes = Source { text }.read().notes
+  expect notes.any(note => note.contains("count down"))
+  expect notes.any(note => note.contains("reversed")) == is_newest_first
+}
+
+test "nothing else counts down" (steps: Steps, last: u8, is_newest_first: Bool) {
+  (heading, lowest) = each(
+    ("Year in Chicago", 0),
+    ("Year (BC is negative)", 0),
+    ("Year AD/BC", 0),
+    ("Year ABC", 0),
+    ("Years ago", -256),
+    ("Year (BC)", -256),
+  )
+  labels = down_to(lowest + last, steps)
+  reading =
+    Source { text: table_of(heading, labels, steps, is_newest_first: is_newest_first) }.read()
+  expect reading.series.labels == labels.reversed()
+    and reading.series.when(0) == "year {lowest + last}"
+  expect not reading.notes.any(note => note.contains("count down"))
+}
+
+// The time of each row, and of some moments between them.
+fn times_shown(text: Str) -> List<Text> {
+  series = track_of(text).series
+  whole = series.timeline.instants_between(0, series.labels.size - 1)
+  List.filled_by(series.labels.size, row => series.when(row))
+    + List.filled_by(17, part => series.when_after(0, whole * part / 17))
+}
+
+test "years BC are shown just as if they'd been typed as negative" (steps: Steps, last: u8) {
+  labels = down_to(last, steps)
+  typed = table_of("Year", labels.map(it => if it == "0" { it } else { "-{it}" }), steps)
+  text = table_of(each("Year (BC)", "BCE", "Date BC"), labels, steps)
+  expect times_shown(text) == times_shown(typed)
+  expect track_of(text).series.labels == track_of(typed).series.labels
+}
+
+test "a time that counts back is never negative, and falls as the listen goes on" (
+  steps: Steps,
+  last: u8,
+) {
+  (heading, ending) = each(("Years ago", "ago"), ("Days ago", "ago"), ("Age (BP)", "BP"))
+  labels = down_to(last, steps)
+  shown = times_shown(table_of(heading, labels, steps))
+  expect shown.all(time => time[0].is_digit() and time.ends_with(ending))
+
+  figures = shown.map(time => Text(time.cut(' ').0))
+  expect figures[..labels.size] == labels
+  between = (figures[labels.size..] + [labels[steps.size]]).filter_map(it => it.to_float())
+  expect figures[labels.size] == labels[0] and between.size == 18
+  for at in 1..18 { expect between[at] < between[at - 1] }
+}
+
+// The headings in a group count time alike.
+const clocks: List<List<Text>> = [
+  ["Years ago", "YEARS (BP)", "Age [years ago]", "BP", "Age (cal BP)"],
+  ["Days ago", "Time (days ago)"],
+  ["Centuries ago", "Time (centuries ago)"],
+  ["Decades ago"],
+  ["ka BP"],
+  ["Year", "Year (BC)", "BCE"],
+  ["Day"],
+  ["Step"],
+]
+
+test "two series that overlap share a clock just when they count time alike" {
+  var timelines = List<(Int, Timeline)>()
+  for group, headings in clocks {
+    for heading in headings {
+      sign = if heading is "Year" | "Day" | "Step" { "-" } else { "" }
+      timelines.push((group, track_of("{heading}\tSize\n{sign}9\t1\n{sign}2\t2").series.timeline))
+    }
+  }
+
+  for (group, timeline) in timelines {
+    expect timelines.map(it => timeline.span_with(it.1) is not none)
+      == timelines.map(it => it.0 == group)
+  }
+}
+
+fn ends_of(heading: Str, first: Str, last: Str) -> Text {
+  series =
+    Source { text: "{heading};Size\n{first};1\n{last};2", has_decimal_comma: true }.read().series
+  "{series.when(0)} | {series.when(1)} | {series.timeline.unit}"
+}
+
+test ends_of {
+  "Days ago", "21", "1"                  => "21 days ago | 1 day ago | day"
+  "Years BP", "12.000", "0,5"            => "12.000 years BP | 0,5 years BP | year"
+  "Years ago", "+3", "-0"                => "3 years ago | 0 years ago | year"
+  "Years BC", "+3", "-0"                 => "year -3 | year 0 | year"
+  "Centuries ago", "3", "2"              => "3 centuries ago | 2 centuries ago | step"
+  "Time ago", "3", "2"                   => "3 steps ago | 2 steps ago | step"
+  "Time ago", "3000", "2000"             => "3000 years ago | 2000 years ago | year"
+  "Years ago", "3", "-0,0000001"         => "-0,0000001 | year 3 | year"
+  "Days ago", "2020-03-09", "2020-03-01" => "2020-03-01 | 2020-03-09 | day"
 }

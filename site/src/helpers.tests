@@ -1,5 +1,6 @@
 import test_tabs { BrowserTab }
 import ./number { Number }
+import ./score { Cue }
 import ./series { Addition, Series }
 import ./source { Source }
 import ./track { Track }
@@ -32,4 +33,37 @@ pub fn paste(tab: BrowserTab, text: Str) {
   tab.click("Paste a series")
   tab.type("Values", text)
   tab.click("Use this series")
+}
+
+// Each row comes `wait + 1` units after the one before it.
+pub data Step { wait: u8, value: i16? }
+pub type Steps = List<Step> where 1 <= it.size <= 12
+
+// How long after the first row each row comes.
+pub fn elapsed(steps: Steps) -> List<Int> {
+  List.filled_by(steps.size + 1, row => steps[..row].sum(step => Int(step.wait) + 1))
+}
+
+// A table that starts at 7, and has a label for that row and for each step.
+pub fn table_of(heading: Str, labels: [Text], steps: Steps, is_newest_first: Bool = false) -> Text {
+  var lines: List<Text> = ["{labels[0]}\t7"]
+  for at, step in steps { lines.push("{labels[at + 1]}\t{step.value.map(it => "{it}") else ""}") }
+  if is_newest_first { lines.reverse() }
+  "{heading}\tSize\n{lines.join("\n")}"
+}
+
+pub fn in_plain_years(steps: Steps) -> Text {
+  table_of("Year", elapsed(steps).map(years => "{1800 + years}"), steps)
+}
+
+// The cues of a series and of each steady addition, through a whole listen.
+pub fn sound_of(text: Str) -> List<Cue> {
+  series = track_of(text).series
+  var cues = List<Cue>()
+  for voice in [series] + Addition.all.filter_map(kind => series.by_addition(kind)) {
+    track = Track(voice, voice.timeline.span(), 10)
+    for frame in 0..50 { cues.push(track.cue(F64(frame) / 50.0, F64(frame + 1) / 50.0)) }
+  }
+
+  cues
 }
