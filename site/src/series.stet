@@ -39,7 +39,14 @@ pub fn Series.new(name: Str, labels: [Text], timeline: Timeline, numbers: [Numbe
 // A row's label, with its unit if it's a bare number, as in "week 12".
 pub fn Series.when(self, row: Size) -> Text {
   label = @labels[row]
-  if Number.read(label) is none { label } else { "{@timeline.unit} {label}" }
+  is_number = @timeline.counts_back() or Number.read(label) is not none
+  if is_number { @timeline.with_unit(label) } else { label }
+}
+
+// "3000 to 1000" would read as going back in time, so times that count back are given in full.
+pub fn Series.period(self, first: Size, last: Size) -> Text {
+  if @timeline.counts_back() { return "{@when(first)} to {@when(last)}" }
+  "{@labels[first]} to {@labels[last]}"
 }
 
 // The time that's some instants after the row `first`, and no later than the last row.

@@ -1,10 +1,11 @@
 // Reads a series from pasted text, and says what it had to assume.
 import json { Json }
 import unicode
+import ./heading { is_time_heading, unit_named }
 import ./number { DecimalMark, Number }
 import ./series { Series }
 import ./sheet
-import ./timeline { Timeline, is_time, is_time_heading, unit_named }
+import ./timeline { Timeline, is_time }
 
 pub const most_rows = 5_000
 
@@ -154,15 +155,22 @@ fn Table.put_in_time(
   }
 
   labels = @cells(column)
-  if Timeline.read(labels, @headings[column], mark) is some(timeline) { return (labels, timeline) }
-  if Timeline.read(labels.reversed(), @headings[column], mark) is some(timeline) {
-    @rows.reverse()
-    notes.push("The newest row came first, so the order was reversed.")
-    return (labels.reversed(), timeline)
+  as_typed = Timeline.read(labels, @headings[column], mark)
+  timeline = as_typed else Timeline.read(labels.reversed(), @headings[column], mark) else {
+    notes.push("The labels aren’t times in order, so the rows are taken as evenly spaced.")
+    return (labels, even)
   }
 
-  notes.push("The labels aren’t times in order, so the rows are taken as evenly spaced.")
-  (labels, even)
+  if timeline.countdown is not none {
+    notes.push("The times count down, so the largest is the earliest.")
+  }
+
+  if as_typed is none {
+    @rows.reverse()
+    notes.push("The newest row came first, so the order was reversed.")
+  }
+
+  (@cells(column).map(label => timeline.label_for(label, mark)), timeline)
 }
 
 fn note_on_cells(cells: [Text], mark: DecimalMark, is_one_column: Bool) -> Text? {

@@ -61,7 +61,7 @@ fn lines_of(track: Track) -> List<Line> {
   track.phases.map(phase => Line {
     first: phase.first,
     last: phase.last,
-    period: "{series.labels[phase.first]} to {series.labels[phase.last]}",
+    period: series.period(phase.first, phase.last),
     pace: phase.pace,
     growth: wording.growth(phase.rate, unit),
     doubling: wording.doubling_time(phase, unit) else "hardly changes",

@@ -1,5 +1,6 @@
 // When each row of a series happened. Rows needn't be evenly spaced.
 import time
+import ./heading { Countdown, countdown_named, unit_counted }
 import ./melody { ticks_per_row }
 import ./number { DecimalMark, Number }
 
@@ -13,12 +14,13 @@ const largest_stamp = 4_000_000_000_000_000_000  // The gap between two of these
 const days_per_year = 365.2425
 const day_zero = time.Date { year: 2000, month: 1, day: 1 }
 
-const units: List<Text> = [
-  "year", "quarter", "month", "week", "day", "hour", "minute", "second", "generation", "round",
-  "square", "fold", "step",
-]
-
-pub type Timeline { pub readonly stamps: List<Int>, pub readonly unit: Text, scale: Scale }
+// If the times count down, each stamp is the negative of its number.
+pub type Timeline {
+  pub readonly stamps: List<Int>,
+  pub readonly unit: Text,
+  pub readonly countdown: Countdown? = none,
+  scale: Scale,
+}
   claim @stamps.size >= 2 and are_rising(@stamps)
   claim every stamp in @stamps { -largest_stamp <= stamp <= largest_stamp }
 
@@ -43,14 +45,27 @@ pub fn Timeline.read(labels: [Text], heading: Str, mark: DecimalMark) -> Timelin
   require labels.size >= 2
 
   (scale, _) = try read_stamp(try labels.first(), mark)
+  countdown = countdown_of(labels, heading, mark)
   var stamps = List<Int>()
   for label in labels {
-    (kind, stamp) = try read_stamp(label, mark)
+    (kind, written) = try read_stamp(label, mark)
+    stamp = if countdown is none { written } else { -written }
     if kind != scale or (stamps.last() is some(latest) and stamp <= latest) { return none }
     stamps.push(stamp)
   }
 
-  Timeline { unit: unit_of(scale, stamps[0], stamps[stamps.size - 1], heading), stamps, scale }
+  unit = unit_of(scale, stamps[0], stamps[stamps.size - 1], heading, countdown)
+  Timeline { stamps, unit, countdown, scale }
+}
+
+// Negative numbers already rise as time goes on, whatever their heading says.
+fn countdown_of(labels: [Text], heading: Str, mark: DecimalMark) -> Countdown? {
+  countdown = try countdown_named(heading)
+  for label in labels {
+    if (try Number.read(label, mark)).digits.sign() < 0 { return none }
+  }
+
+  countdown
 }
 
 pub fn is_time(label: Str, mark: DecimalMark) -> Bool { read_stamp(label, mark) is not none }
@@ -66,37 +81,13 @@ fn read_stamp(label: Str, mark: DecimalMark) -> (Scale, Int)? {
   if -largest_stamp <= stamp <= largest_stamp { (:numbers, stamp) } else { none }
 }
 
-fn plain_words(heading: Str) -> List<Text> {
-  heading.lower_ascii().replace("(", " ").replace(")", " ").words().list().map(word => Text(word))
-}
-
-// Whether a heading names a time and nothing else, as "Year", "Date" and "Time (hours)" do.
-pub fn is_time_heading(heading: Str) -> Bool {
-  match plain_words(heading) {
-    ["date" | "time"] => true
-    [word] => units.has(word)
-    ["time", ..] => unit_named(heading) is not none
-    else => false
-  }
-}
-
-// The unit that a heading such as "Time (hours)" names. "Cases per day" doesn't count days.
-pub fn unit_named(heading: Str) -> Text? {
-  for word in plain_words(heading) {
-    if word == "per" { return none }
-    unit = word.strip_suffix("s") else word
-    if units.has(unit) { return unit }
-  }
-
-  none
-}
-
-fn unit_of(scale: Scale, first: Int, last: Int, heading: Str) -> Text {
-  looks_like_years = first >= 1000 * millionths and last <= 3000 * millionths
+fn unit_of(scale: Scale, first: Int, last: Int, heading: Str, countdown: Countdown?) -> Text {
+  (least, most) = if countdown is none { (first, last) } else { (-last, -first) }
+  looks_like_years = least >= 1000 * millionths and most <= 3000 * millionths
   match scale {
     :days => if last - first > 1500 { "year" } else { "day" }
     :months => if last - first > 48 { "year" } else { "month" }
-    :numbers => unit_named(heading) else if looks_like_years { "year" } else { "step" }
+    :numbers => unit_counted(heading, countdown) else if looks_like_years { "year" } else { "step" }
   }
 }
 
@@ -132,12 +123,19 @@ pub fn Timeline.span(self) -> Span {
   Span { from: @stamps[0], to: @stamps[@stamps.size - 1] }
 }
 
+// The unit in which the times count back to the present, if they do.
+fn Timeline.units_back(self) -> Text? {
+  some(:present(own_unit, _)) = @countdown else return none
+  own_unit else "{@unit}s"
+}
+
 // Two series share a clock if they count time in the same way, and overlap.
 pub fn Timeline.span_with(self, other: Timeline) -> Span? {
   claim if result is some(shared) { @is_within(shared) and other.is_within(shared) }
 
   (own, theirs) = (@span(), other.span())
   if @scale != other.scale or (@scale == :numbers and @unit != other.unit) { return none }
+  if @units_back() != other.units_back() { return none }
   if own.to <= theirs.from or theirs.to <= own.from { return none }
   Span { from: min(own.from, theirs.from), to: max(own.to, theirs.to) }
 }
@@ -207,6 +205,22 @@ pub fn Timeline.row_after(self, first: Size, instants: Int) -> Size {
   @stamps.partition_point(stamp => stamp <= reached) - 1
 }
 
+// A label that counts down has no sign, except that 3000 BC is the year -3000.
+pub fn Timeline.label_for(self, typed: Str, mark: DecimalMark) -> Text {
+  countdown = @countdown else return typed
+  unsigned = typed.replace("−", "-").strip_prefix("-") else typed.strip_prefix("+") else typed
+  is_negative = countdown == :year_zero and Number.read(typed, mark)?.is_positive() == true
+  if is_negative { "-{unsigned}" } else { unsigned }
+}
+
+pub fn Timeline.counts_back(self) -> Bool { @units_back() is not none }
+
+// A number of this timeline's units in words, as in "week 12" or "21 days ago".
+pub fn Timeline.with_unit(self, number: Str) -> Text {
+  some(:present(own_unit, ending)) = @countdown else return "{@unit} {number}"
+  "{number} {own_unit else if number == "1" { @unit } else { "{@unit}s" }} {ending}"
+}
+
 // Over fewer days than this, a date alone is too coarse to tell moments apart.
 const fewest_plain_days = 100
 
@@ -215,7 +229,10 @@ pub fn Timeline.time_after(self, row: Size, instants: Int) -> Text {
   per_stamp = @instants_per_stamp()
   (stamp, rest) = (@stamps[row] + instants / per_stamp, instants % per_stamp)
   match @scale {
-    :numbers => "{@unit} {F64(@rounded(stamp)) / F64(millionths)}"
+    :numbers => {
+      written = if @counts_back() { -@rounded(stamp) } else { @rounded(stamp) }
+      @with_unit("{F64(written) / F64(millionths)}")
+    }
     :days => {
       date = day_zero.plus_days(stamp) else panic("it's between two dates")
       minutes = rest * 24 * 60 / per_stamp
