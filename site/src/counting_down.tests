@@ -197,3 +197,24 @@ test ends_of {
   "Years ago", "3", "-0,0000001"         => "-0,0000001 | year 3 | year"
   "Days ago", "2020-03-09", "2020-03-01" => "2020-03-01 | 2020-03-09 | day"
 }
+
+test "a million years is the unit under a heading that says so" with test_tabs {
+  species = "Million years ago, Species\n500, 10\n300, 40\n100, 160"
+  expect bell_seconds(species) == [7.5, 15.0, 22.5, 30.0]
+  tab = open_tab("/")
+  paste(tab, species)
+  expect tab.texts(css(".readout .when")) == ["500 million years ago"]
+  expect tab.texts(css("tbody td")) == [
+    "500 million years ago to 100 million years ago",
+    "Grows",
+    "+0.70% per million years",
+    "doubles every 100 million years",
+    "10 → 160",
+  ]
+
+  tab.type("Compare with", "Steady addition, to the same end")
+  tab.type("Moment", "1000")
+  expect tab.texts(css(".voice-1 .trend")) == ["Grows as it adds 0.375 per million years"]
+  expect tab.texts(css(".voice-1 .reached .when"))
+    == ["500", "473.3", "420", "313.3", "100"].map(it => "{it} million years ago")
+}
