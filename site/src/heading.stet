@@ -23,7 +23,7 @@ pub fn is_time_heading(heading: Str) -> Bool {
 pub fn unit_named(heading: Str) -> Text? {
   for word in plain_words(heading) {
     if word == "per" { return none }
-    unit = word.strip_suffix("s") else word
+    unit = singular(word)
     if units.has(unit) { return unit }
   }
 
@@ -59,9 +59,29 @@ fn own_unit_in(words: [Text]) -> Text? {
   if own == "" or unit_named(own) is not none { none } else { own }
 }
 
+const multiples: List<Text> = ["thousand", "million", "billion"]
+
+fn singular(word: Str) -> Text { word.strip_suffix("s") else word }
+
+// A unit such as "million years", from "Million years" or "Age (millions of years)".
+fn large_unit_in(words: [Text]) -> Text? {
+  unit = try unit_named(words.join(" "))
+  before = words[..try words.find_where(word => singular(word) == unit)]
+  multiple = singular(try before.last_where(word => word != "of"))
+  if multiples.has(multiple) { "{multiple} {unit}s" } else { none }
+}
+
+pub fn is_large(unit: Str) -> Bool { multiples.any(multiple => unit.starts_with(multiple)) }
+
+pub fn plural(unit: Str) -> Text {
+  if is_large(unit) { unit } else { "{unit}s" }
+}
+
 // The unit of the numbers under a heading. BC and BP mean years, unless it names something else.
 pub fn unit_counted(heading: Str, countdown: Countdown?) -> Text? {
+  words = bare_words(heading)
+  if large_unit_in(words) is some(unit) { return unit }
   if countdown is none { return unit_named(heading) }
-  if unit_named(bare_words(heading).join(" ")) is some(unit) { return unit }
+  if unit_named(words.join(" ")) is some(unit) { return unit }
   if countdown is some(:year_zero | :present(none, "BP")) { "year" } else { none }
 }

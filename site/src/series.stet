@@ -39,7 +39,7 @@ pub fn Series.new(name: Str, labels: [Text], timeline: Timeline, numbers: [Numbe
 // A row's label, with its unit if it's a bare number, as in "week 12".
 pub fn Series.when(self, row: Size) -> Text {
   label = @labels[row]
-  is_number = @timeline.counts_back() or Number.read(label) is not none
+  is_number = @timeline.has_unit_last() or Number.read(label) is not none
   if is_number { @timeline.with_unit(label) } else { label }
 }
 

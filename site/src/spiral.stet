@@ -11,6 +11,7 @@ const tail_sparks = 14
 const time_width = 108.0
 const longest_unsqueezed = 14
 const longest_time = 20
+const longest_with_unit_last = 30  // This has room for "12345.6 thousand years ago".
 
 // This is a share of the whole listen, so faster growth has a longer tail.
 const tail_length = 0.008
@@ -70,7 +71,9 @@ view Rung(track: Track, camera: Camera, turn: Int, rung: Int) {
     <text x="24" y={if @is_reached { -1 } else { 6 }}>
       {wording.multiple(turn)}
       if @is_reached {
-        when = unicode.truncate(when_reached(track, turn), longest_time)
+        has_unit_last = track.series.timeline.has_unit_last()
+        longest = if has_unit_last { longest_with_unit_last } else { longest_time }
+        when = unicode.truncate(when_reached(track, turn), longest)
         squeezed: F64? = if when.char_count() > longest_unsqueezed { time_width } else { none }
         <tspan class="when" x="20" dy="1.1em" textLength={squeezed} lengthAdjust="spacingAndGlyphs">
           " {when}"

@@ -1,6 +1,6 @@
 // When each row of a series happened. Rows needn't be evenly spaced.
 import time
-import ./heading { Countdown, countdown_named, unit_counted }
+import ./heading { Countdown, countdown_named, is_large, plural, unit_counted }
 import ./melody { ticks_per_row }
 import ./number { DecimalMark, Number }
 
@@ -126,7 +126,7 @@ pub fn Timeline.span(self) -> Span {
 // The unit in which the times count back to the present, if they do.
 fn Timeline.units_back(self) -> Text? {
   some(:present(own_unit, _)) = @countdown else return none
-  own_unit else "{@unit}s"
+  own_unit else plural(@unit)
 }
 
 // Two series share a clock if they count time in the same way, and overlap.
@@ -215,10 +215,14 @@ pub fn Timeline.label_for(self, typed: Str, mark: DecimalMark) -> Text {
 
 pub fn Timeline.counts_back(self) -> Bool { @units_back() is not none }
 
-// A number of this timeline's units in words, as in "week 12" or "21 days ago".
+// Whether a time has its unit after its number, as in "21 days ago" and "5 million years".
+pub fn Timeline.has_unit_last(self) -> Bool { @counts_back() or is_large(@unit) }
+
+// A number of this timeline's units in words, as in "week 12".
 pub fn Timeline.with_unit(self, number: Str) -> Text {
-  some(:present(own_unit, ending)) = @countdown else return "{@unit} {number}"
-  "{number} {own_unit else if number == "1" { @unit } else { "{@unit}s" }} {ending}"
+  if not @has_unit_last() { return "{@unit} {number}" }
+  some(:present(own_unit, ending)) = @countdown else return "{number} {@unit}"
+  "{number} {own_unit else if number == "1" { @unit } else { plural(@unit) }} {ending}"
 }
 
 // Over fewer days than this, a date alone is too coarse to tell moments apart.

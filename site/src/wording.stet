@@ -1,4 +1,5 @@
 // Puts figures into words.
+import ./heading { plural }
 import ./number { Number, superscript }
 import ./track { Phase, Track }
 
@@ -46,5 +47,5 @@ pub fn doubling_time(phase: Phase, unit: Str) -> Text? {
   if phase.pace == :level { return none }
   verb = if phase.rate > 0.0 { "doubles" } else { "halves" }
   time = rounded(1.0 / phase.rate.abs())
-  if time == "1.0" { "{verb} every {unit}" } else { "{verb} every {time} {unit}s" }
+  if time == "1.0" { "{verb} every {unit}" } else { "{verb} every {time} {plural(unit)}" }
 }
