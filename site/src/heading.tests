@@ -38,3 +38,31 @@ test "a thousand that's elsewhere in a heading is no part of the unit" {
   heading = each("Year (people in thousands)", "Millionaire years", "Thousands sold by year")
   expect words_for(heading) == words_for("Year")
 }
+
+fn first_row(text: Str) -> Text {
+  series = track_of(text).series
+  "{series.name}: {series.value_at(0)?.shown() else "?"} at {series.when(0)}"
+}
+
+test "a table with only spaces keeps its times' heading whole" {
+  heading = each(
+    "Years ago",
+    "days AGO",
+    "Years BP",
+    "Years BCE",
+    "Year (BC)",
+    "Year [BP]",
+    "Million years",
+    "Million years ago",
+    "Thousands of years BP",
+  )
+  name = each("People", "Town population")
+  expect first_row("{heading} {name}\n30 1\n20 2") == first_row("{heading}\t{name}\n30\t1\n20\t2")
+}
+
+test "a table with only spaces keeps its values' heading whole" {
+  name = each("BC", "BC population", "Mean BP", "Sales 2 years ago", "Million people")
+  expect first_row("Year {name}\n1900 1\n1950 2") == "{name}: 1 at year 1900"
+}
+
+expect first_row("Years BP Shell\n1 5 7\n2 6 8") == "BP: 5 at year 1"
