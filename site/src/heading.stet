@@ -85,3 +85,18 @@ pub fn unit_counted(heading: Str, countdown: Countdown?) -> Text? {
   if unit_named(words.join(" ")) is some(unit) { return unit }
   if countdown is some(:year_zero | :present(none, "BP")) { "year" } else { none }
 }
+
+// How many words at the start of a line are the times' heading, if only a space ends it. That's
+// one, unless they're like "Million years" or "Years ago". "Year BC population" may be about
+// Canada.
+pub fn words_in_time_heading(words: [Text]) -> Size {
+  at = words.find_where(word => unit_named(word) is not none) else return 1
+  lead = bare_words(words[..at + 1].join(" "))
+  if at > 0 and not (multiples.has(singular(lead[0])) and large_unit_in(lead) is not none) {
+    return 1
+  }
+
+  next = words.get(at + 1) else return at + 1
+  is_clear = words[at].lower_ascii().ends_with("s") or next.ends_with(")") or next.ends_with("]")
+  if is_clear and countdown_named(next) is not none { at + 2 } else { at + 1 }
+}

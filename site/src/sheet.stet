@@ -1,5 +1,6 @@
 // Cuts pasted text into rows and cells, whether it came from a spreadsheet or was typed.
 import csv
+import ./heading { words_in_time_heading }
 import ./number { DecimalMark, Number }
 
 pub fn rows_of(text: Str, mark: DecimalMark) -> List<List<Text>> {
@@ -120,7 +121,7 @@ fn split_at(separator: csv.Separator, lines: [Text]) -> List<List<Text>> {
 }
 
 fn split_at_spaces(lines: [Text], mark: DecimalMark) -> List<List<Text>> {
-  rows = lines.map(line => words_of(line))
+  var rows = lines.map(line => words_of(line))
   filled = rows.count(words => words.size > 0)
   if rows.count(words => words.size > 1) * 2 <= filled {
     return rows.map(words => List<Text>.filled(1, words.join(" ")))
@@ -133,6 +134,11 @@ fn split_at_spaces(lines: [Text], mark: DecimalMark) -> List<List<Text>> {
 
   // A heading such as "Year Town population" may have more words than there are columns.
   width = rows[1..].map(words => words.size).max() else rows[0].size
+  if rows[0].size > width > 1 {
+    taken = words_in_time_heading(rows[0][..rows[0].size - width + 1])
+    rows[0] = [rows[0][..taken].join(" ")] + rows[0][taken..]
+  }
+
   rows.map(words => joined_from(max(width - 1, 0), words))
 }
 
