@@ -30,6 +30,12 @@ pub fn unit_named(heading: Str) -> Text? {
   none
 }
 
+// The word may be joined to another, as in "Year-month".
+pub fn mentions_months(heading: Str) -> Bool {
+  letters = heading.lower_ascii().bytes.map(byte => if byte is 'a'..='z' { byte } else { ' ' })
+  letters.utf8_lossy().words().list().any(word => word is "month" | "months")
+}
+
 // What numbers count down to. Those that count back to the present keep the heading's last word,
 // and its own words for a unit that isn't known here, such as "centuries".
 pub type Countdown = year_zero | present(own_unit: Text?, ending: Text)

@@ -5,7 +5,7 @@ import ./heading { is_time_heading, unit_named }
 import ./number { DecimalMark, Number }
 import ./series { Series }
 import ./sheet
-import ./timeline { Timeline, is_time }
+import ./timeline { Timeline, are_school_years, is_time }
 
 pub const most_rows = 5_000
 
@@ -79,7 +79,7 @@ fn label_column_of(rows: [List<Text>], mark: DecimalMark) -> Int? {
   if unit_named(top[0]) is not none { return 0 }
 
   // Row numbers or dates give way to a column such as "Year", but not to one such as "Steps".
-  is_timed = is_time_heading(top[0]) or are_times(rows[1..].map(row => row[0]), mark)
+  is_timed = is_time_heading(top[0]) or are_times(rows[1..].map(row => row[0]), top[0], mark)
   named = top[..top.size - 1].find_where(
     heading => unit_named(heading) is not none and (not is_timed or is_time_heading(heading))
   )
@@ -87,9 +87,9 @@ fn label_column_of(rows: [List<Text>], mark: DecimalMark) -> Int? {
   Int(named else 0)
 }
 
-fn are_times(labels: [Text], mark: DecimalMark) -> Bool {
+fn are_times(labels: [Text], heading: Str, mark: DecimalMark) -> Bool {
   labels.size >= 2
-    and [labels, labels.reversed()].any(order => Timeline.read(order, "", mark) is not none)
+    and [labels, labels.reversed()].any(order => Timeline.read(order, heading, mark) is not none)
 }
 
 fn has_headings(
@@ -102,11 +102,18 @@ fn has_headings(
   if label_column is some(column) {
     if is_time_heading(top[column]) { return true }
     if is_time(top[column], mark) { return false }
+    if are_school_years(rows.map(row => row[column]), "") { return false }
     if is_time(next[column], mark) and top[column] != "" { return true }
+
+    // Above school years, a label with a figure in it may be a mistyped one.
+    is_word = top[column] != "" and not has_figure(top[column])
+    if is_word and are_school_years(rows[1..].map(row => row[column]), top[column]) { return true }
   }
 
   is_unreadable(top[value_column], mark)
 }
+
+fn has_figure(cell: Str) -> Bool { cell.bytes.any(byte => byte.is_digit()) }
 
 fn is_unreadable(cell: Str, mark: DecimalMark) -> Bool {
   Number.read(cell, mark) is none and not words_for_missing.has(cell.lower_ascii())
@@ -137,7 +144,7 @@ pub fn Source.read(self) -> Reading fails Refusal {
 // A heading with a figure in it may have been meant as the starting value.
 fn Table.note_on_headings(self) -> Text? {
   heading = @headings[@value_column]
-  if not heading.bytes.any(byte => byte.is_digit()) { return none }
+  if not has_figure(heading) { return none }
   if @label_column is some(column) and is_time_heading(@headings[column]) { return none }
   "The first row is taken as headings, so “{heading}” is a name and not a value."
 }
@@ -163,6 +170,8 @@ fn Table.put_in_time(
 
   if timeline.countdown is not none {
     notes.push("The times count down, so the largest is the earliest.")
+  } else if are_school_years(labels, @headings[column]) {
+    notes.push("The labels are taken as school or financial years.")
   }
 
   if as_typed is none {
