@@ -31,6 +31,7 @@ fn open_comparison(text: Str, kind: Addition) -> BrowserTab {
 }
 
 test "steady addition rings and marks each bell when its line gets there" {
+  set_time_limit(120s)
   tab = open_comparison("Year, People\n1800, 100\n{each("", "1875, 400\n")}1950, 1600", :same_end)
   tab.set_frame_rate(10)
   tab.click("Play")

@@ -8,6 +8,7 @@ import ./library
 import ./player
 import ./preview { Preview }
 import ./program
+import ./row_list { RowList }
 import ./source { Source }
 
 const largest_file_bytes = 2_000_000
@@ -93,14 +94,22 @@ pub view EditorButtons() {
 
 // An AlertDialog ignores a click outside, which would otherwise lose what was typed.
 view Editor() {
-  <dialog.AlertDialog aria-label="Your series" on.close={@is_open = false}>
+  <dialog.AlertDialog class="editor" aria-label="Your series" on.close={@is_open = false}>
     <form on.submit={save()}>
       <h2>"Your series"</h2>
-      <Values/>
-      <ColumnChoice/>
-      <div class="preview" role="status">
-        if @file_problem is some(problem) { <p class="danger">{problem}</p> }
-        if not @draft.text.is_blank() { <Preview outcome={@outcome}/> }
+      <div class="halves">
+        <div class="stack"><Values/><ColumnChoice/></div>
+        <div class="stack">
+          <div class="preview" role="status">
+            if @file_problem is some(problem) { <p class="danger">{problem}</p> }
+            if not @draft.text.is_blank() { <Preview outcome={@outcome}/> }
+          </div>
+          if @outcome is :read(reading) {
+            <RowList reading={reading}/>
+          } else if @draft.text.is_blank() {
+            <p class="muted wide-only">"Each row will be listed here, as it’ll be played."</p>
+          }
+        </div>
       </div>
       <label>"Name" <input maxlength="60" placeholder="Optional" value={edit @draft.name}/></label>
       <footer>

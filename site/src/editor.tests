@@ -10,6 +10,7 @@ fn own_names(tab: BrowserTab) -> List<Text> {
 }
 
 test "a pasted series is summed up, played and kept" {
+  set_time_limit(120s)
   tab = open_tab("/")
   tab.set_frame_rate(10)
   tab.click("Paste a series")

@@ -47,7 +47,10 @@ pub fn elapsed(steps: Steps) -> List<Int> {
 // A table that starts at 7, and has a label for that row and for each step.
 pub fn table_of(heading: Str, labels: [Text], steps: Steps, is_newest_first: Bool = false) -> Text {
   var lines: List<Text> = ["{labels[0]}\t7"]
-  for at, step in steps { lines.push("{labels[at + 1]}\t{step.value.map(it => "{it}") else ""}") }
+  for at, step in steps {
+    lines.push("{labels[at + 1]}\t{step.value.map(it => "{it}") else ""}")
+  }
+
   if is_newest_first { lines.reverse() }
   "{heading}\tSize\n{lines.join("\n")}"
 }
@@ -62,7 +65,9 @@ pub fn sound_of(text: Str) -> List<Cue> {
   var cues = List<Cue>()
   for voice in [series] + Addition.all.filter_map(kind => series.by_addition(kind)) {
     track = Track(voice, voice.timeline.span(), 10)
-    for frame in 0..50 { cues.push(track.cue(F64(frame) / 50.0, F64(frame + 1) / 50.0)) }
+    for frame in 0..50 {
+      cues.push(track.cue(F64(frame) / 50.0, F64(frame + 1) / 50.0))
+    }
   }
 
   cues

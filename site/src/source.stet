@@ -23,7 +23,8 @@ pub data Source {
 
 pub Source is Json
 
-pub data Reading { series: Series, notes: List<Text> }
+// For each of the series' rows, `unreadable` has what was typed if that couldn't be read.
+pub data Reading { series: Series, notes: List<Text>, unreadable: List<Text?> }
 
 pub table Refusal  | message: Str {
   too_short        | "A series needs at least two rows."
@@ -134,11 +135,14 @@ pub fn Source.read(self) -> Reading fails Refusal {
   cells = table.cells(table.value_column)
   numbers = cells.map(cell => Number.read(cell, @mark()))
   if not numbers.any(number => number?.is_positive() == true) { fail Refusal.nothing_positive }
-  if note_on_cells(cells, @mark(), table.label_column is none) is some(note) { notes.push(note) }
+  unreadable = cells.map(cell => if is_unreadable(cell, @mark()) { some(cell) } else { none })
+  if note_on_cells(cells, unreadable, @mark(), table.label_column is none) is some(note) {
+    notes.push(note)
+  }
 
   names = [@name.trim(), table.headings[table.value_column]]
   name = names.first_where(it => it != "") else "My series"
-  Reading { series: Series(name, labels, timeline, numbers), notes }
+  Reading { series: Series(name, labels, timeline, numbers), notes, unreadable }
 }
 
 // A heading with a figure in it may have been meant as the starting value.
@@ -182,8 +186,8 @@ fn Table.put_in_time(
   (@cells(column).map(label => timeline.label_for(label, mark)), timeline)
 }
 
-fn note_on_cells(cells: [Text], mark: DecimalMark, is_one_column: Bool) -> Text? {
-  unreadable = cells.filter(cell => is_unreadable(cell, mark))
+fn note_on_cells(cells: [Text], typed: [Text?], mark: DecimalMark, is_one_column: Bool) -> Text? {
+  unreadable = typed.filter_map(cell => cell)
   if unreadable.first() is some(cell) {
     count = unreadable.size.with_noun("value", "values")
     sample = unicode.truncate(cell, 30)
