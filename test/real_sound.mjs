@@ -1,7 +1,8 @@
 #!/usr/bin/env node
 // Page tests stop at the Speaker port. This opens the built site in Chromium, pastes the longest
 // series that's allowed, and checks that samples reach the output while it plays, and then stop.
-// It does that for a single column, and for the steady addition of a typed table.
+// It does that for a single column, and for the steady addition of a typed table. It then checks
+// that the dialog lists as many rows within a second of a change.
 import { spawn, spawnSync } from "node:child_process";
 import { once } from "node:events";
 import { mkdtempSync, readFile, rmSync, writeFileSync } from "node:fs";
@@ -58,6 +59,23 @@ function hearAddition() {
   return document.querySelector(".voice-1 .trend").textContent.endsWith("adds 2,000 per step");
 }
 
+// And this. It returns true once the last of 5,000 rows has been listed, in time.
+async function listLongest() {
+  const field = document.querySelector("textarea");
+  if (!field) return document.querySelector(".masthead button").click();
+  const nextFrame = () => new Promise((resolve) => requestAnimationFrame(() => setTimeout(resolve)));
+  const rows = Array.from({ length: 4999 }, (_, row) => `${row + 1}, ${5000 - row}`);
+  const began = performance.now();
+  field.value = `Years ago, People\n0, lots ${began}\n${rows.join("\n")}`;
+  field.dispatchEvent(new Event("input", { bubbles: true }));
+  await nextFrame();
+  const list = document.querySelector(".rows");
+  list.scrollTop = list.scrollHeight;
+  await nextFrame();
+  const isListed = list.textContent.endsWith(`0 years agoSilent: “lots ${began}” couldn’t be read`);
+  return isListed && performance.now() - began < 1000;
+}
+
 const server = createServer((request, response) => {
   const name = request.url === "/" ? "index.html" : request.url;
   readFile(join(SITE, name), (error, body) => {
@@ -88,8 +106,9 @@ function send(method, params, sessionId) {
 }
 
 async function waitUntil(expression, session) {
+  const request = { expression, userGesture: true, awaitPromise: true };
   for (let tries = 0; tries < 300; tries++) {
-    const reply = await send("Runtime.evaluate", { expression, userGesture: true }, session);
+    const reply = await send("Runtime.evaluate", request, session);
     if (reply?.result.value === true) return;
     await sleep(100);
   }
@@ -120,6 +139,8 @@ try {
   await waitUntil(`(${pasteLongest})(13, ${typed})`, session);
   await waitUntil(`(${hearAddition})()`, session);
   await playAndPause(session);
+
+  await waitUntil(`(${listLongest})()`, session);
 } finally {
   send("Browser.close");
   await closed;
