@@ -154,6 +154,11 @@ fn Timeline.units_back(self) -> Text? {
 pub fn Timeline.span_with(self, other: Timeline) -> Span? {
   claim if result is some(shared) { @is_within(shared) and other.is_within(shared) }
 
+  // "3000 years ago" is never played beside the year -3000.
+  claim if result is not none {
+    (@countdown is some(:present(_, _))) == (other.countdown is some(:present(_, _)))
+  }
+
   (own, theirs) = (@span(), other.span())
   if @scale != other.scale or (@scale == :numbers and @unit != other.unit) { return none }
   if @units_back() != other.units_back() { return none }
@@ -362,5 +367,27 @@ pub proof fn instants_reach_both_ends(timeline: Timeline, first: Size, span: Spa
   (begins, ends) = (timeline.progress_of(first, span), timeline.progress_of(last, span))
   if timeline.instants_between(first, last) returns whole {
     steps_begin_at_zero(begins, ends, whole)
+  }
+}
+
+// Whether two timelines have their rows at the same intervals, wherever each of them begins.
+pub spec fn have_same_intervals(one: Timeline, other: Timeline) -> Bool {
+  one.stamps.size == other.stamps.size and every row, stamp in one.stamps {
+    stamp - one.stamps[0] == other.stamps[row] - other.stamps[0]
+  }
+}
+
+// On its own clock, only the intervals decide where a listen has got to.
+pub proof fn intervals_decide_positions(one: Timeline, other: Timeline, progress: F64) {
+  require have_same_intervals(one, other)
+
+  claim if one.position_at(progress, one.span()) returns position
+      and other.position_at(progress, other.span()) returns same {
+    same == position
+  }
+
+  progress_follows_the_rows(one, one.span())
+  prove every row in 0..one.stamps.size {
+    identical(one.progress_of(row, one.span()), other.progress_of(row, other.span()))
   }
 }

@@ -402,3 +402,26 @@ pub proof fn scaling_keeps_the_cues(
     line.scaling_keeps_the_cues(first, second, factor, earlier, later)
   }
 }
+
+// A series that's played alone has the same cues as any other with its values at its intervals. So
+// it doesn't matter how the times are written, what their unit is, or whether they count down.
+pub proof fn intervals_decide_the_cues(
+  one: Series,
+  other: Series,
+  percent: Size,
+  from: F64,
+  to: F64,
+) {
+  require one.values == other.values, timeline.have_same_intervals(one.timeline, other.timeline)
+  require not one.is_straight, not other.is_straight
+
+  claim if Track(one, one.timeline.span(), percent) returns first
+      and Track(other, other.timeline.span(), percent) returns second
+      and first.cue(from, to) returns cue
+      and second.cue(from, to) returns same {
+    same == cue
+  }
+
+  timeline.intervals_decide_positions(one.timeline, other.timeline, from)
+  timeline.intervals_decide_positions(one.timeline, other.timeline, to)
+}
