@@ -218,3 +218,18 @@ test "a million years is the unit under a heading that says so" with test_tabs {
   expect tab.texts(css(".voice-1 .reached .when"))
     == ["500", "473.3", "420", "313.3", "100"].map(it => "{it} million years ago")
 }
+
+test "long times fit a phone, and a falling line says how long ago it ended" with test_tabs {
+  tab = open_tab("/")
+  tab.resize(375, 700)
+  paste(tab, "Thousands of years ago, Species\n500.25, 100\n450.25, 50\n100, 1600")
+  tab.type("Compare with", "Steady addition, at the first step’s pace")
+  tab.type("Moment", "1000")
+
+  // That's 400.25, and a tie is rounded to the later time.
+  expect tab.texts(css(".voice-1 .trend"))
+    == ["Silent: it takes away 1 per thousand years, and reached zero 400.2 thousand years ago."]
+  expect not tab.overflows_horizontally(css(".readout.voice-0 .when"))
+  button = tab.bounding_box("Hear 500.25 thousand years ago to 450.25 thousand years ago")
+  expect button.x + button.width <= 375.0
+}

@@ -4,6 +4,7 @@ p { margin: 0 }
 .moment > div { min-width: 0 }
 .when, .value { overflow: hidden; text-overflow: ellipsis; white-space: nowrap }
 .when { min-height: 1lh; color: var(--muted-foreground); font-size: 0.95rem }
+.when.long { white-space: normal }
 .value { color: var(--voice); font-size: clamp(1.3rem, 13cqi, 2.6rem); font-weight: 600; line-height: 1.15 }
 .facts { display: flex; gap: 0 1rem; white-space: nowrap }
 .bells { display: flex; align-items: center; gap: 0.35rem; color: var(--brass) }
@@ -26,5 +27,6 @@ p { margin: 0 }
 }
 
 @container (max-width: 13rem) {
+  .when.long { min-height: 2lh }
   .trend { min-height: 4lh }
 }

@@ -13,7 +13,7 @@ pub view Readout(track: Track, voice: Int, progress: F64) {
   <div class="readout voice-{voice}" role="group" aria-label={track.series.name}>
     <div class="moment">
       <div>
-        <p class="when">{@figures.when}</p>
+        <p class="when" class.long={track.series.timeline.has_unit_last()}>{@figures.when}</p>
         <p class="value">{@figures.value}</p>
       </div>
       <Layers octaves={track.octaves_at(progress)}/>
@@ -51,7 +51,8 @@ view Gain(track: Track, line: Line, progress: F64) {
       "It hasn’t begun yet. Then it {@gain}."
     } else {
       when = track.series.when_after(track.start, line.last_heard() + 1)
-      "Silent: it {@gain}, and reached zero at {when}."
+      at = if track.series.timeline.counts_back() { "" } else { "at " }
+      "Silent: it {@gain}, and reached zero {at}{when}."
     }
   </p>
 }

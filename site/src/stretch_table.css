@@ -2,3 +2,7 @@ header { display: flex; flex-wrap: wrap; justify-content: space-between; align-i
 select { width: auto }
 h3 { color: var(--voice); overflow-wrap: anywhere }
 strong { color: var(--pace) }
+
+@media (max-width: 40rem) {
+  .hear { height: auto; white-space: normal; text-align: start }
+}
