@@ -14,7 +14,7 @@ A web page that plays a growing quantity as an endlessly rising tone. Each doubl
 - **Multiply** every value by any positive number, and hear nothing change.
 - **Save the sound** as a WAV file.
 
-You can paste one column of values, or a table whose first column has years, numbers, or dates such as 2020-03 or 2020-03-01. Rows are placed by their times, so they needn't be evenly spaced, and a year that's left out isn't a missing value. A cell that's blank or can't be read is one, but a wholly blank line in a table is only spacing. The dialog says what it understood before you use it. The limits are 5,000 rows, 400 digits and an exponent of ±400, and times are cut to six decimal places.
+You can paste one column of values, or a table whose first column has years, school years, numbers that count up or down, or dates such as 2020-03 or 2020-03-01. Rows are placed by their times, so they needn't be evenly spaced, and a year that's left out isn't a missing value. A cell that's blank or can't be read is one, but a wholly blank line in a table is only spacing. The dialog says what it understood, and lists every row, before you use it. The limits are 5,000 rows, 400 digits and an exponent of ±400, and times are cut to six decimal places.
 
 If the first column has something else, such as a place's name or a row's number, the times may come later, under a heading such as "Year". The dialog says when it has taken them from there. It also warns if a first row that it took as headings may hold a value.
 
@@ -25,6 +25,16 @@ A table that's typed with a comma and a space is read as if it had a tab for eac
 - A row that's left short by a forgotten space, as in `1850,170`, is cut at every comma. A lone `4,100` stays one number, unless another row plainly lacks its space.
 
 In a table with only spaces, a space can't also group digits. If its labels are words, each line's last word is its value, unless the whole line is like another's label, as `Day 3` is beside `Day 4 80`, or `Feb 2020` beside `Jan 2020 10`. Then its value is missing.
+
+The rules for counting down and for school years are [below](#the-rules), and have these limits:
+
+- Only the heading's last word counts. "B.C.", "Years before present" and "Years ago (approx.)" count up, and so does "BC" in each label. "Year (negative is BC)" counts down if no year is negative.
+- BC and BP mean years unless the heading names another unit. No year 0 is skipped, and BP isn't moved to 1950, so it shares a clock with "Years ago".
+- A unit that the page doesn't know is shown in the heading's words, as in "3 centuries ago" or "21 ka BP". Its rate is per step, or per year if every number is from 1000 to 3000, and it shares a clock only with the same words. Under BC, such as "Century BC", it's taken as years.
+- A thousand, million or billion has to come just before its unit. "Years (millions)" is years, and "Tens of millions of years" is millions.
+- Times that are out of order or repeated are only labels, and are played as typed and evenly spaced, with a warning. A column of row numbers doesn't give way to a later "Years ago".
+- A school year has four digits, and then two or four, with no spaces. Between rows, steady addition's bells are marked as in "year 2008.5".
+- In a table with only spaces, the times' heading is one word unless it's like "Years ago", "Year (BC)" or "Millions of years BP", since "Year BC population" may be about Canada. School years count as words there, so they can have only one column of values.
 
 ## The rules
 
@@ -38,12 +48,15 @@ The proofs begin with the numbers and times that have been read, and end with th
 | A bell rings exactly once for each new doubling of the starting value. | A whole listen cues one bell for each of 2, 4, 8… times the start that's reached, and no others. Each is cued on the way into the first row to reach it. However a listen is cut into frames, none is lost, repeated or taken back. In the score, none is in a silence, or before the tone gets there. | That each frame begins where the last one ended, through pauses too. That the samples have one strike for each bell, on its own voice, in long and quick rolls and in the saved file. |
 | Zero, negative and missing values break the tone. | In the score, a row is silent just when its value is one of those. A frame that passes such a row is marked as broken, unless the frame before it ended in silence. A frame that passes any other row has a tone. | That the synthesizer falls silent for each break and sounds between them, even when either is shorter than a frame. |
 | No growth stretch crosses them. | No stretch has such a row in it. Stretches are in order and don't overlap, and each step between two neighboring positive values is in one. | That each stretch is as steady as you asked, to within 0.0003 of a percentage point, and its rate and name. |
+| Counting down, or writing school years, never changes the sound of a series played alone. It's that of the same values at the same intervals in plain years. | On its own clock, a series has the same cue in each frame as any other with its values at its intervals, whatever their times' unit, direction or beginning. | Reading those intervals from the labels and their heading. That steady addition sounds the same too, and that the saved bytes do. |
 
 Steady addition has no score. It's played from a *line*, which has two ends and a length but no rows. These are proved of it:
 
 - Its rows' values lie on the straight line through the starting value and the last positive one, or the next. It's only missing if there aren't two.
 - At any instant, the line is silent just when it hasn't begun, or its value is zero or less. A frame has a tone if any instant in it does. Its bells for 2, 4, 8… times the start have rung just when it has reached those values.
 - A whole listen cues a bell for each doubling up to its last row's value, and no others. However that's cut into frames, none is lost, repeated or taken back.
+
+It's proved that times read as "ago" or BP never share a clock with any that aren't. That they do share one just when their units match is only tested. So is the dialog's list, which is drawn from the same reading of the text as the sound. A script times it with 5,000 rows.
 
 It's also proved that the speaker is only given silence, or cues just as voices.stet made them, which rests on Stet's experimental model of a page. In the synthesizer, it's proved that a cue's bells join their own voice's queue, and that the step that takes one off strikes it. That the queue empties is only tested.
 
@@ -58,7 +71,6 @@ The owner settled these:
   - Under "ago" or BP, a time is shown as the table has it, such as "3000 years ago", and never as negative. Such a series shares a clock only with another that counts back in the same unit.
   - In a heading such as "Million years" or "Thousands of years", the thousand, million or billion is part of the unit.
 - **School years.** If every label is a year and then the next, as in 2008-09, 2008/09, 2008–09, 2008-2009 or 1999-00, each is a year, placed at the first of its two. It's shown as typed, may share a clock with calendar years, and the dialog says that it took them as school or financial years. That doesn't apply if their heading has the word "month" or "months".
-- Counting down, or writing school years, never changes the sound of a series played alone. It's that of the same values at the same intervals in plain years.
 - **The dialog lists exactly the rows that are played,** in their order, each with its time or label and its value. A silent row says so, and one that couldn't be read shows what was typed. The list scrolls, and follows each change within a second.
 - Two series whose labels aren't times share a clock, row for row.
 - Escape discards what was typed in the dialog, as Cancel does.
@@ -82,7 +94,7 @@ It's all in site/src, and the first three groups have no vars or views.
 | Job | Files |
 |-|-|
 | The rules | height, melody, bells, corners, stretches, addition, score, line, and track and voices, which state the main claims |
-| Reading and describing a series | number, sheet, timeline (with lemmas in proofs/), source, series, examples, wording |
+| Reading and describing a series | number, sheet, heading, timeline (with lemmas in proofs/), source, series, examples, wording |
 | Sound and geometry | tone, chime, synth, recording, helix, chart_layout |
 | State | library, program, player, speaker |
 | Views | app, and the rest |
