@@ -28,7 +28,7 @@ In a table with only spaces, a space can't also group digits. If its labels are 
 
 The rules for counting down and for school years are [below](#the-rules), and have these limits:
 
-- Only the heading's last word counts. "B.C.", "Years before present" and "Years ago (approx.)" count up, and so does "BC" in each label. "Year (negative is BC)" counts down if no year is negative.
+- Only the heading's last word counts. "B.C.", "Years before present" and "Years ago (approx.)" count up, and labels such as "3000 BC" aren't times. "Year (negative is BC)" counts down if no year is negative.
 - BC and BP mean years unless the heading names another unit. No year 0 is skipped, and BP isn't moved to 1950, so it shares a clock with "Years ago".
 - A unit that the page doesn't know is shown in the heading's words, as in "3 centuries ago" or "21 ka BP". Its rate is per step, or per year if every number is from 1000 to 3000, and it shares a clock only with the same words. Under BC, such as "Century BC", it's taken as years.
 - A thousand, million or billion has to come just before its unit. "Years (millions)" is years, and "Tens of millions of years" is millions.
@@ -56,7 +56,7 @@ Steady addition has no score. It's played from a *line*, which has two ends and 
 - At any instant, the line is silent just when it hasn't begun, or its value is zero or less. A frame has a tone if any instant in it does. Its bells for 2, 4, 8… times the start have rung just when it has reached those values.
 - A whole listen cues a bell for each doubling up to its last row's value, and no others. However that's cut into frames, none is lost, repeated or taken back.
 
-It's proved that times read as "ago" or BP never share a clock with any that aren't. That they do share one just when their units match is only tested. So is the dialog's list, which is drawn from the same reading of the text as the sound. A script times it with 5,000 rows.
+It's proved that times read as "ago" or BP never share a clock with any that aren't. That they do share one just when their units match is only tested. So is that the dialog lists the rows that are played, and a script times that list with 5,000 rows.
 
 It's also proved that the speaker is only given silence, or cues just as voices.stet made them, which rests on Stet's experimental model of a page. In the synthesizer, it's proved that a cue's bells join their own voice's queue, and that the step that takes one off strikes it. That the queue empties is only tested.
 
