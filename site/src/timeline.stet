@@ -387,6 +387,8 @@ pub proof fn intervals_decide_positions(one: Timeline, other: Timeline, progress
   }
 
   progress_follows_the_rows(one, one.span())
+
+  // Stamps are subtracted before anything is rounded, so where they begin leaves no trace.
   prove every row in 0..one.stamps.size {
     identical(one.progress_of(row, one.span()), other.progress_of(row, other.span()))
   }
