@@ -10,6 +10,7 @@ A web page that plays a growing quantity as an endlessly rising tone. Each doubl
 
 - **Play** one of seven invented series, or **paste a series** of your own, which stays in your browser.
 - **Compare** it with another, one in each ear, or with steady addition: either to the same end, or at the pace of its first step.
+- **Choose a period** with From and To, or from a stretch, and it fills the whole listen.
 - **Drag the chart** to hear any moment, or pick a **stretch** from the table to hear just that.
 - **Multiply** every value by any positive number, and hear nothing change.
 - **Save the sound** as a WAV file.
@@ -72,6 +73,13 @@ The owner settled these:
   - In a heading such as "Million years" or "Thousands of years", the thousand, million or billion is part of the unit.
 - **School years.** If every label is a year and then the next, as in 2008-09, 2008/09, 2008–09, 2008-2009 or 1999-00, each is a year, placed at the first of its two. It's shown as typed, may share a clock with calendar years, and the dialog says that it took them as school or financial years. That doesn't apply if their heading has the word "month" or "months".
 - **The dialog lists exactly the rows that are played,** in their order, each with its time or label and its value. A silent row says so, and one that couldn't be read shows what was typed. The list scrolls, and follows each change within a second.
+- **A period** is set by From and To, or by a stretch of the first series, and "Whole series" clears it. Both ends are included, an empty one is no limit, and neither need be a row's time or lie within the series.
+  - An end is a time as the page shows it, and From is the earlier. For dates or months, a year or a month stands for all of it. If the labels aren't times, an end is the first row with that label.
+  - It's refused if an end can't be read, if From is later than To, or if it leaves the first series with fewer than two rows or no value above zero. The page says which, and what was chosen before stays.
+  - A series keeps just its rows in the period, with their labels, intervals and unit, and they fill the listen. A short period of dates or months has its rates per day or month. All that's heard and shown comes from those rows, and from the first of them that's above zero.
+  - A second series that shares the clock is cut to the same period, and goes on sharing it, even if the kept rows don't overlap. If it's left with fewer than two rows or no value above zero, the first plays alone. One that doesn't share the clock is played whole. The page says so in both cases.
+  - A change of period stops the listen and goes back to the start. Listening to another series, or changing this one's text, clears it, and the other choices keep it. It never changes the kept series.
+- **The chart marks times** between its ends, round ones where it can, which never overlap. The playhead shows its own time, between rows too. If the clock isn't shared, these are the first series' times.
 - Two series whose labels aren't times share a clock, row for row.
 - Escape discards what was typed in the dialog, as Cancel does.
 
