@@ -59,9 +59,10 @@ pub fn in_plain_years(steps: Steps) -> Text {
   table_of("Year", elapsed(steps).map(years => "{1800 + years}"), steps)
 }
 
+pub fn sound_of(text: Str) -> List<Cue> { sound_of_series(track_of(text).series) }
+
 // The cues of a series and of each steady addition, through a whole listen.
-pub fn sound_of(text: Str) -> List<Cue> {
-  series = track_of(text).series
+pub fn sound_of_series(series: Series) -> List<Cue> {
   var cues = List<Cue>()
   for voice in [series] + Addition.all.filter_map(kind => series.by_addition(kind)) {
     track = Track(voice, voice.timeline.span(), 10)

@@ -3,7 +3,7 @@ import big { Integer, power }
 import ./addition
 import ./height { Fraction, exact, is_positive, starting_row }
 import ./number { Number, are_whole_in, exact_units }
-import ./timeline { Timeline }
+import ./timeline { Period, Timeline, millionths }
 
 // A row's real value is its entry in `values`, times 10^exponent, over `divisor`. All the rows
 // share that factor, so the sound can ignore it.
@@ -56,7 +56,7 @@ pub fn Series.when_after(self, first: Size, instants: Int) -> Text {
   if rest == 0 { return @when(row) }
 
   // There's no label between "May" and "June", so that's given as a part of the step from May.
-  if @timeline == Timeline.even(@labels.size) and @labels[row] != "{row + 1}" {
+  if @timeline.labeling == :names and @labels[row] != "{@timeline.stamps[row] / millionths}" {
     part = F64(rest) / F64(@timeline.instants_between(row, row + 1))
     return "{@when(row)} +{part.to_fixed(2)}"
   }
@@ -98,6 +98,25 @@ pub fn Series.times(self, factor: Number) -> Series {
 
   values = @values.map(value => value?.mul(factor.digits))
   Series { ..self, values, exponent: @exponent + factor.exponent }
+}
+
+// Why a series can't be played in a period.
+pub table Shortfall | lack: Str {
+  too_few_rows      | "fewer than two rows"
+  nothing_positive  | "no value above zero"
+}
+
+// Just the rows that are in a period.
+pub fn Series.during(self, period: Period) -> Series fails Shortfall {
+  (first, end) = @timeline.rows_in(period)
+  if end - first < 2 { fail Shortfall.too_few_rows }
+  if starting_row(@values[first..end]) is none { fail Shortfall.nothing_positive }
+  Series {
+    ..self,
+    labels: @labels[first..end],
+    timeline: @timeline.slice(first, end),
+    values: @values[first..end],
+  }
 }
 
 pub table Addition | title: Str {

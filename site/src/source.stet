@@ -159,8 +159,9 @@ fn Table.put_in_time(
   mark: DecimalMark,
   edit notes: List<Text>,
 ) -> (List<Text>, Timeline) {
-  even = Timeline.even(@rows.size)
-  column = @label_column else return (List.filled_by(@rows.size, row => "{row + 1}"), even)
+  column = @label_column
+    else return (List.filled_by(@rows.size, row => "{row + 1}"), Timeline.even(@rows.size, :times))
+
   if column > 0 {
     notes.push("The times are read from column {column + 1}, and not the first.")
   }
@@ -169,12 +170,12 @@ fn Table.put_in_time(
   as_typed = Timeline.read(labels, @headings[column], mark)
   timeline = as_typed else Timeline.read(labels.reversed(), @headings[column], mark) else {
     notes.push("The labels aren’t times in order, so the rows are taken as evenly spaced.")
-    return (labels, even)
+    return (labels, Timeline.even(@rows.size, :names))
   }
 
   if timeline.countdown is not none {
     notes.push("The times count down, so the largest is the earliest.")
-  } else if are_school_years(labels, @headings[column]) {
+  } else if timeline.labeling == :school_years {
     notes.push("The labels are taken as school or financial years.")
   }
 

@@ -9,7 +9,11 @@ part proofs/timeline
 // What a stamp counts. Plain numbers are counted in millionths.
 type Scale = numbers | days | months
 
-const millionths = 1_000_000
+// What the rows' labels are. Those that aren't times are only names, for rows that are a step
+// apart.
+pub type Labeling = times | school_years | names
+
+pub const millionths = 1_000_000
 const largest_stamp = 4_000_000_000_000_000_000  // The gap between two of these still fits an Int.
 const days_per_year = 365.2425
 const day_zero = time.Date { year: 2000, month: 1, day: 1 }
@@ -19,7 +23,10 @@ pub type Timeline {
   pub readonly stamps: List<Int>,
   pub readonly unit: Text,
   pub readonly countdown: Countdown? = none,
+  pub readonly labeling: Labeling,
   scale: Scale,
+  // Where the whole series begins and ends, even if this is only a period of it.
+  whole: Span,
 }
   claim @stamps.size >= 2 and are_rising(@stamps)
   claim every stamp in @stamps { -largest_stamp <= stamp <= largest_stamp }
@@ -30,13 +37,15 @@ spec fn are_rising(stamps: [Int]) -> Bool {
   }
 }
 
-pub fn Timeline.even(rows: Size) -> Timeline {
+pub fn Timeline.even(rows: Size, labeling: Labeling) -> Timeline {
   require 2 <= rows <= largest_stamp / millionths
 
   Timeline {
     stamps: List.filled_by(rows, row => (row + 1) * millionths),
     unit: "step",
+    labeling,
     scale: :numbers,
+    whole: Span { from: millionths, to: rows * millionths },
   }
 }
 
@@ -45,7 +54,8 @@ pub fn Timeline.read(labels: [Text], heading: Str, mark: DecimalMark) -> Timelin
   require labels.size >= 2
 
   if not are_school_years(labels, heading) { return read_each(labels, heading, mark) }
-  read_each(labels.map(label => Text(label.first_bytes(4))), "Year", mark)
+  years = try read_each(labels.map(label => Text(label.first_bytes(4))), "Year", mark)
+  Timeline { ..years, labeling: :school_years }
 }
 
 // One label can't settle this, since 2008-09 is also a month.
@@ -75,8 +85,9 @@ fn read_each(labels: [Text], heading: Str, mark: DecimalMark) -> Timeline? {
     stamps.push(stamp)
   }
 
-  unit = unit_of(scale, stamps[0], stamps[stamps.size - 1], heading, countdown)
-  Timeline { stamps, unit, countdown, scale }
+  whole = Span { from: stamps[0], to: stamps[stamps.size - 1] }
+  unit = unit_of(scale, whole.from, whole.to, heading, countdown)
+  Timeline { stamps, unit, countdown, labeling: :times, scale, whole }
 }
 
 // Negative numbers already rise as time goes on, whatever their heading says.
@@ -144,13 +155,46 @@ pub fn Timeline.span(self) -> Span {
   Span { from: @stamps[0], to: @stamps[@stamps.size - 1] }
 }
 
+// The stamps that are kept, including both ends. An end that's none is no limit.
+pub data Period { from: Int? = none, to: Int? = none }
+
+pub spec fn Period.has(self, stamp: Int) -> Bool {
+  (if @from is some(from) { from <= stamp }) and (if @to is some(to) { stamp <= to })
+}
+
+// The first row in a period, and the row after its last.
+pub fn Timeline.rows_in(self, period: Period) -> (Size, Size) {
+  claim result.0 <= @stamps.size and result.1 <= @stamps.size
+  claim every row, stamp in @stamps { period.has(stamp) == (result.0 <= row < result.1) }
+
+  first = if period.from is some(from) { @stamps.partition_point(it => it < from) } else { 0 }
+  end = if period.to is some(to) { @stamps.partition_point(it => it <= to) } else { @stamps.size }
+  (first, end)
+}
+
+// Numbers keep their unit. That of dates and months goes by how long they last.
+pub fn Timeline.slice(self, first: Size, end: Size) -> Timeline {
+  require first + 2 <= end <= @stamps.size
+
+  claim result.stamps == @stamps[first..end]
+
+  unit = if @scale == :numbers {
+    @unit
+  } else {
+    unit_of(@scale, @stamps[first], @stamps[end - 1], "", none)
+  }
+
+  Timeline { ..self, stamps: @stamps[first..end], unit }
+}
+
 // The unit in which the times count back to the present, if they do.
 fn Timeline.units_back(self) -> Text? {
   some(:present(own_unit, _)) = @countdown else return none
   own_unit else plural(@unit)
 }
 
-// Two series share a clock if they count time in the same way, and overlap.
+// Two series share a clock if they count time in the same way, and overlap. Their periods go on
+// sharing it, whether or not those overlap.
 pub fn Timeline.span_with(self, other: Timeline) -> Span? {
   claim if result is some(shared) { @is_within(shared) and other.is_within(shared) }
 
@@ -162,7 +206,7 @@ pub fn Timeline.span_with(self, other: Timeline) -> Span? {
   (own, theirs) = (@span(), other.span())
   if @scale != other.scale or (@scale == :numbers and @unit != other.unit) { return none }
   if @units_back() != other.units_back() { return none }
-  if own.to <= theirs.from or theirs.to <= own.from { return none }
+  if @whole.to <= other.whole.from or other.whole.to <= @whole.from { return none }
   Span { from: min(own.from, theirs.from), to: max(own.to, theirs.to) }
 }
 
