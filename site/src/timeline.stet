@@ -7,7 +7,7 @@ import ./number { DecimalMark, Number }
 part proofs/timeline
 
 // What a stamp counts. Plain numbers are counted in millionths.
-type Scale = numbers | days | months
+pub type Scale = numbers | days | months
 
 // What the rows' labels are. Those that aren't times are only names, for rows that are a step
 // apart.
@@ -24,7 +24,8 @@ pub type Timeline {
   pub readonly unit: Text,
   pub readonly countdown: Countdown? = none,
   pub readonly labeling: Labeling,
-  scale: Scale,
+  pub readonly scale: Scale,
+  pub readonly mark: DecimalMark = :point,
   // Where the whole series begins and ends, even if this is only a period of it.
   whole: Span,
 }
@@ -64,7 +65,7 @@ pub fn are_school_years(labels: [Text], heading: Str) -> Bool {
 }
 
 // A year and then the next, as in 2008-09, 2008/09, 2008–2009 and 1999-00.
-fn is_school_year(label: Str) -> Bool {
+pub fn is_school_year(label: Str) -> Bool {
   plain = label.replace("/", "-").replace("–", "-")
   (first, some(second)) = plain.cut('-') else return false
   if first.size != 4 { return false }
@@ -87,7 +88,7 @@ fn read_each(labels: [Text], heading: Str, mark: DecimalMark) -> Timeline? {
 
   whole = Span { from: stamps[0], to: stamps[stamps.size - 1] }
   unit = unit_of(scale, whole.from, whole.to, heading, countdown)
-  Timeline { stamps, unit, countdown, labeling: :times, scale, whole }
+  Timeline { stamps, unit, countdown, labeling: :times, scale, mark, whole }
 }
 
 // Negative numbers already rise as time goes on, whatever their heading says.
@@ -102,12 +103,13 @@ fn countdown_of(labels: [Text], heading: Str, mark: DecimalMark) -> Countdown? {
 
 pub fn is_time(label: Str, mark: DecimalMark) -> Bool { read_stamp(label, mark) is not none }
 
-fn read_stamp(label: Str, mark: DecimalMark) -> (Scale, Int)? {
-  if time.Date.parse(label) is some(date) { return (:days, time.days_between(day_zero, date)) }
+pub fn day_stamp(date: time.Date) -> Int { time.days_between(day_zero, date) }
 
-  if time.YearMonth.parse(label) is some(month) {
-    return (:months, Int(month.year) * 12 + month.month)
-  }
+pub fn month_stamp(month: time.YearMonth) -> Int { Int(month.year) * 12 + month.month }
+
+fn read_stamp(label: Str, mark: DecimalMark) -> (Scale, Int)? {
+  if time.Date.parse(label) is some(date) { return (:days, day_stamp(date)) }
+  if time.YearMonth.parse(label) is some(month) { return (:months, month_stamp(month)) }
 
   stamp = try (try Number.read(label, mark)).in_units(-6).to_int()
   if -largest_stamp <= stamp <= largest_stamp { (:numbers, stamp) } else { none }
