@@ -4,6 +4,7 @@ import ./download { DownloadButton }
 import ./editor { EditorButtons }
 import ./guide { Guide }
 import ./keys
+import ./period_fields { PeriodFields }
 import ./player
 import ./program
 import ./readout { Readout }
@@ -39,6 +40,7 @@ view Page() {
           }
         </div>
         <Chart/>
+        <PeriodFields/>
       </div>
     </div>
     <Stretches/>

@@ -35,6 +35,11 @@ pub fn paste(tab: BrowserTab, text: Str) {
   tab.click("Use this series")
 }
 
+pub fn set_end(tab: BrowserTab, field: Str, text: Str) {
+  tab.type(field, text)
+  tab.press_in(field, "enter")
+}
+
 // Each row comes `wait + 1` units after the one before it.
 pub data Step { wait: u8, value: i16? }
 pub type Steps = List<Step> where 1 <= it.size <= 12

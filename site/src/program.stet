@@ -1,10 +1,12 @@
 // What has been chosen for listening.
+import ./ends { Ends, Refusal }
 import ./examples { Example }
 import ./library
 import ./number { Number }
 import ./score { Cue }
 import ./series { Addition, Series }
 import ./source { Source }
+import ./timeline { Period }
 import ./track { range_of }
 import ./voices
 
@@ -17,6 +19,11 @@ var chosen_second = Choice.nothing
 pub var tolerance_percent = 10
 pub var is_muted = [false, false]
 pub var factor_text = ""
+
+// If what's in From and To is refused, it stays there to be mended, and so does the last period.
+pub var typed_ends = Ends {}
+pub var refusal: Refusal? = none
+pub var period = Period {}
 
 // What every value is multiplied by. It's none unless a positive number has been typed.
 pub live factor = if Number.read(@factor_text) is some(number) and number.is_positive() {
@@ -37,7 +44,20 @@ pub live second = if @chosen_second is :own(_) and @found_second is none {
   @chosen_second
 }
 
-live lead_series = @found_lead else series_for(first_choice) else panic("every example can be read")
+pub live whole_lead = @found_lead else series_for(first_choice) else panic("every example can be read")
+
+// A period that was chosen for other rows may not fit, but it's about to be cleared.
+live lead_series = @whole_lead.during(@period) catch _ { @whole_lead }
+
+// A new name leaves the rows as they were.
+live lead_rows = source_for(@lead).map(source => Source { ..source, name: "" })
+
+// This is a task, since the series may also be changed or deleted in another tab.
+task clear_period {
+  restart on @lead, @lead_rows
+
+  set_ends(Ends {})
+}
 
 live second_series = if @second is :addition(kind) {
   @lead_series.by_addition(kind)
@@ -72,6 +92,14 @@ pub fn choose(new_lead: Choice, new_second: Choice) {
   @chosen_lead = new_lead
   @chosen_second = new_second
   @is_muted = [false, false]
+}
+
+pub fn set_ends(new_ends: Ends) {
+  (@typed_ends, @refusal) = (new_ends, none)
+  @period = new_ends.period_of(@whole_lead) catch reason {
+    @refusal = reason
+    return
+  }
 }
 
 pub fn set_tolerance(percent: Int) { @tolerance_percent = percent }

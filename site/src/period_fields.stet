@@ -1,0 +1,66 @@
+// The fields that choose a period, and what came of them.
+import ./ends { End, Ends, Refusal }
+import ./player
+import ./program
+import ./series { Series }
+
+pub fn choose(new_ends: Ends) {
+  before = program.period
+  program.set_ends(new_ends)
+  if program.period != before { player.rewind() }
+}
+
+pub view PeriodFields() {
+  live (typed, whole) = (program.typed_ends, program.whole_lead)
+
+  // An end is only read once it's finished, since 1, 18 and 180 are on the way to 1800.
+  <div class="period" role="group" aria-label="Period">
+    <div class="fields">
+      <EndField
+        label="From"
+        text={@typed.from.text}
+        on.finish={choose(Ends { ..program.typed_ends, from: End.read(value, @whole) })}
+      />
+      <EndField
+        label="To"
+        text={@typed.to.text}
+        on.finish={choose(Ends { ..program.typed_ends, to: End.read(value, @whole) })}
+      />
+      <button on.click={choose(Ends {})}>"Whole series"</button>
+    </div>
+    <p role="status">
+      if program.refusal is some(refusal) {
+        <span class="refusal warning">"{refusal.message} {advice(refusal, @whole)}"</span>
+        " "
+      }
+      <span class="kept muted">{rows_kept(program.tracks[0].series, @whole)}</span>
+    </p>
+  </div>
+}
+
+view EndField(label: Str, text: Str, on.finish: Text) {
+  <label>
+    {label}
+    <input
+      autocomplete="off"
+      spellcheck="false"
+      enterkeyhint="done"
+      value={text}
+      on.change={on.finish(value)}
+    />
+  </label>
+}
+
+fn advice(refusal: Refusal, series: Series) -> Text {
+  kind = if series.timeline.labeling == :names { "a row’s label" } else { "a time" }
+  match refusal {
+    :unreadable_from | :unreadable_to => "Type {kind}, such as “{series.labels[1]}”."
+    :backwards if series.timeline.counts_back() => "These times count down, so From is the larger."
+    else => "Nothing has changed."
+  }
+}
+
+fn rows_kept(kept: Series, whole: Series) -> Text {
+  rows = kept.labels.size
+  "Playing {rows.with_commas()} of {whole.labels.size.with_commas()} rows, {kept.period(0, rows - 1)}."
+}

@@ -1,0 +1,207 @@
+import test_tabs { BrowserTab, becomes_true, css, open_tab, wait }
+import ./ear { Ear, is_silent, listen_through, rings_at }
+import ./helpers { paste, set_end }
+import ./speaker { Speaker }
+
+with test_tabs, Speaker = Ear {}
+
+const since_1800 = "1800, 1000\n1900, 2000\n1950, 4000\n2000, 16000"
+const people = "Year, People\n-8000, 5\n1000, 300\n{since_1800}"
+const bells_since_1800 = [15.0, 22.5, 26.25, 30.0]
+
+fn open_period(text: Str, from: Str, to: Str = "") -> BrowserTab {
+  tab = open_tab("/")
+  paste(tab, text)
+  set_end(tab, "From", from)
+  set_end(tab, "To", to)
+  tab
+}
+
+fn fields(tab: BrowserTab) -> List<Text> { [tab.value("From"), tab.value("To")] }
+
+test "a period fills the listen, from its own starting value" {
+  set_time_limit(120s)
+  tab = open_period(people, "1800")
+  expect tab.texts(css(".period p")) == ["Playing 4 of 6 rows, 1800 to 2000."]
+  expect tab.texts(css(".readout :is(.when, .value, .ratio)"))
+    == ["year 1800", "1,000", "1 × the start"]
+  expect tab.texts(css("tbody td:nth-child(4)"))
+    == ["100", "50.0", "25.0"].map(years => "doubles every {years} years")
+  expect tab.texts(css(".ends span")) == ["year 1800", "year 2000"]
+  expect tab.attribute(css(".line.pace-grows"), "d") == "M 0,1000 500,750"
+  expect rings_at(listen_through(tab)[0], bells_since_1800)
+  expect tab.texts(css(".reached text"))
+    == ["×1 year 1800", "×2 year 1900", "×4 year 1950", "×8 year 2000", "×16 year 2000"]
+
+  tab.click("Whole series")
+  expect tab.is_visible("0 of 11 bells") and fields(tab) == ["", ""]
+}
+
+fn save_sound(tab: BrowserTab) {
+  tab.click("Save the sound")
+  expect becomes_true(5s, () => tab.attribute("Save the sound", "aria-busy") != "true")
+}
+
+test "a period is saved with the same bytes as its rows alone" {
+  set_time_limit(240s)
+  tab = open_period(people, "1800")
+  save_sound(tab)
+  set_end(tab, "From", "1750")
+  set_end(tab, "To", "2100")
+  save_sound(tab)
+  tab.type("Multiply by", "7")
+  save_sound(tab)
+  paste(tab, "Year, People\n{since_1800}")
+  save_sound(tab)
+  saved = tab.downloads()
+  expect saved.size == 4 and saved.all(file => file.body == saved[3].body)
+}
+
+test "steady addition goes through the period's rows" {
+  set_time_limit(120s)
+  tab = open_period(people, "1800")
+  tab.type("Compare with", "Steady addition, to the same end")
+  expect tab.texts(css(".voice-1 .trend")) == ["Grows as it adds 75 per year"]
+  expect rings_at(listen_through(tab)[1], [2.0, 6.0, 14.0, 30.0])
+  tab.type("Compare with", "Steady addition, at the first step’s pace")
+  expect tab.texts(css(".voice-1 .trend")) == ["Grows as it adds 10 per year"]
+  expect rings_at(listen_through(tab)[1], [15.0])
+}
+
+test "a period may begin in silence, and keeps its breaks" {
+  set_time_limit(120s)
+  profit =
+    "Year, Profit\n2000, 10\n2001, 0\n2002, 30\n2003, 60\n2004,\n2005, 50\n2006, 120\n2007, 900"
+  tab = open_period(profit, "2001", to: "2006")
+  expect tab.texts(css(".hear")) == ["2002 to 2003", "2005 to 2006"]
+  cues = listen_through(tab)[0]
+  expect rings_at(cues, [12.0, 30.0])
+  expect [0, 59, 179].map(frame => cues[frame].height is none) == [true, false, true]
+  tab.type("Moment", "200")
+  expect tab.texts(css(".readout :is(.value, .ratio)")) == ["30", "1 × the start"]
+}
+
+test "each kind of time is typed as it's shown" {
+  set_time_limit(120s)
+  (text, from, to, bells, doubling): (Str, Str, Str, List<F64>, Str) = each(
+    (
+      "Years ago, People\n3000, 100\n2000, 200\n1000, 400\n0, 1600",
+      "2000",
+      "0",
+      [15.0, 22.5, 30.0],
+      "1,000 years",
+    ),
+    (
+      "Year, Pupils\n2010/11, 100\n2011/12, 200\n2012/13, 400\n2015/16, 800",
+      "2011/12",
+      "",
+      [7.5, 30.0],
+      "3.0 years",
+    ),
+    (
+      "Date, Cases\n2015-01-01, 5\n2020-03-01, 100\n2020-03-04, 200\n2020-03-10, 800\n2020-04-01, 900",
+      "2020",
+      "2020-03",
+      [10.0, 20.0, 30.0],
+      "3.0 days",
+    ),
+    (
+      "Month, Sales\nJan, 10\nFeb, 30\nMar, 60\nApr, 120\nMay, 130",
+      "Feb",
+      "Apr",
+      [15.0, 30.0],
+      "step",
+    ),
+  )
+  tab = open_period(text, from, to: to)
+  expect tab.has_text(css(".kept"), "Playing 3 of") and tab.is_visible("doubles every {doubling}")
+  expect rings_at(listen_through(tab)[0], bells)
+}
+
+test "each refusal has its own reason, and the listen goes on as it was" {
+  set_time_limit(120s)
+  tab = open_period(people, "1800")
+  tab.set_frame_rate(10)
+  tab.click("Play")
+  for (to, reason) in [
+    ("soon", "To can’t be read. Type a time, such as “1000”."),
+    ("1700", "From is later than To. Nothing has changed."),
+    ("1850", "That period has fewer than two rows. Nothing has changed."),
+  ] {
+    set_end(tab, "To", to)
+    expect tab.texts(css(".period p")) == ["{reason} Playing 4 of 6 rows, 1800 to 2000."]
+    expect tab.is_visible("Pause") and fields(tab) == ["1800", to]
+  }
+
+  expect rings_at(listen_through(tab)[0], bells_since_1800)
+
+  // The refused end is still there, so both can be moved, one after the other.
+  set_end(tab, "From", "1000")
+  expect tab.texts(css(".period p")) == ["Playing 2 of 6 rows, 1000 to 1800."]
+}
+
+test "a period needs a value above zero, and years ago begin with the largest" {
+  tab = open_period("Year, Profit\n2000, 0\n2001, -5\n2002, 30", "", to: "2001")
+  expect tab.has_text(css(".refusal"), "no value above zero")
+    and tab.has_text(css(".kept"), "3 of 3")
+  paste(tab, "Years ago, People\n3000, 100\n2000, 200\n1000, 400\n0, 1600")
+  expect tab.count(css(".refusal")) == 0
+  set_end(tab, "From", "0")
+  set_end(tab, "To", "2000")
+  expect tab.texts(css(".refusal"))
+    == ["From is later than To. These times count down, so From is the larger."]
+}
+
+test "a change of period stops the listen and goes back, but not until it has been typed" {
+  tab = open_tab("/")
+  tab.set_frame_rate(10)
+  tab.click("Play")
+  wait(1s)
+  tab.type("From", "1900")
+  expect not is_silent() and tab.has_text(css(".kept"), "111 of 111")
+  tab.press_in("From", "enter")
+  wait(1s)
+  expect is_silent() and tab.value("Moment") == "0" and tab.has_text(css(".kept"), "61 of 111")
+  tab.click("Play")
+  wait(1s)
+  tab.click("Whole series")
+  expect is_silent() and tab.value("Moment") == "0" and tab.has_text(css(".kept"), "111 of 111")
+}
+
+test "only another series or other text clears the period" {
+  set_time_limit(120s)
+  tab = open_period(people, "1800")
+  tab.type("Compare with", "Rice on a chessboard")
+  tab.type("Multiply by", "7")
+  tab.type("Length", "10 s")
+  tab.type("How steady", "Values within 2% of steady")
+  tab.click("Edit this one")
+  expect tab.value("Values") == people
+  tab.type("Name", "World")
+  tab.click("Use this series")
+  expect fields(tab) == ["1800", ""] and tab.has_text(css(".kept"), "4 of 6")
+
+  tab.click("Edit this one")
+  tab.type("Values", people.replace("300", "301"))
+  tab.click("Use this series")
+  expect fields(tab) == ["", ""] and tab.has_text(css(".kept"), "6 of 6")
+
+  set_end(tab, "From", "1800")
+  tab.type("Listen to", "The town of Bellwether")
+  tab.type("Listen to", "World")
+  expect fields(tab) == ["", ""] and tab.has_text(css(".kept"), "6 of 6")
+}
+
+test "a change in another tab clears the period, even while it plays" {
+  set_time_limit(120s)
+  tab = open_period(people, "1950")
+  tab.set_frame_rate(10)
+  tab.click("Play")
+  other = open_tab("/")
+  other.type("Listen to", "People")
+  other.click("Edit this one")
+  other.type("Values", "Year, People\n1, 1\n2, 2")
+  other.click("Use this series")
+  wait(200ms)
+  expect fields(tab) == ["", ""] and tab.has_text(css(".kept"), "2 of 2")
+}
