@@ -3,6 +3,7 @@ import ./helpers { Steps, elapsed, sound_of, sound_of_series, track_of }
 import ./series { Series, Shortfall }
 import ./timeline { Period, millionths }
 import ./track { Track }
+import ./voices
 
 fn between(from: Int?, to: Int?) -> Period {
   Period { from: from.map(it => it * millionths), to: to.map(it => it * millionths) }
@@ -78,4 +79,17 @@ test units_of {
 test "a time between two names is given from the name before it, in a period too" {
   part = track_of("Jan\t1\nFeb\t2\nMar\t3\nApr\t4").series.during(between(2, none))
   expect part.when_after(0, part.timeline.instants_between(0, 1) / 4) == "Feb +0.25"
+}
+
+test "two series whose labels aren't times are cut row for row" {
+  lead = track_of("Jan\t1\nFeb\t2\nMar\t3").series
+  second = track_of("Mar\t1\nApr\t2\nMay\t3\nJun\t4").series
+  period = Period { from: lead.timeline.stamps[1] }
+  expect voices.partner_during(lead, second, period).played()?.labels == ["Apr", "May", "Jun"]
+}
+
+test "years that don't overlap the first series' are played whole, even if they're in the period" {
+  (lead, second) =
+    (track_of("1800\t1\n1850\t2").series, track_of("1900\t1\n1950\t2\n2000\t3").series)
+  expect voices.partner_during(lead, second, between(1800, 1950)) == :whole(second)
 }

@@ -3,6 +3,8 @@ import ./ends { End, Ends, Refusal }
 import ./player
 import ./program
 import ./series { Series }
+import ./timeline { Period }
+import ./voices { Partner }
 
 pub fn choose(new_ends: Ends) {
   before = program.period
@@ -34,6 +36,10 @@ pub view PeriodFields() {
         " "
       }
       <span class="kept muted">{rows_kept(program.tracks[0].series, @whole)}</span>
+      if program.period != Period {} and program.partner is some(partner) {
+        " "
+        <PartnerNote partner={partner}/>
+      }
     </p>
   </div>
 }
@@ -49,6 +55,20 @@ view EndField(label: Str, text: Str, on.finish: Text) {
       on.change={on.finish(value)}
     />
   </label>
+}
+
+view PartnerNote(partner: Partner) {
+  match partner {
+    :cut(series) => <span class="partner muted">
+      "{series.name} has {series.labels.size.with_commas()} rows in this period."
+    </span>
+    :whole(series) => <span class="partner muted">
+      "{series.name} doesn’t share this clock, so it’s played whole."
+    </span>
+    :left_out(name, shortfall) => <span class="partner warning">
+      "{name} has {shortfall.lack} in this period, so the first series plays alone."
+    </span>
+  }
 }
 
 fn advice(refusal: Refusal, series: Series) -> Text {

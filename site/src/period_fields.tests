@@ -205,3 +205,70 @@ test "a change in another tab clears the period, even while it plays" {
   wait(200ms)
   expect fields(tab) == ["", ""] and tab.has_text(css(".kept"), "2 of 2")
 }
+
+fn open_comparison(lead: Str, second: Str, name: Str) -> BrowserTab {
+  tab = open_tab("/")
+  paste(tab, second)
+  paste(tab, lead)
+  tab.type("Compare with", name)
+  set_end(tab, "From", "1800")
+  set_end(tab, "To", "2000")
+  tab
+}
+
+const others = "Year, Others\n1700, 1\n1850, 10\n1950, 40\n2100, 50"
+
+test "a second series on the same clock is cut to the same period" {
+  set_time_limit(120s)
+  tab = open_comparison(people, others, "Others")
+  expect tab.texts(css(".partner")) == ["Others has 2 rows in this period."]
+  both = listen_through(tab)
+  expect rings_at(both[0], bells_since_1800) and rings_at(both[1], [15.0, 22.5])
+  tab.type("Moment", "250")
+  expect tab.texts(css(".voice-1 :is(.value, .ratio)")) == ["10", "1 × the start"]
+
+  set_end(tab, "To", "")
+  longer = listen_through(tab)
+  expect rings_at(longer[0], [10.0, 15.0, 17.5, 20.0]) and rings_at(longer[1], [10.0, 15.0])
+}
+
+test "the first plays alone if the second has too few rows, even if it was muted" {
+  set_time_limit(120s)
+  tab = open_comparison(people, others, "Others")
+  tab.click("Mute the left voice")
+  set_end(tab, "From", "1900")
+  expect tab.texts(css(".partner"))
+    == ["Others has too few rows in this period, so the first series plays alone."]
+  expect tab.has_text(css(".story"), "only the first can be played")
+  alone = listen_through(tab)
+  expect alone.size == 1 and rings_at(alone[0], [15.0, 22.5, 30.0])
+  tab.click("Whole series")
+  expect tab.count(css(".readout")) == 2 and tab.count(css(".partner")) == 0
+}
+
+test "a second series with nothing above zero in the period is left out, and doesn't lengthen it" {
+  tab = open_comparison(people, "Year, Debt\n1700, 1\n1850, 0\n2100, -4", "Debt")
+  set_end(tab, "To", "")
+  expect tab.has_text(css(".partner"), "Debt has no value above zero in this period")
+  expect tab.texts(css(".ends span")) == ["year 1800", "year 2000"]
+}
+
+test "a second series on another clock is played whole" {
+  set_time_limit(120s)
+  tab = open_period(people, "1900", to: "2000")
+  tab.type("Compare with", "Rice on a chessboard")
+  expect tab.texts(css(".partner"))
+    == ["Rice on a chessboard doesn’t share this clock, so it’s played whole."]
+  both = listen_through(tab)
+  expect rings_at(both[0], [15.0, 22.5, 30.0]) and both[1].sum(cue => cue.bells) == 63
+}
+
+test "two series go on sharing a clock, though their kept rows don't overlap" {
+  set_time_limit(120s)
+  early = "Year, Early\n1800, 10\n1850, 20\n2100, 30"
+  tab = open_comparison(early, "Year, Late\n1700, 5\n1950, 10\n2000, 20", "Late")
+  both = listen_through(tab)
+  expect rings_at(both[0], [7.5]) and rings_at(both[1], [30.0])
+  expect both.all(cues => cues[149].height is none)
+    and tab.has_text(css(".story"), "share a clock.")
+}

@@ -59,10 +59,12 @@ task clear_period {
   set_ends(Ends {})
 }
 
+pub live partner = @found_second.map(series => voices.partner_during(@whole_lead, series, @period))
+
 live second_series = if @second is :addition(kind) {
   @lead_series.by_addition(kind)
 } else {
-  @found_second
+  @partner?.played()
 }
 
 pub live shared_span = voices.shared_span(@lead_series, @second_series)

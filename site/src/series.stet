@@ -102,7 +102,7 @@ pub fn Series.times(self, factor: Number) -> Series {
 
 // Why a series can't be played in a period.
 pub table Shortfall | lack: Str {
-  too_few_rows      | "fewer than two rows"
+  too_few_rows      | "too few rows"
   nothing_positive  | "no value above zero"
 }
 

@@ -2,12 +2,28 @@
 import ./height { Fraction }
 import ./number { Number }
 import ./score { Cue }
-import ./series { Series }
-import ./timeline { Span }
+import ./series { Series, Shortfall }
+import ./timeline { Period, Span }
 import ./track { Track }
 
 pub fn shared_span(lead: Series, second: Series?) -> Span? {
   lead.timeline.span_with((try second).timeline)
+}
+
+// What a period does to a second series.
+pub type Partner = cut(Series) | whole(Series) | left_out(name: Text, shortfall: Shortfall)
+
+// A period's stamps only mean something on the first series' clock.
+pub fn partner_during(lead: Series, second: Series, period: Period) -> Partner {
+  if lead.timeline.span_with(second.timeline) is none { return :whole(second) }
+  :cut(second.during(period) catch shortfall { return :left_out(second.name, shortfall) })
+}
+
+pub fn Partner.played(self) -> Series? {
+  match self {
+    :cut(series) | :whole(series) => series
+    :left_out(_, _) => none
+  }
 }
 
 pub fn tracks_of(
