@@ -1,7 +1,8 @@
 // Tables whose times count down, from the text to what's heard and shown.
 import test_tabs { becomes_true, css, open_tab }
 import ./helpers {
-  Steps, addition_to, bell_seconds, elapsed, in_plain_years, paste, sound_of, table_of, track_of,
+  Steps, addition_to, bell_seconds, elapsed, in_plain_years, paste, sound_of, stretch_cells,
+  table_of, track_of,
 }
 import ./source { Source }
 import ./timeline { Timeline }
@@ -22,7 +23,7 @@ test "years ago are played from the largest, and shown as the table has them" wi
   tab.click("Use this series")
   expect tab.texts(css(".readout :is(.when, .value)")) == ["3000 years ago", "100"]
   expect tab.texts(css(".ends span")) == ["3000 years ago", "0 years ago"]
-  expect tab.texts(css("tbody td")) == [
+  expect stretch_cells(tab) == [
     "3000 years ago to 1000 years ago", "Grows", "+0.069% per year", "doubles every 1,000 years",
     "100 → 400",
     "1000 years ago to 0 years ago", "Grows faster", "+0.14% per year", "doubles every 500 years",
@@ -204,7 +205,7 @@ test "a million years is the unit under a heading that says so" with test_tabs {
   tab = open_tab("/")
   paste(tab, species)
   expect tab.texts(css(".readout .when")) == ["500 million years ago"]
-  expect tab.texts(css("tbody td")) == [
+  expect stretch_cells(tab) == [
     "500 million years ago to 100 million years ago",
     "Grows",
     "+0.70% per million years",

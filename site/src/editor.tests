@@ -1,6 +1,6 @@
 import test_tabs { BrowserTab, css, open_tab, wait }
 import ./ear { Ear, bells_heard }
-import ./helpers { paste }
+import ./helpers { paste, stretch_cells }
 import ./speaker { Speaker }
 
 with test_tabs, Speaker = Ear {}
@@ -45,7 +45,7 @@ test "a typed row that ends at its comma has no value" {
   expect tab.is_visible("5 rows, from 10 (Day 1) to 160 (Day 5). 1 of them will be silent.")
   tab.click("Use this series")
   expect tab.is_visible("0 of 4 bells")
-  expect tab.texts(css("tbody td")) == [
+  expect stretch_cells(tab) == [
     "Day 1 to Day 2", "Grows", "+100% per step", "doubles every step", "10 → 20",
     "Day 4 to Day 5", "Grows", "+100% per step", "doubles every step", "80 → 160",
   ]

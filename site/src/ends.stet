@@ -31,6 +31,11 @@ pub fn End.read(typed: Str, series: Series) -> End {
   End { text, extent: if text == "" { none } else { extent_of(text, series) } }
 }
 
+// This is the row itself, even if an earlier one has the same label.
+pub fn End.at_row(row: Size, series: Series) -> End {
+  End { text: series.labels[row], extent: just(series.timeline.stamps[row]) }
+}
+
 fn End.is_unreadable(self) -> Bool { @text != "" and @extent is none }
 
 pub fn Ends.period_of(self, series: Series) -> Period fails Refusal {

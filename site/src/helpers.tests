@@ -1,4 +1,4 @@
-import test_tabs { BrowserTab }
+import test_tabs { BrowserTab, css }
 import ./number { Number }
 import ./score { Cue }
 import ./series { Addition, Series }
@@ -34,6 +34,9 @@ pub fn paste(tab: BrowserTab, text: Str) {
   tab.type("Values", text)
   tab.click("Use this series")
 }
+
+// What's said of each stretch, without the button that makes it the period.
+pub fn stretch_cells(tab: BrowserTab) -> List<Text> { tab.texts(css("tbody td:not(:has(.choose))")) }
 
 pub fn set_end(tab: BrowserTab, field: Str, text: Str) {
   tab.type(field, text)

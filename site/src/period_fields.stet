@@ -6,17 +6,25 @@ import ./series { Series }
 import ./timeline { Period }
 import ./voices { Partner }
 
-pub fn choose(new_ends: Ends) {
+fn choose(new_ends: Ends) {
   before = program.period
   program.set_ends(new_ends)
   if program.period != before { player.rewind() }
+}
+
+// These are rows of the first series, as it's being played. The button that was pressed may go
+// with its row, so the focus moves to the period.
+pub fn choose_rows(first: Size, last: Size) {
+  series = program.tracks[0].series
+  choose(Ends { from: End.at_row(first, series), to: End.at_row(last, series) })
+  Window.focus("period")
 }
 
 pub view PeriodFields() {
   live (typed, whole) = (program.typed_ends, program.whole_lead)
 
   // An end is only read once it's finished, since 1, 18 and 180 are on the way to 1800.
-  <div class="period" role="group" aria-label="Period">
+  <div id="period" class="period" role="group" aria-label="Period" tabindex="-1">
     <div class="fields">
       <EndField
         label="From"

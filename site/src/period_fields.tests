@@ -272,3 +272,22 @@ test "two series go on sharing a clock, though their kept rows don't overlap" {
   expect both.all(cues => cues[149].height is none)
     and tab.has_text(css(".story"), "share a clock.")
 }
+
+test "a stretch's button makes it the period, and the kept series stays whole" {
+  set_time_limit(120s)
+  tab = open_period(people, "")
+  tab.set_frame_rate(10)
+  tab.click("Play")
+  wait(1s)
+  expect not is_silent()
+  tab.click("Use as the period: 1950 to 2000")
+  wait(1s)
+  expect is_silent() and tab.value("Moment") == "0" and fields(tab) == ["1950", "2000"]
+  expect tab.is_focused(css(".period"))
+  expect rings_at(listen_through(tab)[0], [15.0, 30.0])
+  tab.click("Edit this one")
+  expect tab.value("Values") == people
+  tab.click("Cancel")
+  tab.type("Listen to", "The town of Bellwether")
+  expect fields(tab) == ["", ""] and tab.has_text(css(".kept"), "111 of 111")
+}

@@ -1,7 +1,7 @@
 // Tables of school or financial years, from the text to what's heard and shown.
 import test_tabs { css, open_tab }
 import ./helpers {
-  Steps, bell_seconds, elapsed, in_plain_years, paste, sound_of, table_of, track_of,
+  Steps, bell_seconds, elapsed, in_plain_years, paste, sound_of, stretch_cells, table_of, track_of,
 }
 import ./source { Source }
 
@@ -15,7 +15,7 @@ test "pupils that double each school year grow by 100% per year" with test_tabs 
   ]
 
   tab.click("Use this series")
-  expect tab.texts(css("tbody td"))
+  expect stretch_cells(tab)
     == ["2007-08 to 2010-11", "Grows", "+100% per year", "doubles every year", "100 → 800"]
   expect tab.is_visible("0 of 3 bells")
 }
@@ -29,7 +29,7 @@ test "a gap between school years is played at its length" with test_tabs {
 
   tab = open_tab("/")
   paste(tab, pupils)
-  expect tab.texts(css("tbody td")) == [
+  expect stretch_cells(tab) == [
     "2010/11 to 2012/13", "Grows", "+100% per year", "doubles every year", "100 → 400",
     "2012/13 to 2015/16", "Grows slower", "+26.0% per year", "doubles every 3.0 years", "400 → 800",
   ]

@@ -1,7 +1,8 @@
-// Lists each track's stretches, and lets someone hear one by itself.
+// Lists each track's stretches, and lets someone hear one by itself or make it the period.
 import fields
 import icons { Icon }
 import extra/data_table
+import ./period_fields
 import ./player
 import ./program
 import ./track { Pace, Track }
@@ -30,7 +31,7 @@ pub view Stretches() {
           "It {wording.gain(track)}. That’s a steady amount and not a percentage, so it has no stretches."
         </p>
       } else {
-        <StretchTable key={track.series.name} track={track}/>
+        <StretchTable key={track.series.name} track={track} is_lead={voice == 0}/>
       }
     }
   </section>
@@ -48,13 +49,15 @@ data Line {
 
 Line is fields.Fields
 
-const columns = [
+const columns: List<data_table.Column> = [
   data_table.column("period", "Stretch", sortable: false),
   data_table.column("pace", "What happens", sortable: false),
   data_table.column("growth", "Rate", sortable: false),
   data_table.column("doubling", "At that rate", sortable: false),
   data_table.column("values", "Values", sortable: false),
 ]
+
+const lead_columns = columns + [data_table.column("choose", "Period", has_data: false)]
 
 fn lines_of(track: Track) -> List<Line> {
   (series, unit) = (track.series, track.series.timeline.unit)
@@ -69,9 +72,10 @@ fn lines_of(track: Track) -> List<Line> {
   })
 }
 
-view StretchTable(track: Track) {
+view StretchTable(track: Track, is_lead: Bool) {
   live lines = lines_of(track)
-  live table = data_table.table(@lines, line => "{line.first}", columns)
+  live table =
+    data_table.table(@lines, line => "{line.first}", if is_lead { lead_columns } else { columns })
   live current = track.phase_at(player.progress).map(phase => Int(phase.first))
 
   <data_table.Table
@@ -91,6 +95,13 @@ view StretchTable(track: Track) {
           {line.period}
         </button>
         "pace" => <strong class="pace-{line.pace.name}">{line.pace.title}</strong>
+        "choose" => <button
+          class="small choose"
+          aria-label="Use as the period: {line.period}"
+          on.click={period_fields.choose_rows(line.first, line.last)}
+        >
+          "Use as the period"
+        </button>
         else => "{@table.cell_text(line, field)}"
       }
     }

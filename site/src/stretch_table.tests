@@ -1,5 +1,6 @@
 import test_tabs { css, open_tab, wait }
 import ./ear { Ear, bells_heard, is_silent }
+import ./helpers { paste, set_end, stretch_cells }
 import ./speaker { Speaker }
 
 with test_tabs, Speaker = Ear {}
@@ -8,7 +9,7 @@ test "each stretch has its period, pace, rate and values" {
   tab = open_tab("/")
   tab.type("Listen to", "Rice on a chessboard")
   tab.type("Compare with", "Savings at 5% a year")
-  expect tab.texts(css("tbody td")) == [
+  expect stretch_cells(tab) == [
     "1 to 64", "Grows", "+100% per square", "doubles every square", "1 → 9.223 × 10¹⁸",
     "1800 to 2020", "Grows", "+5.0% per year", "doubles every 14.2 years", "100 → 4,588,236",
   ]
@@ -65,4 +66,30 @@ test "one stretch can be heard, and Play then goes on past it" {
   tab.click("Play")
   wait(3s)
   expect bells_heard() == 6
+}
+
+test "only the first series' stretches can become the period, and within a period too" {
+  tab = open_tab("/")
+  tab.type("Compare with", "Savings at 5% a year")
+  expect tab.count(css(".hear")) == 7 and tab.count(css(".choose")) == 6
+  set_end(tab, "From", "1924")
+  tab.click("Use as the period: 1976 to 2020")
+  expect tab.texts(css(".hear")) == ["1976 to 2020", "1976 to 2020"]
+}
+
+test "a stretch becomes the period, though earlier rows have its labels" {
+  tab = open_tab("/")
+  paste(tab, "Season, Sales\nWet, 1\nDry, 0\nWet, 10\nDry, 20\nEnd, 0")
+  tab.click("Use as the period: Wet to Dry")
+  expect tab.texts(css(".value")) == ["10"] and tab.has_text(css(".kept"), "2 of 5")
+  set_end(tab, "To", "End")
+  expect tab.texts(css(".value")) == ["10"] and tab.has_text(css(".kept"), "3 of 5")
+}
+
+test "a stretch on a later page of the table is still listed once it's the period" {
+  tab = open_tab("/")
+  paste(tab, List.filled_by(40, row => "{1 + row % 2}").join("\n"))
+  tab.click("Next page")
+  tab.click("Use as the period: 30 to 31")
+  expect tab.texts(css(".hear")) == ["30 to 31"]
 }
