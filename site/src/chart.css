@@ -1,6 +1,6 @@
 .chart { flex: 1; display: flex; flex-direction: column; min-height: 12rem; padding: 0.6rem 1rem; border: 1px solid var(--edge); border-radius: var(--radius); background: var(--panel) }
 .heading { display: flex; flex-wrap: wrap; justify-content: space-between; align-items: center; gap: 0.5rem }
-.plot { position: relative; flex: 1; margin: 1rem 0 0.4rem 3.4rem }
+.plot { position: relative; flex: 1; margin: 1.9rem 0 0.4rem 3.4rem }
 .plot:has(:focus-visible) { outline: 2px solid var(--brass); outline-offset: 4px }
 svg, input { position: absolute; inset: 0; width: 100%; height: 100%; margin: 0 }
 
@@ -21,6 +21,7 @@ input { left: -8px; width: calc(100% + 16px); max-width: none; opacity: 0; curso
 .voice-1 .line { stroke: var(--voice); stroke-width: 1.5; stroke-dasharray: 5 4 }
 .silences { fill: var(--voice); opacity: 0.1 }
 
+.now { position: absolute; bottom: calc(100% + 0.4rem); max-width: 100%; padding: 0 0.4rem; border-radius: 0.3rem; background: var(--secondary); font-size: 0.75rem; font-variant-numeric: tabular-nums; overflow: hidden; text-overflow: ellipsis; white-space: nowrap }
 .playhead { position: absolute; inset-block: 0; border-left: 1px solid #ffffff80 }
 .marker { position: absolute; width: 0.7rem; aspect-ratio: 1; border-radius: 50%; background: var(--voice); box-shadow: 0 0 0.7rem 2px var(--voice); translate: -55% -50% }
 

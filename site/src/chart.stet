@@ -1,5 +1,6 @@
 // The whole history against time. It's also the slider that moves through a listen.
 import ./chart_layout { Axis, Ruler, extent, silences }
+import ./chart_times { playhead_time }
 import ./player
 import ./program
 import ./track { Pace, Track }
@@ -58,7 +59,12 @@ view Picture(children: view()) {
 }
 
 view Playhead(axis: Axis) {
-  <div class="playhead" style.left="{player.progress * 100.0}%">
+  live time = playhead_time(program.tracks, player.progress)
+  live percent = player.progress * 100.0
+
+  // It slides along itself as it goes, so that it stays inside the chart at both ends.
+  <span class="now" style.left="{@percent}%" style.translate="{-@percent}% 0">{@time}</span>
+  <div class="playhead" style.left="{@percent}%">
     for voice, track in program.tracks key voice {
       octaves = track.octaves_at(player.progress) else continue
       <span class="marker voice-{voice}" style.top="{axis.y(octaves) * 100.0 / extent}%"></span>
@@ -67,7 +73,7 @@ view Playhead(axis: Axis) {
   <input
     type="range"
     aria-label="Moment"
-    aria-valuetext={moment_at(program.tracks, player.progress)}
+    aria-valuetext={@time}
     min="0"
     max={slider_steps}
     value={(player.progress * F64(slider_steps)).round().to_int_clamped()}

@@ -80,9 +80,7 @@ fn row_named(text: Str, series: Series) -> Size? {
 }
 
 fn number_stamp(text: Str, timeline: Timeline) -> Int? {
-  // Steady addition's bells are marked with a point, whichever mark the table has.
-  figure = without_unit(text, timeline)
-  number = Number.read(figure, timeline.mark) else try Number.read(figure)
+  number = try Number.read(without_unit(text, timeline), timeline.mark)
   is_negative = number.digits.sign() < 0
   if is_negative and timeline.counts_back() { return none }
 

@@ -34,7 +34,7 @@ test kept {
   "Year (BC)|3000|2000|1000", "-2000", ""         => "-2000|-1000"
   "Year (BC)|3000|2000|1000", "", "year -2000"    => "-3000|-2000"
   "Day|0,5|1,5|1.000|2.000", "1,5", "1.000"       => "1,5|1.000"
-  "Day|0,5|1,5|1.000|2.000", "day 0.75", ""       => "1,5|1.000|2.000"
+  "Day|0,5|1,5|1.000|2.000", "day 0,75", ""       => "1,5|1.000|2.000"
 
   ago, "2000", "0"                                => "2000|1|0"
   ago, "2000 years ago", "1 year ago"             => "2000|1"

@@ -126,7 +126,7 @@ fn with_point(digits: Str, whole_digits: Size) -> Text {
   if fraction.is_empty() { grouped } else { "{grouped}.{fraction}" }
 }
 
-fn without_end_zeros(digits: Str) -> Text {
+pub fn without_end_zeros(digits: Str) -> Text {
   if digits.strip_suffix("0") is some(rest) { without_end_zeros(rest) } else { digits }
 }
 

@@ -29,6 +29,9 @@ test "a period fills the listen, from its own starting value" {
     == ["100", "50.0", "25.0"].map(years => "doubles every {years} years")
   expect tab.texts(css(".ends span")) == ["year 1800", "year 2000"]
   expect tab.attribute(css(".line.pace-grows"), "d") == "M 0,1000 500,750"
+  tab.type("Moment", "250")
+  expect tab.texts(css(".now")) == ["year 1850"]
+    and tab.attribute("Moment", "aria-valuetext") == "year 1850"
   expect rings_at(listen_through(tab)[0], bells_since_1800)
   expect tab.texts(css(".reached text"))
     == ["×1 year 1800", "×2 year 1900", "×4 year 1950", "×8 year 2000", "×16 year 2000"]

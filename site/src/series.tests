@@ -24,3 +24,8 @@ test when_between {
   ["April", "May", "June"], 24     => "May"
   ["April", "May", "June"], 30     => "May +0.25"
 }
+
+test "a time between rows has the table's decimal mark, since 1.125 would be typed back as 1125" {
+  series = Source { text: "Day;Size\n1;1\n2;1", has_decimal_comma: true }.read().series
+  expect series.when_after(0, series.timeline.instants_between(0, 1) / 8) == "day 1,125"
+}

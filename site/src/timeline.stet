@@ -2,7 +2,7 @@
 import time
 import ./heading { Countdown, countdown_named, is_large, mentions_months, plural, unit_counted }
 import ./melody { ticks_per_row }
-import ./number { DecimalMark, Number }
+import ./number { DecimalMark, Number, without_end_zeros }
 
 part proofs/timeline
 
@@ -300,15 +300,27 @@ pub fn Timeline.with_unit(self, number: Str) -> Text {
 // Over fewer days than this, a date alone is too coarse to tell moments apart.
 const fewest_plain_days = 100
 
+// A stamp that counts numbers, written so that it can be typed back in.
+pub fn Timeline.figure(self, stamp: Int) -> Text {
+  sign = if stamp < 0 and not @counts_back() { "-" } else { "" }
+  fraction = without_end_zeros((stamp.abs() % millionths).zero_pad(6))
+  "{sign}{stamp.abs() / millionths}{if fraction == "" { "" } else { @mark.decimal }}{fraction}"
+}
+
+// The time at some moment of a listen, which may be outside this timeline if its clock is shared.
+pub fn Timeline.time_at(self, progress: F64, span: Span) -> Text {
+  require -largest_stamp <= span.from < span.to <= largest_stamp
+
+  clock = Timeline { ..self, stamps: [span.from, span.to] }
+  clock.time_after(0, clock.instants_since(0, progress, span), parts: 100)
+}
+
 // The time that's some instants after a row, and no later than the last.
-pub fn Timeline.time_after(self, row: Size, instants: Int) -> Text {
+pub fn Timeline.time_after(self, row: Size, instants: Int, parts: Int = 1000) -> Text {
   per_stamp = @instants_per_stamp()
   (stamp, rest) = (@stamps[row] + instants / per_stamp, instants % per_stamp)
   match @scale {
-    :numbers => {
-      written = if @counts_back() { -@rounded(stamp) } else { @rounded(stamp) }
-      @with_unit("{F64(written) / F64(millionths)}")
-    }
+    :numbers => @with_unit(@figure(@rounded(stamp, parts)))
     :days => {
       date = day_zero.plus_days(stamp) else panic("it's between two dates")
       minutes = rest * 24 * 60 / per_stamp
@@ -323,10 +335,10 @@ pub fn Timeline.time_after(self, row: Size, instants: Int) -> Text {
   }
 }
 
-// Keeps enough places to tell a thousandth of the timeline, and every whole unit.
-fn Timeline.rounded(self, stamp: Int) -> Int {
+// Keeps enough places to tell that many parts of the timeline, and every whole unit.
+fn Timeline.rounded(self, stamp: Int, parts: Int) -> Int {
   var step = millionths
-  while step > 1 and step * 1000 > @length() { step /= 10 }
+  while step > 1 and step * parts > @length() { step /= 10 }
   (stamp + step / 2).floor_div(step) * step
 }
 

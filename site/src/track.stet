@@ -27,7 +27,7 @@ pub type Track {
   pub readonly course: Course,
   pub readonly phases: List<Phase>,
   pub readonly start: Size,
-  span: Span,
+  pub readonly span: Span,
 }
   // No row is left outside the listen.
   claim @series.timeline.is_within(@span)
