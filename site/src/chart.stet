@@ -1,6 +1,6 @@
 // The whole history against time. It's also the slider that moves through a listen.
 import ./chart_layout { Axis, Ruler, extent, silences }
-import ./chart_times { playhead_time }
+import ./chart_times { Room, full_width, marks_of, playhead_time }
 import ./player
 import ./program
 import ./track { Pace, Track }
@@ -33,10 +33,26 @@ pub view Chart() {
       }
       <Playhead axis={@axis}/>
     </div>
+    <div class="times">
+      for room in Room.all { <Marks room={room}/> }
+    </div>
     <div class="ends">
       <span>{moment_at(program.tracks, 0.0)}</span>
       <span>{moment_at(program.tracks, 1.0)}</span>
     </div>
+  </div>
+}
+
+view Marks(room: Room) {
+  <div class="marks {room.name}-marks">
+    for at, mark in marks_of(program.tracks, room) key at {
+      <span
+        style.left="{F64(mark.left) * 100.0 / F64(full_width)}%"
+        style.width="{F64(mark.right - mark.left) * 100.0 / F64(full_width)}%"
+      >
+        {mark.text}
+      </span>
+    }
   </div>
 }
 

@@ -1,5 +1,6 @@
 import test_tabs { css, open_tab, wait }
 import ./ear { Ear, bells_heard, is_silent }
+import ./helpers { paste }
 import ./speaker { Speaker }
 
 with test_tabs, Speaker = Ear {}
@@ -44,4 +45,37 @@ test "the chart's scale can be changed" {
   expect tab.texts(css(".ends span")) == ["year 1800", "year 2020"]
   tab.click("Ordinary scale")
   expect tab.texts(css(".gridline span")) == ["×512", "×1,024", "×2,048"]
+}
+
+test "the chart's times are whole, apart and inside it, on a phone too" {
+  set_time_limit(120s)
+  tab = open_tab("/")
+  for (first, last, wide, narrow) in [
+    ("-10000", "2023", "-8000 -6000 -4000 -2000 0", "-5000 0"),
+    ("2020-02-10", "2020-03-31", "2020-02-15 2020-03-01 2020-03-15", "2020-03"),
+  ] {
+    paste(tab, "Year, People\n{first}, 1\n{last}, 2")
+    for (width, times) in [(1280, wide), (320, narrow)] {
+      tab.resize(width, 800)
+      expect tab.texts(css(".marks span")).join(" ") == times
+      for text in times.words() {
+        expect not tab.overflows_horizontally(css(".marks span", text: text))
+      }
+
+      (boxes, plot) = (tab.bounding_boxes(css(".marks span")), tab.bounding_box(css(".plot")))
+      for at in 1..boxes.size { expect boxes[at - 1].x + boxes[at - 1].width <= boxes[at].x }
+      expect boxes.all(box => box.y + box.height <= tab.bounding_box(css(".ends")).y + 0.1)
+      for moment in ["0", "1000"] {
+        tab.type("Moment", moment)
+        now = tab.bounding_box(css(".now"))
+        expect plot.x <= now.x + 0.1 and now.x + now.width <= plot.x + plot.width + 0.1
+      }
+    }
+  }
+}
+
+test "the marks follow the period" {
+  tab = open_tab("/")
+  tab.click("Use as the period: 1850 to 1884")
+  expect tab.texts(css(".marks span")) == ["1855", "1860", "1865", "1870", "1875", "1880"]
 }

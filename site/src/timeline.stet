@@ -107,6 +107,12 @@ pub fn day_stamp(date: time.Date) -> Int { time.days_between(day_zero, date) }
 
 pub fn month_stamp(month: time.YearMonth) -> Int { Int(month.year) * 12 + month.month }
 
+pub fn day_at(stamp: Int) -> time.Date { day_zero.plus_days(stamp) else panic("it's between two dates") }
+
+pub fn month_at(stamp: Int) -> time.YearMonth {
+  time.YearMonth { year: (stamp - 1) / 12, month: (stamp - 1) % 12 + 1 }
+}
+
 fn read_stamp(label: Str, mark: DecimalMark) -> (Scale, Int)? {
   if time.Date.parse(label) is some(date) { return (:days, day_stamp(date)) }
   if time.YearMonth.parse(label) is some(month) { return (:months, month_stamp(month)) }
@@ -144,7 +150,7 @@ pub fn Timeline.units_between(self, first: Size, last: Size) -> F64 {
 // The stamps at which a listen begins and ends. Its progress runs from 0 to 1 between them.
 pub data Span { from: Int, to: Int }
 
-fn Span.progress_at(self, stamp: Int) -> F64 { F64(stamp - @from) / F64(@to - @from) }
+pub fn Span.progress_at(self, stamp: Int) -> F64 { F64(stamp - @from) / F64(@to - @from) }
 
 pub spec fn Timeline.is_within(self, span: Span) -> Bool {
   0 < span.to - span.from <= Int.max_value()
@@ -322,13 +328,13 @@ pub fn Timeline.time_after(self, row: Size, instants: Int, parts: Int = 1000) ->
   match @scale {
     :numbers => @with_unit(@figure(@rounded(stamp, parts)))
     :days => {
-      date = day_zero.plus_days(stamp) else panic("it's between two dates")
+      date = day_at(stamp)
       minutes = rest * 24 * 60 / per_stamp
       if minutes == 0 or @length() >= fewest_plain_days { return "{date}" }
       "{date} {(minutes / 60).zero_pad(2)}:{(minutes % 60).zero_pad(2)}"
     }
     :months => {
-      month = time.YearMonth { year: (stamp - 1) / 12, month: (stamp - 1) % 12 + 1 }
+      month = month_at(stamp)
       if rest == 0 { return "{month}" }
       "{month.first_day().with_day(1 + rest * month.last_day().day / per_stamp)}"
     }
