@@ -60,4 +60,8 @@ body { background: radial-gradient(60rem 45rem at 28% 24rem, #1b1a4a, transparen
 
 .page > section { margin-top: 1.5rem }
 h2 { font-family: var(--font-heading); font-size: 1.7rem; font-weight: 500 }
-tr:has(.hear[aria-current="true"]) { --row-background: #24264a }
+
+/* A table's rows are gray unless they're told otherwise. */
+section tr { --row-background: transparent }
+section tr:has(td):hover { --row-background: var(--card) }
+section tr:has(.hear[aria-current="true"]) { --row-background: #24264a }

@@ -1,4 +1,4 @@
-.chart { flex: 1; display: flex; flex-direction: column; min-height: 12rem; padding: 0.6rem 1rem; border: 1px solid var(--edge); border-radius: var(--radius); background: var(--panel) }
+.chart { flex: 1; display: flex; flex-direction: column; min-height: 16rem; padding: 0.6rem 1rem; border: 1px solid var(--edge); border-radius: var(--radius); background: var(--panel) }
 .heading { display: flex; flex-wrap: wrap; justify-content: space-between; align-items: center; gap: 0.5rem }
 .plot { position: relative; flex: 1; margin: 1.9rem 0 0 3.4rem }
 .plot:has(:focus-visible) { outline: 2px solid var(--brass); outline-offset: 4px }
@@ -14,6 +14,7 @@ input { left: -8px; width: calc(100% + 16px); max-width: none; opacity: 0; curso
 .gridline span { position: absolute; right: calc(100% + 0.5rem); translate: 0 -50%; white-space: nowrap }
 .gridline, .marks, .ends { color: var(--muted-foreground); font-size: 0.75rem }
 .ends { display: flex; justify-content: space-between; gap: 1rem; margin-left: 3.4rem }
+.ends :last-child { text-align: end }
 
 /* The marks have a line of their own, since the two ends may fill theirs. */
 .times { container-type: inline-size; margin-left: 3.4rem }
@@ -37,5 +38,5 @@ input { left: -8px; width: calc(100% + 16px); max-width: none; opacity: 0; curso
 .marker { position: absolute; width: 0.7rem; aspect-ratio: 1; border-radius: 50%; background: var(--voice); box-shadow: 0 0 0.7rem 2px var(--voice); translate: -55% -50% }
 
 @media (max-width: 56rem) {
-  .chart { min-height: 18rem }
+  .chart { min-height: 20rem }
 }

@@ -1,8 +1,9 @@
-.menus { display: grid; grid-template-columns: repeat(2, minmax(0, 1fr)) 5.5rem; gap: 0.5rem 0.75rem }
+/* A menu moves to a line of its own if there's no room for its longest built-in choice. */
+.menus { display: flex; flex-wrap: wrap; gap: 0.5rem 0.75rem }
+label { min-width: 0 }
+.menus > :nth-child(1) { flex: 1 1 13.5rem }
+.menus > :nth-child(2) { flex: 1 1 19.5rem }
 select, input { width: 100%; min-width: 0; text-overflow: ellipsis }
-.story { grid-column: 1 / -1; min-height: 2lh }
 
-@media (max-width: 36rem) {
-  label:nth-child(1) { grid-column: 1 / -1 }
-  label:nth-child(2) { grid-column: span 2 }
-}
+.factor { flex: 100%; display: grid; grid-template-columns: 5.5rem minmax(0, 1fr); align-items: start; gap: 0.75rem }
+.story { align-self: center; margin: 0 }

@@ -56,17 +56,19 @@ pub view Choices() {
         <Options label="Examples" items={example_entries}/>
       </select>
     </label>
-    <label>
-      "Multiply by"
-      <input
-        placeholder="1"
-        maxlength="20"
-        autocomplete="off"
-        value={program.factor_text}
-        on.input={program.set_factor(value)}
-      />
-    </label>
-    <p class="story muted">{story()} " " <FactorNote/></p>
+    <div class="factor">
+      <label>
+        "Multiply by"
+        <input
+          placeholder="1"
+          maxlength="20"
+          autocomplete="off"
+          value={program.factor_text}
+          on.input={program.set_factor(value)}
+        />
+      </label>
+      <p class="story muted">{story()} " " <FactorNote/></p>
+    </div>
   </div>
 }
 
@@ -102,7 +104,8 @@ fn story() -> Text {
       "The second voice goes from the same start to the same end by adding at a steady rate."
     :addition(:first_pace) =>
       "The second voice takes the same first step, and then keeps adding at that rate."
-    _ if program.tracks.size < 2 => "These two share a clock, but only the first can be played in the period that’s chosen."
+    _ if program.tracks.size < 2 =>
+      "These two share a clock, but only the first can be played in the period that’s chosen."
     _ if program.shared_span is none =>
       "These two are timed differently, so each is stretched to fill the listen."
     else => "These two share a clock. Each counts doublings from its own starting value."

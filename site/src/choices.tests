@@ -189,3 +189,16 @@ test "a factor doesn't carry over to another series" {
   tab.type("Listen to", "Savings at 5% a year")
   expect tab.texts(css(".value")) == ["100"] and tab.value("Multiply by") == ""
 }
+
+test "the menu has room for all of steady addition's name" {
+  tab = open_tab("/")
+  tab.type("Compare with", Addition.first_pace.title)
+
+  // The caption has the same name in bold. The menu also needs room for its arrow.
+  tab.resize(1920, 800)
+  needed = tab.bounding_box(css(".voice-1 .caption strong")).width + 40.0
+  for width in [1280, 1265, 1024, 390] {
+    tab.resize(width, 800)
+    expect tab.bounding_box("Compare with").width >= needed
+  }
+}
