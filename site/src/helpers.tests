@@ -36,7 +36,9 @@ pub fn paste(tab: BrowserTab, text: Str) {
 }
 
 // What's said of each stretch, without the button that makes it the period.
-pub fn stretch_cells(tab: BrowserTab) -> List<Text> { tab.texts(css("tbody td:not(:has(.choose))")) }
+pub fn stretch_cells(tab: BrowserTab) -> List<Text> {
+  tab.texts(css("tbody td:not(:has(.choose))"))
+}
 
 pub fn set_end(tab: BrowserTab, field: Str, text: Str) {
   tab.type(field, text)

@@ -44,7 +44,8 @@ pub live second = if @chosen_second is :own(_) and @found_second is none {
   @chosen_second
 }
 
-pub live whole_lead = @found_lead else series_for(first_choice) else panic("every example can be read")
+pub live whole_lead =
+  @found_lead else series_for(first_choice) else panic("every example can be read")
 
 // A period that was chosen for other rows may not fit, but it's about to be cleared.
 live lead_series = @whole_lead.during(@period) catch _ { @whole_lead }

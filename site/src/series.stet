@@ -106,8 +106,37 @@ pub table Shortfall | lack: Str {
   nothing_positive  | "no value above zero"
 }
 
+spec fn Series.has_two_rows_in(self, period: Period) -> Bool {
+  any row in 1..@values.size {
+    period.has(@timeline.stamps[row - 1]) and period.has(@timeline.stamps[row])
+  }
+}
+
+spec fn Series.has_a_tone_in(self, period: Period) -> Bool {
+  any row, value in @values { period.has(@timeline.stamps[row]) and exact(value) > 0 }
+}
+
 // Just the rows that are in a period.
 pub fn Series.during(self, period: Period) -> Series fails Shortfall {
+  // It's refused just when the period has no two rows, or none above zero.
+  claim succeeds == (@has_two_rows_in(period) and @has_a_tone_in(period))
+
+  // These are the rows that `rows_in` is proved to give, with nothing added or changed.
+  claim if succeeds and @timeline.rows_in(period) returns (first, end) {
+    result.values == @values[first..end]
+      and result.labels == @labels[first..end]
+      and result.timeline.stamps == @timeline.stamps[first..end]
+      and result.is_straight == @is_straight
+  }
+
+  // Nothing from outside the period is played, and nothing inside it is lost.
+  claim if succeeds {
+    (every stamp in result.timeline.stamps { period.has(stamp) })
+      and every stamp in @timeline.stamps {
+        not period.has(stamp) or result.timeline.stamps.has(stamp)
+      }
+  }
+
   (first, end) = @timeline.rows_in(period)
   if end - first < 2 { fail Shortfall.too_few_rows }
   if starting_row(@values[first..end]) is none { fail Shortfall.nothing_positive }
@@ -235,5 +264,27 @@ pub proof fn scaling_scales_the_addition(
   prove every row in 0..stamps.size {
     addition.on_line(scaled.values, stamps, from, to, row) * factor.over
       == addition.on_line(series.values, stamps, from, to, row) * factor.times
+  }
+}
+
+// A period with no limits keeps every row.
+pub proof fn no_limits_keep_every_row(series: Series) {
+  claim if series.during(Period {}) returns kept {
+    kept.values == series.values and kept.timeline.stamps == series.timeline.stamps
+  }
+}
+
+// If two series are in proportion during a period, then so are their periods, whatever values they
+// have outside it. voices.stet proves that such series have the same cues.
+pub proof fn only_the_period_matters(one: Series, other: Series, period: Period, factor: Fraction) {
+  require one.timeline == other.timeline, one.is_straight == other.is_straight, factor.is_positive()
+  require every row, stamp in one.timeline.stamps {
+    if period.has(stamp) {
+      exact(other.values[row]) * factor.over == exact(one.values[row]) * factor.times
+    }
+  }
+
+  claim if one.during(period) returns kept and other.during(period) returns same {
+    is_scaled(kept, same, factor)
   }
 }

@@ -30,6 +30,7 @@ pub type Timeline {
   whole: Span,
 }
   claim @stamps.size >= 2 and are_rising(@stamps)
+  claim @countdown is none or @scale == :numbers
   claim every stamp in @stamps { -largest_stamp <= stamp <= largest_stamp }
 
 spec fn are_rising(stamps: [Int]) -> Bool {
@@ -77,7 +78,7 @@ fn read_each(labels: [Text], heading: Str, mark: DecimalMark) -> Timeline? {
   require labels.size >= 2
 
   (scale, _) = try read_stamp(try labels.first(), mark)
-  countdown = countdown_of(labels, heading, mark)
+  countdown = if scale == :numbers { countdown_of(labels, heading, mark) } else { none }
   var stamps = List<Int>()
   for label in labels {
     (kind, written) = try read_stamp(label, mark)
@@ -107,7 +108,9 @@ pub fn day_stamp(date: time.Date) -> Int { time.days_between(day_zero, date) }
 
 pub fn month_stamp(month: time.YearMonth) -> Int { Int(month.year) * 12 + month.month }
 
-pub fn day_at(stamp: Int) -> time.Date { day_zero.plus_days(stamp) else panic("it's between two dates") }
+pub fn day_at(stamp: Int) -> time.Date {
+  day_zero.plus_days(stamp) else panic("it's between two dates")
+}
 
 pub fn month_at(stamp: Int) -> time.YearMonth {
   time.YearMonth { year: (stamp - 1) / 12, month: (stamp - 1) % 12 + 1 }

@@ -6,7 +6,7 @@ import ./melody { ticks_per_row }
 import ./score { Cue, Score }
 import ./series { Series }
 import ./stretches { Stretch }
-import ./timeline { Span }
+import ./timeline { Period, Span }
 
 pub table Pace | title: Str {
   grows        | "Grows"
@@ -403,16 +403,19 @@ pub proof fn scaling_keeps_the_cues(
   }
 }
 
-// A series that's played alone has the same cues as any other with its values at its intervals. So
-// it doesn't matter how the times are written, what their unit is, or whether they count down.
+// A series that's played alone has the same cues as any other with its values, in any units, at its
+// intervals. So it doesn't matter how the times are written, what their unit is, whether they count
+// down, or whether they were cut from a longer series.
 pub proof fn intervals_decide_the_cues(
   one: Series,
   other: Series,
+  factor: Fraction,
   percent: Size,
   from: F64,
   to: F64,
 ) {
-  require one.values == other.values, timeline.have_same_intervals(one.timeline, other.timeline)
+  require height.is_scaled(one.values, other.values, factor)
+  require timeline.have_same_intervals(one.timeline, other.timeline)
   require not one.is_straight, not other.is_straight
 
   claim if Track(one, one.timeline.span(), percent) returns first
@@ -422,6 +425,41 @@ pub proof fn intervals_decide_the_cues(
     same == cue
   }
 
+  score.scaling_keeps_the_score(one.values, other.values, factor)
   timeline.intervals_decide_positions(one.timeline, other.timeline, from)
   timeline.intervals_decide_positions(one.timeline, other.timeline, to)
+}
+
+// Played alone, a period has the same cues as a series that has only its rows, in any units and at
+// the same intervals. Those are the rows from `first` to `last`.
+pub proof fn a_period_sounds_like_its_rows(
+  whole: Series,
+  period: Period,
+  first: Size,
+  last: Size,
+  alone: Series,
+  factor: Fraction,
+  percent: Size,
+  from: F64,
+  to: F64,
+) {
+  require not whole.is_straight, not alone.is_straight, first < last < whole.values.size
+  require every row, stamp in whole.timeline.stamps { period.has(stamp) == (first <= row <= last) }
+  require height.is_scaled(whole.values[first..last + 1], alone.values, factor)
+  require every row, stamp in alone.timeline.stamps {
+    stamp - alone.timeline.stamps[0]
+      == whole.timeline.stamps[first + row] - whole.timeline.stamps[first]
+  }
+
+  claim if whole.during(period) returns kept
+      and Track(kept, kept.timeline.span(), percent) returns track
+      and Track(alone, alone.timeline.span(), percent) returns other
+      and track.cue(from, to) returns cue
+      and other.cue(from, to) returns same {
+    same == cue
+  }
+
+  if whole.during(period) returns kept {
+    intervals_decide_the_cues(kept, alone, factor, percent, from, to)
+  }
 }

@@ -15,6 +15,10 @@ pub type Partner = cut(Series) | whole(Series) | left_out(name: Text, shortfall:
 
 // A period's stamps only mean something on the first series' clock.
 pub fn partner_during(lead: Series, second: Series, period: Period) -> Partner {
+  claim (result is :whole(_)) == (lead.timeline.span_with(second.timeline) is none)
+  claim if result is :whole(series) { series == second }
+  claim if result is :cut(series) { second.during(period) returns kept and kept == series }
+
   if lead.timeline.span_with(second.timeline) is none { return :whole(second) }
   :cut(second.during(period) catch shortfall { return :left_out(second.name, shortfall) })
 }
@@ -125,5 +129,14 @@ proof fn scaling_keeps_a_cue(
 
     span = shared else plain.timeline.span()
     track.scaling_keeps_the_cues(plain, scaled, whole, span, percent, from, to)
+  }
+}
+
+// A period never changes whether two series share a clock, even if their kept rows don't overlap.
+pub proof fn a_period_keeps_the_clock(lead: Series, second: Series, period: Period) {
+  claim if lead.during(period) returns kept
+      and partner_during(lead, second, period) returns partner
+      and partner.played() is some(other) {
+    (shared_span(kept, other) is none) == (shared_span(lead, second) is none)
   }
 }
