@@ -1,8 +1,8 @@
 #!/usr/bin/env node
 // Page tests stop at the Speaker port. This opens the built site in Chromium, pastes the longest
 // series that's allowed, and checks that samples reach the output while it plays, and then stop.
-// It does that for a single column, and for the steady addition of a typed table. It then checks
-// that the dialog lists as many rows within a second of a change.
+// It does that for a single column, for the steady addition of a typed table, and for a period of
+// that table. It then checks that the dialog lists as many rows within a second of a change.
 import { spawn, spawnSync } from "node:child_process";
 import { once } from "node:events";
 import { mkdtempSync, readFile, rmSync, writeFileSync } from "node:fs";
@@ -57,6 +57,24 @@ function hearAddition() {
   const mute = document.querySelector("[aria-label='Mute the left voice']");
   if (mute.ariaPressed !== "true") return mute.click();
   return document.querySelector(".voice-1 .trend").textContent.endsWith("adds 2,000 per step");
+}
+
+// So does this. From 2,001,000 to 9,999,000 there are two doublings.
+function choosePeriod() {
+  const field = document.querySelector(".period input");
+  field.value = "Day 1000";
+  field.dispatchEvent(new Event("change", { bubbles: true }));
+  const text = (selector) => document.querySelector(selector).textContent;
+  return text(".kept").includes("4,000 of 5,000 rows") && text(".bells") === "0 of 2 bells";
+}
+
+// Page tests can't see colors. Each of the stretch table's is either clear or tinted blue.
+function hasNoGrayRows() {
+  const parts = [...document.querySelectorAll("section :is(table, thead, tbody, tr, th, td)")];
+  return parts.length > 0 && parts.every((part) => {
+    const [red, , blue, opacity] = getComputedStyle(part).backgroundColor.match(/[\d.]+/g).map(Number);
+    return opacity === 0 || blue > red + 15;
+  });
 }
 
 // And this. It returns true once the last of 5,000 rows has been listed, in time.
@@ -139,6 +157,10 @@ try {
   await waitUntil(`(${pasteLongest})(13, ${typed})`, session);
   await waitUntil(`(${hearAddition})()`, session);
   await playAndPause(session);
+
+  await waitUntil(`(${choosePeriod})()`, session);
+  await playAndPause(session);
+  await waitUntil(`(${hasNoGrayRows})()`, session);
 
   await waitUntil(`(${listLongest})()`, session);
 } finally {

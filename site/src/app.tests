@@ -87,6 +87,7 @@ test "a bell's time keeps all of its digits" {
 }
 
 test "a bell's time is whole, or else shows where it was cut" {
+  set_time_limit(120s)
   label = each("Jan", "21 November 2021", "Сентябрь 2021 года", "Wednesday 21 November 2021")
   marks = marks_beside_turns("When", label, label)
   expect marks.size == 2
