@@ -34,7 +34,7 @@ The rules for counting down and for school years are [below](#the-rules), and ha
 - A unit that the page doesn't know is shown in the heading's words, as in "3 centuries ago" or "21 ka BP". Its rate is per step, or per year if every number is from 1000 to 3000, and it shares a clock only with the same words. Under BC, such as "Century BC", it's taken as years.
 - A thousand, million or billion has to come just before its unit. "Years (millions)" is years, and "Tens of millions of years" is millions.
 - Times that are out of order or repeated are only labels, and are played as typed and evenly spaced, with a warning. A column of row numbers doesn't give way to a later "Years ago".
-- A school year has four digits, and then two or four, with no spaces. Between rows, steady addition's bells are marked as in "year 2008.5".
+- A school year has four digits, and then two or four, with no spaces. Between rows, steady addition's bells and the playhead are marked as in "year 2008.5".
 - In a table with only spaces, the times' heading is one word unless it's like "Years ago", "Year (BC)" or "Millions of years BP", since "Year BC population" may be about Canada. School years count as words there, so they can have only one column of values.
 
 ## The rules
@@ -50,6 +50,11 @@ The proofs begin with the numbers and times that have been read, and end with th
 | Zero, negative and missing values break the tone. | In the score, a row is silent just when its value is one of those. A frame that passes such a row is marked as broken, unless the frame before it ended in silence. A frame that passes any other row has a tone. | That the synthesizer falls silent for each break and sounds between them, even when either is shorter than a frame. |
 | No growth stretch crosses them. | No stretch has such a row in it. Stretches are in order and don't overlap, and each step between two neighboring positive values is in one. | That each stretch is as steady as you asked, to within 0.0003 of a percentage point, and its rate and name. |
 | Counting down, or writing school years, never changes the sound of a series played alone. It's that of the same values at the same intervals in plain years. | On its own clock, a series has the same cue in each frame as any other with its values at its intervals, whatever their times' unit, direction or beginning. | Reading those intervals from the labels and their heading. That steady addition sounds the same too, and that the saved bytes do. |
+| A period keeps just its rows, and without one nothing changes. | The rows that are kept are just those between its ends, with their own labels, times and values. With no ends, that's all of them. Cutting fails just when it would leave fewer than two rows, or none above zero. | Reading the ends, the other refusals, the units, and that the page plays, keeps and clears the period that you chose. |
+| Played alone, a period sounds like a series that has only its rows. No value outside it affects the sound. | It has the same cue in each frame as any series with just those values, in any units, at those intervals. If two series at the same times differ only outside it, their periods have the same cues, and so does their steady addition. | That its steady addition and its saved bytes are those of its rows pasted alone. |
+| A second series that shares the clock is cut to the same period. | If it's played, it's cut when the whole series share a clock, and is whole otherwise. Cutting never changes whether they share one. | That the clock runs from the earliest row kept to the latest, and when the first plays alone. |
+
+A period is itself a series, so all that's proved of multiplying, bells, breaks and stretches holds in it, from its own starting value.
 
 Steady addition has no score. It's played from a *line*, which has two ends and a length but no rows. These are proved of it:
 
@@ -58,6 +63,8 @@ Steady addition has no score. It's played from a *line*, which has two ends and 
 - A whole listen cues a bell for each doubling up to its last row's value, and no others. However that's cut into frames, none is lost, repeated or taken back.
 
 It's proved that times read as "ago" or BP never share a clock with any that aren't. That they do share one just when their units match is only tested. So is that the dialog lists the rows that are played, and a script times that list with 5,000 rows.
+
+It's proved that the places given to the chart's marks never overlap. That each has the right time, is drawn in its place and fits there is only tested, and so is the playhead's time.
 
 It's also proved that the speaker is only given silence, or cues just as voices.stet made them, which rests on Stet's experimental model of a page. In the synthesizer, it's proved that a cue's bells join their own voice's queue, and that the step that takes one off strikes it. That the queue empties is only tested.
 
@@ -91,7 +98,13 @@ Where the brief was silent, these were decided:
 - A series' tone glides between rows. Steady addition's follows its line at every moment, from the starting value until the line reaches zero. For both, the figures are those of the nearest row. Long values are cut and not rounded, so that 1.9999 never shows as 2.
 - Steady addition says what it adds or takes away, and has no stretches. Its bells are marked with the time that the line gets there, such as "year 1819.5", or "May +0.25" if the labels aren't times.
 - A line that falls to zero halves without end. The spiral and the chart make room for ten halvings, which is all but a thousandth of its way, and show the rest at their bottom.
-- Two series share a clock if they count time alike and overlap. Otherwise each fills the whole listen.
+- Two series share a clock if they count time alike and overlap, before any period is cut. Otherwise each fills the whole listen.
+- From and To are read when you press Enter or leave the field. What's refused stays there, so that both ends can be moved, one after the other.
+  - An end may have its unit, as in "year 1800", or a time of day, as the playhead shows it. Under BC it's negative, as on the chart, and under "ago" or BP it can't be.
+  - Among school years, 2011 means 2011/12. A month's row is at its first day, so From 2020-03-15 leaves March out.
+  - A label's capitals only matter if they tell two labels apart. A stretch's button takes the stretch's own rows, even if earlier ones have the same labels.
+  - Renaming a series keeps the period. Choosing another column or decimal mark clears it, and so does a reload.
+- The chart's marks have no unit, since its ends give that. If there's no round time between the ends, it marks the middle. A label that's over 21 characters long may be cut there. A time between rows has the table's decimal mark.
 - A kept series is read afresh from its text. If that's refused, choosing it opens the dialog, to mend or delete it.
 - A listen pauses when its tab is hidden.
 
@@ -102,9 +115,9 @@ It's all in site/src, and the first three groups have no vars or views.
 | Job | Files |
 |-|-|
 | The rules | height, melody, bells, corners, stretches, addition, score, line, and track and voices, which state the main claims |
-| Reading and describing a series | number, sheet, heading, timeline (with lemmas in proofs/), source, series, examples, wording |
-| Sound and geometry | tone, chime, synth, recording, helix, chart_layout |
+| Reading and describing a series | number, sheet, heading, timeline (with lemmas in proofs/), source, series, ends, examples, wording |
+| Sound and geometry | tone, chime, synth, recording, helix, chart_layout, chart_times |
 | State | library, program, player, speaker |
 | Views | app, and the rest |
 
-Of Stet's own parts, the page uses the look, icons, dialog, shortcuts, uploads and extra/data_table. It leaves out menus and combobox, since its choices are short lists of plain text that suit a `<select>`. It leaves out extra/zoomable, since dragging the chart moves the playhead, and the spiral scrolls by itself. It leaves out toasts, since each message belongs beside its field for as long as it's true.
+Of Stet's own parts, the page uses the look, icons, dialog, shortcuts, uploads and extra/data_table. It leaves out menus and combobox, since its choices are short lists of plain text that suit a `<select>`. It leaves out extra/zoomable, since dragging the chart moves the playhead, and the spiral scrolls by itself. It leaves out range_slider, since a period's ends are typed, and needn't lie within the series. It leaves out toasts, since each message belongs beside its field for as long as it's true.

@@ -294,3 +294,13 @@ test "a stretch's button makes it the period, and the kept series stays whole" {
   tab.type("Listen to", "The town of Bellwether")
   expect fields(tab) == ["", ""] and tab.has_text(css(".kept"), "111 of 111")
 }
+
+test "another column is another series, so it clears the period" {
+  set_time_limit(120s)
+  tab = open_period("Year, Hares, Lynx\n1800, 1, 5\n1900, 2, 0\n2000, 4, 0", "1900")
+  expect tab.has_text(css(".kept"), "2 of 3")
+  tab.click("Edit this one")
+  tab.type("Column to play", "Lynx")
+  tab.click("Use this series")
+  expect fields(tab) == ["", ""] and tab.texts(css(".value")) == ["5"]
+}
