@@ -11,6 +11,7 @@ A web page that plays a growing quantity as an endlessly rising tone. Each doubl
 - **Play** one of seven invented series, or **paste a series** of your own, which stays in your browser.
 - **Compare** it with another, one in each ear, or with steady addition: either to the same end, or at the pace of its first step.
 - **Choose a period** with From and To, or from a stretch, and it fills the whole listen.
+- **Average** a jumpy series over a few rows, to hear its trend.
 - **Drag the chart** to hear any moment, or pick a **stretch** from the table to hear just that.
 - **Multiply** every value by any positive number, and hear nothing change.
 - **Save the sound** as a WAV file.
@@ -79,16 +80,27 @@ The owner settled these:
   - Under "ago" or BP, a time is shown as the table has it, such as "3000 years ago", and never as negative. Such a series shares a clock only with another that counts back in the same unit.
   - In a heading such as "Million years" or "Thousands of years", the thousand, million or billion is part of the unit.
 - **School years.** If every label is a year and then the next, as in 2008-09, 2008/09, 2008–09, 2008-2009 or 1999-00, each is a year, placed at the first of its two. It's shown as typed, may share a clock with calendar years, and the dialog says that it took them as school or financial years. That doesn't apply if their heading has the word "month" or "months".
-- **The dialog lists exactly the rows that are played,** in their order, each with its time or label and its value. A silent row says so, and one that couldn't be read shows what was typed. The list scrolls, and follows each change within a second.
+- **The dialog lists exactly the rows that are played,** before any period or averaging, in their order, each with its time or label and its value. A silent row says so, and one that couldn't be read shows what was typed. The list scrolls, and follows each change within a second.
 - **A period** is set by From and To, or by a stretch of the first series, and "Whole series" clears it. Both ends are included, an empty one is no limit, and neither need be a row's time or lie within the series.
   - An end is a time as the page shows it, and From is the earlier. For dates or months, a year or a month stands for all of it. If the labels aren't times, an end is the first row with that label.
   - It's refused if an end can't be read, if From is later than To, or if it leaves the first series with fewer than two rows or no value above zero. The page says which, and what was chosen before stays.
   - A series keeps just its rows in the period, with their labels, intervals and unit, and they fill the listen. A short period of dates or months has its rates per day or month. All that's heard and shown comes from those rows, and from the first of them that's above zero.
   - A second series that shares the clock is cut to the same period, and goes on sharing it, even if the kept rows don't overlap. If it's left with fewer than two rows or no value above zero, the first plays alone. One that doesn't share the clock is played whole. The page says so in both cases.
   - A change of period stops the listen and goes back to the start. Listening to another series, or changing this one's text, clears it, and the other choices keep it. It never changes the kept series.
+- **"Average over"** has Off, where it begins, and 2, 3, 4, 5, 7 and 12 rows. With 7, a row is played as the ordinary mean of its own value and those of the six rows before it, or of as many as there are.
+  - Rows count equally, however far apart they are, and each keeps its label and time. An average is never above the largest, or below the smallest, of the values that it's made from.
+  - All that's heard, shown and saved comes from the averages, and the readout says so. The kept series never changes, and the dialog lists its values as they were typed.
+  - A second series is averaged over its own rows. Steady addition is drawn through the first series' averages, and isn't averaged itself.
+  - Changing it stops the listen and goes back to the start. Listening to another series turns it off, and the other choices keep it.
 - **The chart marks times** between its ends, round ones where it can, which never overlap. The playhead shows its own time, between rows too. If the clock isn't shared, these are the first series' times.
 - Two series whose labels aren't times share a clock, row for row.
 - Escape discards what was typed in the dialog, as Cancel does.
+
+Averaging gives way to three older rules, where they clash:
+
+- **A zero, negative or missing value still breaks the tone,** so its own row isn't averaged, and shows what was typed. In the means of the rows after it, a zero or a negative value counts like any other. A missing one is left out, and no earlier row takes its place. A mean that's zero or less is silent too.
+- **No value outside a period affects the sound,** so a series is cut first and then averaged. A period's first row stays as it is, and a stretch that's made the period begins with other averages than it had.
+- **A series has a value above zero.** If none of its averages would be, it's played as typed, and its readout says so.
 
 Where the brief was silent, these were decided:
 
@@ -104,6 +116,7 @@ Where the brief was silent, these were decided:
   - Among school years, 2011 means 2011/12. A month's row is at its first day, so From 2020-03-15 leaves March out.
   - A label's capitals only matter if they tell two labels apart. A stretch's button takes the stretch's own rows, even if earlier ones have the same labels.
   - Renaming a series keeps the period. Choosing another column or decimal mark clears it, and so does a reload.
+- Editing a pasted series keeps "Average over", since it's the same series. Saving a copy of an example turns it off, and so does a reload.
 - The chart's marks have no unit, since its ends give that. If there's no round time between the ends, it marks the middle. A label that's over 21 characters long may be cut there. A time between rows has the table's decimal mark.
 - A kept series is read afresh from its text. If that's refused, choosing it opens the dialog, to mend or delete it.
 - A listen pauses when its tab is hidden.
