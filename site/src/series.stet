@@ -1,6 +1,7 @@
 // A series that can be played.
 import big { Integer, power }
 import ./addition
+import ./average { Rows }
 import ./height { Fraction, exact, is_positive, starting_row }
 import ./number { Number, are_whole_in, exact_units }
 import ./timeline { Period, Timeline, millionths }
@@ -14,6 +15,8 @@ pub type Series {
   pub readonly values: List<Integer?>,
   // Steady addition is a straight line between its rows too. Any other series glides between them.
   pub readonly is_straight: Bool = false,
+  // The values are averages, or steady addition through them.
+  pub readonly is_averaged: Bool = false,
   exponent: Int,
   divisor: Integer,
 }
@@ -146,6 +149,15 @@ pub fn Series.during(self, period: Period) -> Series fails Shortfall {
     timeline: @timeline.slice(first, end),
     values: @values[first..end],
   }
+}
+
+// The same rows, with their averages for values. A series needs a value above zero, so it's left as
+// it is if no average would be.
+pub fn Series.averaged(self, rows: Rows) -> Series {
+  if rows == 1 { return self }
+  values = average.means_of(@values, rows)
+  if starting_row(values) is none { return self }
+  Series { ..self, values, is_averaged: true, divisor: @divisor.mul_int(average.parts) }
 }
 
 pub table Addition | title: Str {
