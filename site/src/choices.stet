@@ -1,4 +1,5 @@
 // The menus of what to hear.
+import ./average { Rows }
 import ./editor
 import ./examples { Example }
 import ./library
@@ -13,6 +14,8 @@ const example_entries =
 
 const addition_entries =
   Addition.all.map(it => Entry { id: it.name, title: it.title, choice: :addition(it) })
+
+const rows_on_offer = [2, 3, 4, 5, 7, 12]
 
 live own_entries =
   library.all.map(it => Entry { id: it.id, title: it.source.name, choice: :own(it.id) })
@@ -38,6 +41,11 @@ fn pick_second(id: Str) {
   if not editor.open_if_refused(id) { start_over(program.lead, choice_of(id)) }
 }
 
+fn pick_average(rows: Rows) {
+  player.rewind()
+  program.set_averaged_rows(rows)
+}
+
 pub view Choices() {
   <div class="menus">
     <label>
@@ -56,7 +64,14 @@ pub view Choices() {
         <Options label="Examples" items={example_entries}/>
       </select>
     </label>
-    <div class="factor">
+    <div class="adjustments">
+      <label>
+        "Average over"
+        <select value={program.averaged_rows} on.change={pick_average(value)}>
+          <option value="1">"Off"</option>
+          for rows in rows_on_offer { <option value="{rows}">"{rows} rows"</option> }
+        </select>
+      </label>
       <label>
         "Multiply by"
         <input

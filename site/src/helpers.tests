@@ -1,4 +1,4 @@
-import test_tabs { BrowserTab, css }
+import test_tabs { BrowserTab, becomes_true, css }
 import ./number { Number }
 import ./score { Cue }
 import ./series { Addition, Series }
@@ -43,6 +43,11 @@ pub fn stretch_cells(tab: BrowserTab) -> List<Text> {
 pub fn set_end(tab: BrowserTab, field: Str, text: Str) {
   tab.type(field, text)
   tab.press_in(field, "enter")
+}
+
+pub fn save_sound(tab: BrowserTab) {
+  tab.click("Save the sound")
+  expect becomes_true(5s, () => tab.attribute("Save the sound", "aria-busy") != "true")
 }
 
 // Each row comes `wait + 1` units after the one before it.

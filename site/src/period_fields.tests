@@ -1,6 +1,6 @@
-import test_tabs { BrowserTab, becomes_true, css, open_tab, wait }
+import test_tabs { BrowserTab, css, open_tab, wait }
 import ./ear { Ear, is_silent, listen_through, rings_at }
-import ./helpers { paste, set_end }
+import ./helpers { paste, save_sound, set_end }
 import ./speaker { Speaker }
 
 with test_tabs, Speaker = Ear {}
@@ -38,11 +38,6 @@ test "a period fills the listen, from its own starting value" {
 
   tab.click("Whole series")
   expect tab.is_visible("0 of 11 bells") and fields(tab) == ["", ""]
-}
-
-fn save_sound(tab: BrowserTab) {
-  tab.click("Save the sound")
-  expect becomes_true(5s, () => tab.attribute("Save the sound", "aria-busy") != "true")
 }
 
 test "a period is saved with the same bytes as its rows alone" {

@@ -1,4 +1,5 @@
 // What has been chosen for listening.
+import ./average { Rows }
 import ./ends { Ends, Refusal }
 import ./examples { Example }
 import ./library
@@ -19,6 +20,7 @@ var chosen_second = Choice.nothing
 pub var tolerance_percent = 10
 pub var is_muted = [false, false]
 pub var factor_text = ""
+pub var averaged_rows: Rows = 1
 
 // If what's in From and To is refused, it stays there to be mended, and so does the last period.
 pub var typed_ends = Ends {}
@@ -48,7 +50,10 @@ pub live whole_lead =
   @found_lead else series_for(first_choice) else panic("every example can be read")
 
 // A period that was chosen for other rows may not fit, but it's about to be cleared.
-live lead_series = @whole_lead.during(@period) catch _ { @whole_lead }
+live cut_lead = @whole_lead.during(@period) catch _ { @whole_lead }
+
+// A series is cut before it's averaged, so that no value outside the period is heard.
+live lead_series = @cut_lead.averaged(@averaged_rows)
 
 // A new name leaves the rows as they were.
 live lead_rows = source_for(@lead).map(source => Source { ..source, name: "" })
@@ -60,12 +65,18 @@ task clear_period {
   set_ends(Ends {})
 }
 
+task stop_averaging {
+  restart on @lead
+
+  @averaged_rows = 1
+}
+
 pub live partner = @found_second.map(series => voices.partner_during(@whole_lead, series, @period))
 
 live second_series = if @second is :addition(kind) {
   @lead_series.by_addition(kind)
 } else {
-  @partner?.played()
+  @partner?.played()?.averaged(@averaged_rows)
 }
 
 pub live shared_span = voices.shared_span(@lead_series, @second_series)
@@ -106,6 +117,8 @@ pub fn set_ends(new_ends: Ends) {
 }
 
 pub fn set_tolerance(percent: Int) { @tolerance_percent = percent }
+
+pub fn set_averaged_rows(rows: Rows) { @averaged_rows = rows }
 
 pub fn set_factor(text: Str) { @factor_text = text }
 
