@@ -36,7 +36,12 @@ view Page() {
       <div class="controls">
         <div class="readouts">
           for voice, track in program.tracks key voice {
-            <Readout track={track} voice={voice} progress={player.progress}/>
+            <Readout
+              track={track}
+              voice={voice}
+              progress={player.progress}
+              averaged_rows={program.averaged_rows}
+            />
           }
         </div>
         <Chart/>

@@ -34,6 +34,8 @@ fn figures(tab: BrowserTab, count: Size, voice: Int = 0) -> Text {
   shown.join(" ")
 }
 
+fn notes(tab: BrowserTab) -> List<Text> { tab.texts(css(".readout .averages")) }
+
 fn is_off(tab: BrowserTab) -> Bool { tab.value("Average over") == "1" }
 
 test "the menu begins at Off" {
@@ -72,8 +74,9 @@ test "a spike rings less once it's averaged" {
   expect rings_at(listen_through(tab)[0], [14.1])
   tab.type("Average over", "7 rows")
   expect rings_at(listen_through(tab)[0], [15.0]) and figures(tab, 5) == "10 10 10 20 18"
+  expect notes(tab) == ["Averages over 7 rows"]
   tab.type("Average over", "Off")
-  expect tab.is_visible("0 of 2 bells")
+  expect tab.is_visible("0 of 2 bells") and notes(tab).is_empty()
 }
 
 test "a weekly dip is gone over 7 rows" {
@@ -103,6 +106,7 @@ test "steady addition goes through the averages, and isn't averaged itself" {
   tab.type("Compare with", "Steady addition, to the same end")
   expect tab.texts(css(".voice-1 .trend")) == ["Grows as it adds 3.5 per year"]
   expect figures(tab, 4, voice: 1) == "100 450 625 800"
+  expect notes(tab) == ["Averages over 2 rows", "Through the averages"]
   expect rings_at(listen_through(tab)[1], [4.3, 12.9, 30.0])
   tab.type("Compare with", "Steady addition, at the first step’s pace")
   expect tab.texts(css(".voice-1 .trend")) == ["Grows as it adds 1 per year"]
@@ -195,4 +199,43 @@ test "no value from before a period gets into either series' averages" {
   tab = open_comparison("1800, 9000\n1900, 10\n1950, 30\n2000, 50")
   set_end(tab, "From", "1900")
   expect figures(tab, 3) == "300 400 800" and figures(tab, 3, voice: 1) == "10 20 40"
+}
+
+test "a series with no average above zero is played as typed, and its readout says so" {
+  set_time_limit(120s)
+  tab = open_comparison("1800, -100\n1900, 1\n2000, 2")
+  as_typed = "As typed: no average is above zero"
+  tab.type("Average over", "3 rows")
+  expect notes(tab) == ["Averages over 3 rows", as_typed]
+  expect tab.texts(css(".voice-1 .bells")) == ["0 of 1 bell"]
+
+  tab.type("Listen to", "Others")
+  tab.type("Compare with", "Steady addition, to the same end")
+  tab.type("Average over", "3 rows")
+  expect notes(tab) == [as_typed, "Through the values as typed"] and figures(tab, 3) == "−100 1 2"
+  set_end(tab, "From", "1900")
+  expect notes(tab)[0] == "Averages over 3 rows" and figures(tab, 2) == "1 1.5"
+}
+
+test "Play, the chart, From and To are on the first screen at 1,280 by 800" {
+  set_time_limit(120s)
+  tab = open_tab("/")
+
+  // A scroll bar may take 15 pixels.
+  tab.resize(each(1280, 1265), 800)
+  for (lead, second) in [
+    ("The town of Bellwether", "Nothing"),
+    ("Rice on a chessboard", "Nothing"),
+    ("An outbreak in two waves", "Nothing"),
+    ("A start-up’s profits", "Steady addition, at the first step’s pace"),
+    ("Savings at 5% a year", "Rice on a chessboard"),
+  ] {
+    tab.type("Listen to", lead)
+    tab.type("Compare with", second)
+    tab.type("Average over", "12 rows")
+    tab.type("Multiply by", "1000000")
+    top = tab.bounding_box(css("html")).y
+    boxes = tab.bounding_boxes(css(".play, .chart, .period input"))
+    expect boxes.size == 4 and boxes.all(box => box.y + box.height - top <= 800.0)
+  }
 }

@@ -5,5 +5,6 @@ label { min-width: 0 }
 .menus > :nth-child(2) { flex: 1 1 19.5rem }
 select, input { width: 100%; min-width: 0; text-overflow: ellipsis }
 
-.adjustments { flex: 100%; display: grid; grid-template-columns: 6.25rem 5.5rem minmax(0, 1fr); align-items: start; gap: 0.75rem }
-.story { align-self: center; margin: 0 }
+.adjustments { flex: 100%; display: flex; flex-wrap: wrap; align-items: start; gap: 0.5rem 0.75rem }
+.adjustments label { width: 6.25rem }
+.story { flex: 1 1 16rem; align-self: center; margin: 0 }

@@ -21,7 +21,8 @@ pub view Guide() {
       <Tip icon={icons.bell} title="Bells and silences">
         <p>
           "A bell rings the first time a series reaches 2, 4, 8… times its start. Winning back lost "
-          "ground rings nothing. Zero, negative and missing values are silent, and end a stretch."
+          "ground rings nothing. Zero, negative and missing values are silent, and end a stretch. "
+          "Averaging leaves them as they were typed."
         </p>
       </Tip>
       <Tip icon={icons.keyboard} title="Keys"><KeyList/></Tip>

@@ -12,6 +12,9 @@ p { margin: 0 }
 .trend { margin-top: 0.35rem; color: var(--muted-foreground) }
 .trend strong { margin-inline-end: 0.25rem; color: var(--pace) }
 
+/* This sits on the readout's edge, so that it pushes nothing off the first screen. */
+.averages { width: fit-content; margin: -1.3rem 0 0.2rem -0.4rem; padding: 0 0.4rem; border-radius: 0.3rem; background: var(--secondary); font-size: 0.75rem; line-height: 1.1rem }
+
 .layers { width: 9.25rem; flex: none; fill: var(--voice) }
 .layers path { stroke: var(--edge) }
 .layers text { fill: var(--muted-foreground); font-size: 10.5px }

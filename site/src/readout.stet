@@ -1,16 +1,21 @@
 // The figures for the moment that's being heard.
 import icons { Icon }
+import ./average { Rows }
 import ./line { Line }
+import ./series { Series }
 import ./tone { layer_count, layer_loudness, layer_place }
 import ./track { Track, pace_along }
 import ./wording
 
-pub view Readout(track: Track, voice: Int, progress: F64) {
+pub view Readout(track: Track, voice: Int, progress: F64, averaged_rows: Rows) {
   live row = track.row_at(progress)
   live figures = figures_at(track, @row)
   live unit = track.series.timeline.unit
 
   <div class="readout voice-{voice}" role="group" aria-label={track.series.name}>
+    if averaged_rows > 1 {
+      <AveragesNote series={track.series} rows={averaged_rows}/>
+    }
     <div class="moment">
       <div>
         <p class="when" class.long={track.series.timeline.has_unit_last()}>{@figures.when}</p>
@@ -37,6 +42,17 @@ pub view Readout(track: Track, voice: Int, progress: F64) {
       <p class="trend">{why_no_trend(track, @row, progress)}</p>
     }
   </div>
+}
+
+view AveragesNote(series: Series, rows: Rows) {
+  <p class="averages" class.warning={not series.is_averaged}>
+    match (series.is_averaged, series.is_straight) {
+      (true, false) => "Averages over {rows} rows"
+      (true, true) => "Through the averages"
+      (false, false) => "As typed: no average is above zero"
+      (false, true) => "Through the values as typed"
+    }
+  </p>
 }
 
 view Gain(track: Track, line: Line, progress: F64) {
