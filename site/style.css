@@ -65,3 +65,9 @@ h2 { font-family: var(--font-heading); font-size: 1.7rem; font-weight: 500 }
 section tr { --row-background: transparent }
 section tr:has(td):hover { --row-background: var(--card) }
 section tr:has(.hear[aria-current="true"]) { --row-background: #24264a }
+
+/* A table's box overhangs the page, and a lit row fills it. This one has that room inside its rows. */
+section .stretches { margin-inline: 0; padding-inline: 0 }
+.stretches tr { padding-inline: 0.75rem }
+.stretches :is(th, td):first-child { padding-inline-start: 0.3rem }
+.stretches :is(th, td):last-child { padding-inline-end: 0.3rem }

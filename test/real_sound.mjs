@@ -77,6 +77,16 @@ function hasNoGrayRows() {
   });
 }
 
+// The lit row's button has a fill or an outline that's well brighter than the row.
+function hasClearButton() {
+  const button = document.querySelector("tr:has([aria-current=true]) .choose");
+  const brightness = (color) => color.match(/[\d.]+/g).slice(0, 3).reduce((sum, part) => sum + Number(part), 0);
+  const { backgroundColor, borderTopColor, borderTopWidth } = getComputedStyle(button);
+  const outline = parseFloat(borderTopWidth) > 0 ? brightness(borderTopColor) : 0;
+  const row = Math.max(...["td", "tr"].map((tag) => brightness(getComputedStyle(button.closest(tag)).backgroundColor)));
+  return Math.max(outline, brightness(backgroundColor)) > row + 150;
+}
+
 // And this. It returns true once the last of 5,000 rows has been listed, in time.
 async function listLongest() {
   const field = document.querySelector("textarea");
@@ -161,6 +171,8 @@ try {
   await waitUntil(`(${choosePeriod})()`, session);
   await playAndPause(session);
   await waitUntil(`(${hasNoGrayRows})()`, session);
+  await waitUntil("document.querySelector(\"[aria-label='Back to the start']\").click(), true", session);
+  await waitUntil(`(${hasClearButton})()`, session);
 
   await waitUntil(`(${listLongest})()`, session);
 } finally {

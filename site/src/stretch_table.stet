@@ -80,6 +80,7 @@ view StretchTable(track: Track, is_lead: Bool) {
 
   <data_table.Table
     table={@table}
+    class="stretches"
     label="The stretches of {track.series.name}"
     empty="A stretch needs two values in a row that are above zero."
   >

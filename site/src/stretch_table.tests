@@ -93,3 +93,12 @@ test "a stretch on a later page of the table is still listed once it's the perio
   tab.click("Use as the period: 30 to 31")
   expect tab.texts(css(".hear")) == ["30 to 31"]
 }
+
+test "the box that a lit row fills is no wider than the table's lines" {
+  tab = open_tab("/")
+  for width in [1280, 390] {
+    tab.resize(width, 800)
+    (box, table) = (tab.bounding_box(css(".stretches")), tab.bounding_box(css(".stretches table")))
+    expect box.x == table.x and box.width == table.width
+  }
+}
