@@ -1,8 +1,9 @@
 #!/usr/bin/env node
 // Page tests stop at the Speaker port. This opens the built site in Chromium, pastes the longest
 // series that's allowed, and checks that samples reach the output while it plays, and then stop.
-// It does that for a single column, for the steady addition of a typed table, and for a period of
-// that table. It then checks that the dialog lists as many rows within a second of a change.
+// It does that for a single column, for the steady addition of a typed table, for a period of that
+// table, and for its averages. It then checks that the dialog lists as many rows within a second of
+// a change.
 import { spawn, spawnSync } from "node:child_process";
 import { once } from "node:events";
 import { mkdtempSync, readFile, rmSync, writeFileSync } from "node:fs";
@@ -66,6 +67,16 @@ function choosePeriod() {
   field.dispatchEvent(new Event("change", { bubbles: true }));
   const text = (selector) => document.querySelector(selector).textContent;
   return text(".kept").includes("4,000 of 5,000 rows") && text(".bells") === "0 of 2 bells";
+}
+
+// So does this. The last 12 rows go from 9,977,000 to 9,999,000.
+function averageLongest() {
+  const [menu, moment] = document.querySelectorAll(".adjustments select, [aria-label='Moment']");
+  menu.value = "12";
+  menu.dispatchEvent(new Event("change", { bubbles: true }));
+  moment.value = "1000";
+  moment.dispatchEvent(new Event("input", { bubbles: true }));
+  return new Promise(requestAnimationFrame).then(() => document.querySelector(".value").textContent === "9,988,000");
 }
 
 // Page tests can't see colors. Each of the stretch table's is either clear or tinted blue.
@@ -170,6 +181,10 @@ try {
 
   await waitUntil(`(${choosePeriod})()`, session);
   await playAndPause(session);
+
+  await waitUntil(`(${averageLongest})()`, session);
+  await playAndPause(session);
+
   await waitUntil(`(${hasNoGrayRows})()`, session);
   await waitUntil("document.querySelector(\"[aria-label='Back to the start']\").click(), true", session);
   await waitUntil(`(${hasClearButton})()`, session);
