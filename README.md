@@ -54,8 +54,11 @@ The proofs begin with the numbers and times that have been read, and end with th
 | A period keeps just its rows, and without one nothing changes. | The rows that are kept are just those between its ends, with their own labels, times and values. With no ends, that's all of them. Cutting fails just when it would leave fewer than two rows, or none above zero. | Reading the ends, the other refusals, the units, and that the page plays, keeps and clears the period that you chose. |
 | Played alone, a period sounds like a series that has only its rows. No value outside it affects the sound. | It has the same cue in each frame as any series with just those values, in any units, at those intervals. If two series at the same times differ only outside it, their periods have the same cues, and so does their steady addition. | That its steady addition and its saved bytes are those of its rows pasted alone. |
 | A second series that shares the clock is cut to the same period. | If it's played, it's cut when the whole series share a clock, and is whole otherwise. Cutting never changes whether they share one. | That the clock runs from the earliest row kept to the latest, and when the first plays alone. |
+| An average is never above the largest, or below the smallest, of the values that it's made from. | That holds for each row. If the row's value is above zero, its average is exactly the mean of the values in it and the rows just before it, leaving out any that are missing. Each row keeps its label and time. | That the page averages both series over the rows that you chose, draws steady addition through the averages, and shows and saves them. |
+| Averaging never changes the kept series, and with it off everything sounds as it did. | With it off, the series that's played is the very one that it was given. | That what's kept and what the dialog lists stay as typed, and when the menu goes back to Off. |
+| Averaging keeps the rules for breaks, multiplying and periods. | A zero, negative or missing value stays silent, and any other is only silenced if a negative value is in its mean. Something is always left to hear. Series that are in proportion, and have the same rows missing, have averages in proportion, and so the same cues. That goes for their periods too, whatever is outside them. | That the page cuts a series before it averages it. |
 
-A period is itself a series, so all that's proved of multiplying, bells, breaks and stretches holds in it, from its own starting value.
+A period is itself a series, and so are its averages. So all that's proved of multiplying, bells, breaks and stretches holds for each, from its own values and its own starting value.
 
 Steady addition has no score. It's played from a *line*, which has two ends and a length but no rows. These are proved of it:
 
@@ -127,7 +130,7 @@ It's all in site/src, and the first three groups have no vars or views.
 
 | Job | Files |
 |-|-|
-| The rules | height, melody, bells, corners, stretches, addition, score, line, and track and voices, which state the main claims |
+| The rules | height, melody, bells, corners, stretches, average, addition, score, line, and track and voices, which state the main claims |
 | Reading and describing a series | number, sheet, heading, timeline (with lemmas in proofs/), source, series, ends, examples, wording |
 | Sound and geometry | tone, chime, synth, recording, helix, chart_layout, chart_times |
 | State | library, program, player, speaker |

@@ -154,6 +154,27 @@ pub fn Series.during(self, period: Period) -> Series fails Shortfall {
 // The same rows, with their averages for values. A series needs a value above zero, so it's left as
 // it is if no average would be.
 pub fn Series.averaged(self, rows: Rows) -> Series {
+  // With averaging off, nothing changes.
+  claim if rows == 1 { result == self }
+
+  claim result.labels == @labels
+    and result.timeline == @timeline
+    and result.is_straight == @is_straight
+  claim if rows > 1 and average.means_of(@values, rows) returns means {
+    if any mean in means { exact(mean) > 0 } {
+      result.is_averaged
+        and result.values == means
+        and result.exponent == @exponent
+        and result.divisor.value() == @divisor.value() * average.parts
+    } else {
+      result == self
+    }
+  }
+
+  // No break is filled, and there's still something to hear.
+  claim every row, value in @values { exact(value) > 0 or exact(result.values[row]) <= 0 }
+  claim starting_row(@values) is none or starting_row(result.values) is not none
+
   if rows == 1 { return self }
   values = average.means_of(@values, rows)
   if starting_row(values) is none { return self }
@@ -279,6 +300,22 @@ pub proof fn scaling_scales_the_addition(
   }
 }
 
+// Multiplying a series' values multiplies its averages by the same amount.
+pub proof fn scaling_scales_the_averages(
+  series: Series,
+  scaled: Series,
+  factor: Fraction,
+  rows: Rows,
+) {
+  require is_scaled(series, scaled, factor), average.have_same_gaps(series.values, scaled.values)
+
+  claim if series.averaged(rows) returns means and scaled.averaged(rows) returns others {
+    is_scaled(means, others, factor)
+  }
+
+  average.scaling_scales_the_means(series.values, scaled.values, factor, rows)
+}
+
 // A period with no limits keeps every row.
 pub proof fn no_limits_keep_every_row(series: Series) {
   claim if series.during(Period {}) returns kept {
@@ -298,5 +335,33 @@ pub proof fn only_the_period_matters(one: Series, other: Series, period: Period,
 
   claim if one.during(period) returns kept and other.during(period) returns same {
     is_scaled(kept, same, factor)
+  }
+}
+
+// So are their periods' averages, if the same rows are missing there.
+pub proof fn only_the_period_is_averaged(
+  one: Series,
+  other: Series,
+  period: Period,
+  factor: Fraction,
+  rows: Rows,
+) {
+  require one.timeline == other.timeline, one.is_straight == other.is_straight, factor.is_positive()
+  require every row, stamp in one.timeline.stamps {
+    if period.has(stamp) {
+      exact(other.values[row]) * factor.over == exact(one.values[row]) * factor.times
+        and (other.values[row] is none) == (one.values[row] is none)
+    }
+  }
+
+  claim if one.during(period) returns kept
+      and other.during(period) returns same
+      and kept.averaged(rows) returns means
+      and same.averaged(rows) returns others {
+    is_scaled(means, others, factor)
+  }
+
+  if one.during(period) returns kept and other.during(period) returns same {
+    scaling_scales_the_averages(kept, same, factor, rows)
   }
 }
