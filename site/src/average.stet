@@ -148,7 +148,6 @@ proof fn scaling_scales_a_mean(
 
   scaling_scales_the_total(window, scaled, factor)
   last = window.size - 1
-  prove (exact(scaled[last]) > 0) == (exact(window[last]) > 0)
   if exact(window[last]) > 0 {
     count = window.count(value => value is not none)
     prove count > 0
