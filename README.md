@@ -40,41 +40,51 @@ The rules for counting down and for school years are [below](#the-rules), and ha
 
 ## The rules
 
-Values are kept as exact decimals, so no rounding decides a rule. The *starting value* is the first one above zero. A series' *score* has the height of each row's tone and the moment of each bell, and the synthesizer is told nothing else about the values. A *cue* is what one voice does during one frame.
+Values are kept as exact decimals, so no rounding decides a rule. The *starting value* is the first one above zero. The page plays a listen in short *frames*, and gives the synthesizer a *cue* for each series in each frame: its pitch, any break, and how many bells to ring.
 
-The proofs begin with the numbers and times that have been read, and end with the cues. They cover calls that return, and hold on a series' own clock or a shared one. A voice that's muted is cued no tone and no bells.
+The proofs begin with the numbers and times that have been read, and end with the cues. So where the table says that two things sound the same, it's proved that their cues are the same. **These are only tested, for every rule:**
 
-| Rule | Proved | Only tested |
+- Reading the pasted text, its times and headings, and From and To.
+- That the page plays what you chose, keeps and clears your choices when it should, and begins each frame where the last one ended.
+- That the pitch rises an octave for each doubling, and that time moves evenly between rows.
+- The sound itself, live or saved: its fading layers, one strike for each bell, and a silence for each break, however short.
+- All that's drawn or written on the page, including its figures.
+- That the page answers promptly. No proof rules out a freeze or a crash.
+
+| Rule | Proved | Also only tested |
 |-|-|-|
-| Multiplying every value by the same positive amount never changes the sound. | Each voice has the same cue in each frame, whichever positive fraction its numbers have been multiplied by, and whichever positive number is in "Multiply by". That goes for steady addition too. | Reading the numbers from text. That the page passes on what you chose, and saves the same WAV bytes. |
-| A bell rings exactly once for each new doubling of the starting value. | A whole listen cues one bell for each of 2, 4, 8… times the start that's reached, and no others. Each is cued on the way into the first row to reach it. However a listen is cut into frames, none is lost, repeated or taken back. In the score, none is in a silence, or before the tone gets there. | That each frame begins where the last one ended, through pauses too. That the samples have one strike for each bell, on its own voice, in long and quick rolls and in the saved file. |
-| Zero, negative and missing values break the tone. | In the score, a row is silent just when its value is one of those. A frame that passes such a row is marked as broken, unless the frame before it ended in silence. A frame that passes any other row has a tone. | That the synthesizer falls silent for each break and sounds between them, even when either is shorter than a frame. |
+| Multiplying every value by the same positive amount never changes the sound. | The sound is the same whether you paste multiplied values or use "Multiply by". That goes for steady addition too. | |
+| A bell rings exactly once for each new doubling of the starting value. | A whole listen has one bell for each of 2, 4, 8… times the start that's reached, and no others. Each comes on the way into the first row to reach it, and not in a silence or before the tone gets there. None is lost or repeated between frames. | |
+| Zero, negative and missing values break the tone. | Those rows are silent, and every other row has a tone. However brief a row is, the frame that passes it has that break, or a tone. | That the tone is never cut without cause. |
 | No growth stretch crosses them. | No stretch has such a row in it. Stretches are in order and don't overlap, and each step between two neighboring positive values is in one. | That each stretch is as steady as you asked, to within 0.0003 of a percentage point, and its rate and name. |
-| Counting down, or writing school years, never changes the sound of a series played alone. It's that of the same values at the same intervals in plain years. | On its own clock, a series has the same cue in each frame as any other with its values at its intervals, whatever their times' unit, direction or beginning. | Reading those intervals from the labels and their heading. That steady addition sounds the same too, and that the saved bytes do. |
-| A period keeps just its rows, and without one nothing changes. | The rows that are kept are just those between its ends, with their own labels, times and values. With no ends, that's all of them. Cutting fails just when it would leave fewer than two rows, or none above zero. | Reading the ends, the other refusals, the units, and that the page plays, keeps and clears the period that you chose. |
-| Played alone, a period sounds like a series that has only its rows. No value outside it affects the sound. | It has the same cue in each frame as any series with just those values, in any units, at those intervals. If two series at the same times differ only outside it, their periods have the same cues, and so does their steady addition. | That its steady addition and its saved bytes are those of its rows pasted alone. |
-| A second series that shares the clock is cut to the same period. | If it's played, it's cut when the whole series share a clock, and is whole otherwise. Cutting never changes whether they share one. | That the clock runs from the earliest row kept to the latest, and when the first plays alone. |
-| An average is never above the largest, or below the smallest, of the values that it's made from. | That holds for each row. If the row's value is above zero, its average is exactly the mean of the values in it and the rows just before it, leaving out any that are missing. Each row keeps its label and time. | That the page averages both series over the rows that you chose, draws steady addition through the averages, and shows and saves them. |
-| Averaging never changes the kept series, and with it off everything sounds as it did. | With it off, the series that's played is the very one that it was given. | That what's kept and what the dialog lists stay as typed, and when the menu goes back to Off. |
-| Averaging keeps the rules for breaks, multiplying and periods. | A zero, negative or missing value stays silent, and any other is only silenced if a negative value is in its mean. Something is always left to hear. Series that are in proportion, and have the same rows missing, have averages in proportion, and so the same cues. That goes for their periods too, whatever is outside them. | That the page cuts a series before it averages it. |
+| Counting down, or writing school years, never changes the sound of a series played alone. | It sounds like the same values at the same intervals in plain years, whatever its times' unit, direction or beginning. | That their steady addition does too. |
+| A period keeps just its rows, and without one nothing changes. | It keeps just the rows between its ends, with their labels, times and values. With no ends, that's all of them. Cutting fails just when it would leave fewer than two rows, or none above zero. | The other reasons for refusing a period, and its unit of time. |
+| Played alone, a period sounds like a series that has only its rows. No value outside it affects the sound. | Both parts. Values outside it don't affect its steady addition either. | That its steady addition sounds like that of its rows pasted alone. |
+| A second series that shares the clock is cut to the same period. | If it's played, it's cut when the two share a clock, and is whole otherwise. Cutting never changes whether they share one. Times read as "ago" or BP never share one with times that aren't. | Which other series share a clock, where that clock begins and ends, and when the first plays alone. |
+| An average is never above the largest, or below the smallest, of the values that it's made from. | That holds for each row. A row above zero gets the exact mean of its value and those of the rows just before it, leaving out any that are missing. Each row keeps its label and time. | That both series are averaged, and that steady addition is drawn through the averages. |
+| Averaging never changes the kept series, and with it off everything sounds as it did. | Averaging over one row, which is what Off means, changes nothing. | That the kept series stays as it was typed. |
+| Averaging keeps the rules for breaks, multiplying and periods. | A zero, negative or missing value stays silent. Any other is only silenced if a negative value is in its mean. Multiplying doesn't change the averages' sound, and nor does a value outside the period, if the series is cut first. | That the page does cut it first. |
 
-A period is itself a series, and so are its averages. So all that's proved of multiplying, bells, breaks and stretches holds for each, from its own values and its own starting value.
+What's proved of multiplying, bells, breaks and stretches also holds for a period and for averages, each from its own starting value.
 
-Steady addition has no score. It's played from a *line*, which has two ends and a length but no rows. These are proved of it:
+Steady addition is played from a straight line, and not from rows. It's proved that:
 
-- Its rows' values lie on the straight line through the starting value and the last positive one, or the next. It's only missing if there aren't two.
-- At any instant, the line is silent just when it hasn't begun, or its value is zero or less. A frame has a tone if any instant in it does. Its bells for 2, 4, 8… times the start have rung just when it has reached those values.
-- A whole listen cues a bell for each doubling up to its last row's value, and no others. However that's cut into frames, none is lost, repeated or taken back.
+- The line goes through the starting value and the last positive one, or the next positive one at the first step's pace. It's only missing if there aren't two.
+- A whole listen has one bell for each doubling up to the line's last value, and no others. None is lost or repeated between frames.
+- At each point along it, the line has a tone just when it's above zero, and has rung a bell for each doubling that it has reached.
 
-It's proved that times read as "ago" or BP never share a clock with any that aren't. That they do share one just when their units match is only tested. So is that the dialog lists the rows that are played, and a script times that list with 5,000 rows.
+That a listen plays the line's tone, and gets to each point at the right moment, is only tested. So is that the rows along its way don't change it.
 
-It's proved that the places given to the chart's marks never overlap. That each has the right time, is drawn in its place and fits there is only tested, and so is the playhead's time.
+A few smaller things are proved too:
 
-It's also proved that the speaker is only given silence, or cues just as voices.stet made them, which rests on Stet's experimental model of a page. In the synthesizer, it's proved that a cue's bells join their own voice's queue, and that the step that takes one off strikes it. That the queue empties is only tested.
+- While two series are compared, a muted one is cued no tone and no bells.
+- The speaker is only given silence, or cues that the rules made, unchanged. That rests on Stet's experimental model of a page, and doesn't say that it's given every cue.
+- In the synthesizer, each bell joins its own series' queue, and only leaves it by being struck. That the queue empties is only tested.
+- The places given to the chart's marks never overlap. That their text fits there is only tested.
 
-That the clock moves evenly between rows is only tested, and so is that the rows along steady addition's way don't change it. So are cutting text into cells, which pitch is cued, that a tone isn't marked as broken without cause, the fading layers, and all that's drawn or written on the page. In a real browser, a script checks that sound starts and stops, but it doesn't count the bells. The sound has been measured, but nobody has judged it by ear.
+Two things are checked each time, as the page runs. A series has to have at least two rows, a time and a label for each, and a value above zero. And if no average is above zero, the series is played as typed, which is why averaging always leaves something to hear.
 
-These are checked at run time: a series has at least two rows, a time and a label for each, and a value above zero.
+In a real browser, a script checks that sound starts and stops, and times the dialog's list of 5,000 rows. It doesn't count the bells. The sound has been measured, but nobody has judged it by ear.
 
 The owner settled these:
 
