@@ -114,3 +114,7 @@ test "each mark is apart from the rest, and is where its text would be if it wer
     if at > 0 { expect marks[at - 1].right <= mark.left }
   }
 }
+
+test "200 rows with a name in just the first are marked at once" {
+  expect marks_of(tracks_for("Town|Bellwether{"|".repeat(199)}"), each(Room.all)).size >= 1
+}
