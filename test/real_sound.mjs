@@ -2,8 +2,8 @@
 // Page tests stop at the Speaker port. This opens the built site in Chromium, pastes the longest
 // series that's allowed, and checks that samples reach the output while it plays, and then stop.
 // It does that for a single column, for the steady addition of a typed table, for a period of that
-// table, and for its averages. It then checks that the dialog lists as many rows within a second of
-// a change.
+// table, and for its averages. It then times series with blank or long labels, and checks that the
+// dialog lists 5,000 rows within a second of a change.
 import { spawn, spawnSync } from "node:child_process";
 import { once } from "node:events";
 import { mkdtempSync, readFile, rmSync, writeFileSync } from "node:fs";
@@ -98,6 +98,33 @@ function hasClearButton() {
   return Math.max(outline, brightness(backgroundColor)) > row + 150;
 }
 
+// This runs in the page, and pastes a table. It returns true if that's ready within `limit_ms`, and
+// if multiplying and averaging it are each answered within a second.
+async function answersInTime(labels, limit_ms) {
+  const isDoneWithin = async (ms, change) => {
+    const began = performance.now();
+    await change();
+    await new Promise((resolve) => requestAnimationFrame(() => setTimeout(resolve)));
+    return performance.now() - began < ms;
+  };
+  const fill = (selector, value, event) => {
+    document.querySelector(selector).value = value;
+    document.querySelector(selector).dispatchEvent(new Event(event, { bubbles: true }));
+  };
+  const press = (name) => [...document.querySelectorAll("button")].find((it) => it.textContent === name).click();
+  const shows = (selector, text) => document.querySelector(selector).textContent.includes(text);
+  const lines = labels.map((label, row) => `${label}\t${100 * (row + 1)}`);
+
+  await isDoneWithin(0, () => press("Paste a series"));
+  await isDoneWithin(0, () => fill("textarea", `Town\tPeople\n${lines.join("\n")}`, "input"));
+  return (await isDoneWithin(limit_ms, () => press("Use this series")))
+    && shows(".kept", `of ${labels.length.toLocaleString("en")} rows`)
+    && (await isDoneWithin(1000, () => fill(".adjustments input", "3", "input")))
+    && shows(".value", "300")
+    && (await isDoneWithin(1000, () => fill(".adjustments select", "7", "change")))
+    && shows(".averages", "7 rows");
+}
+
 // And this. It returns true once the last of 5,000 rows has been listed, in time.
 async function listLongest() {
   const field = document.querySelector("textarea");
@@ -188,6 +215,17 @@ try {
   await waitUntil(`(${hasNoGrayRows})()`, session);
   await waitUntil("document.querySelector(\"[aria-label='Back to the start']\").click(), true", session);
   await waitUntil(`(${hasClearButton})()`, session);
+
+  const firstNamed = (rows, rest) => ["Bellwether", ...Array(rows - 1).fill(rest)];
+  for (const [labels, limit_ms] of [
+    [["May", "June"], 500],
+    [Array(4).fill("Before the railway was built"), 500],
+    [firstNamed(200, ""), 1000],
+    [firstNamed(5000, ""), 2000],
+    [firstNamed(5000, "\u200b"), 2000],
+  ]) {
+    await waitUntil(`(${answersInTime})(${JSON.stringify(labels)}, ${limit_ms})`, session);
+  }
 
   await waitUntil(`(${listLongest})()`, session);
 } finally {

@@ -118,3 +118,23 @@ test "each mark is apart from the rest, and is where its text would be if it wer
 test "200 rows with a name in just the first are marked at once" {
   expect marks_of(tracks_for("Town|Bellwether{"|".repeat(199)}"), each(Room.all)).size >= 1
 }
+
+// These are blank, unseen, short, or too wide for most of the chart.
+const odd_labels: List<Text> = ["", "\u{200b}", "May", "1800", "Before the railway was built"]
+
+type Picks = List<u8> where 2 <= it.size <= 6
+
+// A search among times that have no label takes far longer than a test may.
+test "the chart is marked at once, whatever the labels and however long a clock they share" (
+  picks: Picks,
+  repeats: u8,
+  last_step: u32?,
+  room: Room,
+) {
+  labels = picks.map(pick => odd_labels[pick % odd_labels.size]).repeat(Int(repeats) + 1)
+  second = last_step.map(it => " and Step|0|{(Int(it) + 1) * 900}") else ""
+  tracks = tracks_for("Town|{labels.join("|")}{second}")
+  marks = marks_of(tracks, room)
+  expect marks.all(mark => tracks.any(track => track.series.labels.has(mark.text)))
+    or marks.map(mark => mark.text) == [playhead_time(tracks, 0.5)]
+}
