@@ -84,7 +84,7 @@ A few smaller things are proved too:
 
 Two things are checked each time, as the page runs. A series has to have at least two rows, a time and a label for each, and a value above zero. And if no average is above zero, the series is played as typed, which is why averaging always leaves something to hear.
 
-In a real browser, a script checks that sound starts and stops, and times the dialog's list of 5,000 rows. It doesn't count the bells. The sound has been measured, but nobody has judged it by ear.
+In a real browser, a script checks that sound starts and stops, and times the dialog's list of 5,000 rows, and series whose labels are blank or long. It doesn't count the bells. The sound has been measured, but nobody has judged it by ear.
 
 The owner settled these:
 

@@ -1,6 +1,7 @@
 // The times that the chart shows. They're the first series', which are also a shared clock's.
 import unicode
 import ./melody { ticks_per_row }
+import ./source { most_rows }
 import ./timeline { Period, day_at, day_stamp, millionths, month_at, month_stamp }
 import ./track { Track }
 
@@ -97,11 +98,14 @@ fn round_numbers(digits: Size) -> List<Int> {
   List.filled_by(digits, power => 10.pow(power)).flat_map(it => [it, 2 * it, 5 * it]).reversed()
 }
 
-// From the coarsest to the finest.
+// From the coarsest to the finest. It may be that no name fits at any step, so they end before one
+// that has more times than a series can have rows.
 fn steps_for(lead: Track) -> List<Step> {
   months = (round_numbers(4).map(years => 12 * years) + [6, 3, 2, 1]).map(it => Step.months(it))
   match lead.series.timeline.scale {
-    :numbers => round_numbers(19).map(it => Step.stamps(it))
+    :numbers => round_numbers(19)
+      .filter(size => (lead.span.to - lead.span.from) / size <= most_rows)
+      .map(it => Step.stamps(it))
     :months => months
     :days => months + [15, 10, 5, 2, 1].map(it => Step.days(it))
   }
