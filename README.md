@@ -18,7 +18,11 @@ A web page that plays a growing quantity as an endlessly rising tone. Each doubl
 
 You can paste one column of values, or a table whose first column has years, school years, numbers that count up or down, or dates such as 2020-03 or 2020-03-01. Rows are placed by their times, so they needn't be evenly spaced, and a year that's left out isn't a missing value. A cell that's blank or can't be read is one, but a wholly blank line in a table is only spacing. The dialog says what it understood, and lists every row, before you use it. The limits are 5,000 rows, 400 digits and an exponent of ±400, and times are cut to six decimal places.
 
-If the first column has something else, such as a place's name or a row's number, the times may come later, under a heading such as "Year". The dialog says when it has taken them from there. It also warns if a first row that it took as headings may hold a value.
+Dates that are in order, either way up, are the times if they're in the first column, even when "Year" follows. If the first column has something else, such as a place's name or a row's number, the times may come later: dates in order under "Date", or else a column under a heading such as "Year". The dialog says when it has taken them from there. "Date" isn't used if it's the last column, if values come between it and the first column, or if the first column is times in order under a heading such as "Day".
+
+Until you choose a column, the first one after the times is played. Any that's headed just "Day", "Month", "Date", "Time (hours)" or the like is passed over, unless there's no other.
+
+The dialog warns if a first row that it took as headings may hold a value.
 
 A table that's typed with a comma and a space is read as if it had a tab for each comma that comes before a space or ends a line. Text can't always settle what's meant, so there are limits:
 
@@ -26,7 +30,7 @@ A table that's typed with a comma and a space is read as if it had a tab for eac
 - Every such comma separates, so a label such as `"May 1, 2020"` needs its quotes. A space alone separates nothing there.
 - A row that's left short by a forgotten space, as in `1850,170`, is cut at every comma. A lone `4,100` stays one number, unless another row plainly lacks its space.
 
-In a table with only spaces, a space can't also group digits. If its labels are words, each line's last word is its value, unless the whole line is like another's label, as `Day 3` is beside `Day 4 80`, or `Feb 2020` beside `Jan 2020 10`. Then its value is missing.
+In a table with only spaces, a space can't also group digits. If its labels are words, each line's last word is its value, unless the whole line is like another's label, as `Day 3` is beside `Day 4 80`, or `Feb 2020` beside `Jan 2020 10`. Then its value is missing. Dates count as words there, unless they're in order and each column has a heading of one word.
 
 The rules for counting down and for school years are [below](#the-rules), and have these limits:
 

@@ -2,6 +2,7 @@
 import csv
 import ./heading { words_in_time_heading }
 import ./number { DecimalMark, Number }
+import ./timeline { are_dates_in_order, is_date }
 
 pub fn rows_of(text: Str, mark: DecimalMark) -> List<List<Text>> {
   lines = filled_lines(text)
@@ -128,7 +129,8 @@ fn split_at_spaces(lines: [Text], mark: DecimalMark) -> List<List<Text>> {
   }
 
   // A label such as "Day 1" has spaces of its own, so there only the last word is a value.
-  if rows.count(words => words is [first, ..] and Number.read(first, mark) is none) * 2 > filled {
+  worded = rows.count(words => words is [first, ..] and Number.read(first, mark) is none)
+  if worded * 2 > filled and not has_columns_after_dates(rows) {
     return labels_and_values(rows, mark)
   }
 
@@ -140,6 +142,16 @@ fn split_at_spaces(lines: [Text], mark: DecimalMark) -> List<List<Text>> {
   }
 
   rows.map(words => joined_from(max(width - 1, 0), words))
+}
+
+// A date may be only part of a label, as in "2020-03-01 09:00", unless the rest has its own
+// heading.
+fn has_columns_after_dates(rows: [List<Text>]) -> Bool {
+  (top, below) = (rows[0], rows[1..].filter(words => words.size > 0))
+  top.size > 2
+    and not is_date(top[0])
+    and below.count(words => words.size == top.size) * 2 > below.size
+    and are_dates_in_order(below.map(words => words[0]).filter(word => is_date(word)), top[0])
 }
 
 // "Day 3" has no value if another row's label is "Day 4", and nor has "Feb 2020" beside "Jan 2020".

@@ -5,7 +5,7 @@ import ./heading { is_time_heading, unit_named }
 import ./number { DecimalMark, Number }
 import ./series { Series }
 import ./sheet
-import ./timeline { Timeline, are_school_years, is_time }
+import ./timeline { Timeline, are_dates_in_order, are_school_years, are_times, is_time }
 
 pub const most_rows = 5_000
 
@@ -13,7 +13,8 @@ const words_for_missing: List<Text> = [
   "", "-", "–", "—", ".", "..", "...", "?", "na", "n/a", "#n/a", "nan", "null", "none", "missing",
 ]
 
-// What someone pasted. With no `column`, the values are the first ones after the labels.
+// What someone pasted. With no `column`, the values are the first ones after the labels that aren't
+// headed as times.
 pub data Source {
   name: Text = "",
   text: Text = "",
@@ -55,16 +56,12 @@ pub fn Source.table(self) -> Table {
 
   var headings = List.filled(width, Text(""))
   label_column = label_column_of(rows, @mark())
-  usual_column = (label_column else -1) + 1
-  value_column = if @column is some(chosen) and usual_column <= chosen < width {
-    chosen
-  } else {
-    usual_column
-  }
-
-  if has_headings(rows, label_column, value_column, @mark()) { headings = rows.remove(0) }
+  first = (label_column else -1) + 1
+  chosen = if @column is some(column) and first <= column < width { @column } else { none }
+  if has_headings(rows, label_column, chosen else first, @mark()) { headings = rows.remove(0) }
+  usual = first + (headings[first..].find_where(heading => not is_time_heading(heading)) else 0)
   is_ragged = are_ragged(lengths, lengths.size - rows.size, width)
-  Table { headings, label_column, value_column, rows, is_ragged }
+  Table { headings, label_column, value_column: chosen else usual, rows, is_ragged }
 }
 
 // A row that's just a label isn't short, and headings may be longer than the rows below them.
@@ -77,10 +74,19 @@ fn are_ragged(lengths: [Int], heading_rows: Size, width: Int) -> Bool {
 fn label_column_of(rows: [List<Text>], mark: DecimalMark) -> Int? {
   top = try rows.first()
   if top.size == 1 { return none }
-  if unit_named(top[0]) is not none { return 0 }
+  labels = rows[1..].map(row => row[0])
+  if top.size == 2 or are_dates_in_order(labels, top[0]) { return 0 }
 
-  // Row numbers or dates give way to a column such as "Year", but not to one such as "Steps".
-  is_timed = is_time_heading(top[0]) or are_times(rows[1..].map(row => row[0]), top[0], mark)
+  has_unit = unit_named(top[0]) is not none
+  if date_column_of(rows, mark) is some(column) {
+    is_headed_as_time = has_unit or is_time_heading(top[0])
+    if not (is_headed_as_time and are_times(labels, top[0], mark)) { return column }
+  }
+
+  if has_unit { return 0 }
+
+  // Row numbers give way to a column such as "Year", but not to one such as "Steps".
+  is_timed = is_time_heading(top[0]) or are_times(labels, top[0], mark)
   named = top[..top.size - 1].find_where(
     heading => unit_named(heading) is not none and (not is_timed or is_time_heading(heading))
   )
@@ -88,9 +94,25 @@ fn label_column_of(rows: [List<Text>], mark: DecimalMark) -> Int? {
   Int(named else 0)
 }
 
-fn are_times(labels: [Text], heading: Str, mark: DecimalMark) -> Bool {
-  labels.size >= 2
-    and [labels, labels.reversed()].any(order => Timeline.read(order, heading, mark) is not none)
+// A later column of dates under "Date". Only the columns after the times can be played, so this is
+// none if values come before it.
+fn date_column_of(rows: [List<Text>], mark: DecimalMark) -> Int? {
+  top = rows[0]
+  for column in 1..top.size - 1 {
+    cells = rows[1..].map(row => row[column])
+    if top[column].lower_ascii() == "date" and are_dates_in_order(cells, "") { return column }
+    if not is_time_heading(top[column]) and are_values(cells, mark) { break }
+  }
+
+  none
+}
+
+// A place's code is the same in each row, and a row's number goes up by one.
+fn are_values(cells: [Text], mark: DecimalMark) -> Bool {
+  if cells.all(cell => Number.read(cell, mark) is none or cell == cells[0]) { return false }
+  first = cells[0].parse_digits(10) else return true
+  cells.map(cell => cell.parse_digits(10).map(it => it - first))
+    != List.filled_by(cells.size, row => some(Int(row)))
 }
 
 fn has_headings(

@@ -54,12 +54,15 @@ test "times are found after a name, a code or a row's number, and that's said" {
     "Place,Census year,Hares\nMoor,2000,8\nMoor,2001,9",
     "Code,Years since 1 AD,Hares\n840,2000,8\n840,2001,9",
     ",Year,Hares\n57,2000,8\n58,2001,9",
-    "Date,Year,Hares\n2000-06-01,2000,8\n2001-06-01,2001,9",
+    "Date,Year,Hares\n1 June,2000,8\n1 June,2001,9",
     "No.,Time (years),Hares\n1,2000,8\n2,2001,9",
   )
   expect rows(pasted(text).series) == ["2000: 8", "2001: 9"]
   expect pasted(text).notes == ["The times are read from column 2, and not the first."]
 }
+
+expect rows(pasted("Date,Year,Hares\n2000-06-01,2000,8\n2001-06-01,2001,9").series)
+  == ["2000-06-01: 8", "2001-06-01: 9"]
 
 expect pasted("Week ending,Year,Hares\n1,2000,8\n2,2000,9").series.labels == ["1", "2"]
 

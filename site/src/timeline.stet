@@ -104,6 +104,21 @@ fn countdown_of(labels: [Text], heading: Str, mark: DecimalMark) -> Countdown? {
 
 pub fn is_time(label: Str, mark: DecimalMark) -> Bool { read_stamp(label, mark) is not none }
 
+// Whether the labels are times in order, either way up.
+pub fn are_times(labels: [Text], heading: Str, mark: DecimalMark) -> Bool {
+  labels.size >= 2
+    and [labels, labels.reversed()].any(order => Timeline.read(order, heading, mark) is not none)
+}
+
+// A month such as 2020-03 counts as a date.
+pub fn is_date(label: Str) -> Bool { read_stamp(label, :point) is some((:days | :months, _)) }
+
+pub fn are_dates_in_order(labels: [Text], heading: Str) -> Bool {
+  labels.all(label => is_date(label))
+    and not are_school_years(labels, heading)
+    and are_times(labels, heading, :point)
+}
+
 pub fn day_stamp(date: time.Date) -> Int { time.days_between(day_zero, date) }
 
 pub fn month_stamp(month: time.YearMonth) -> Int { Int(month.year) * 12 + month.month }
