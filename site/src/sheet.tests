@@ -115,3 +115,45 @@ test "a table with only spaces has the cells that were typed, whichever values a
   if table.count(row => row.join(" ").has(' ')) * 2 <= table.size { return }
   expect rows_of(table.map(row => row.join(" ")).join("\n"), :point) == table
 }
+
+// Each is a cell as it's typed, and then as it's meant. A | stands for the table's separator.
+const quoted_samples: List<(Text, Text)> = [
+  (`"`, `"`), (`"`, `"`), ("200", "200"), ("", ""), (`"Census"`, "Census"), (`"1,200"`, "1,200"),
+  (`"a ""b"""`, `a "b"`), (`"wet|dry"`, "wet|dry"), ("\"first\ncount\"", "first\ncount"),
+  ("\"first\n\"", "first"),
+]
+
+type Line = List<u8> where 1 <= it.size <= 4
+
+test "a table has just the cells that were typed, wherever its ditto marks and quotes are" (
+  picks: List<Line>,
+  separator_pick: u8,
+) {
+  separator = ["\t", ";", ",", ", "][separator_pick % 4]
+  var table = picks.map(line => line.map(pick => quoted_samples[pick % quoted_samples.size]))
+  table += [[("7", "7")], [("8", "8")]]
+  for row, edit cells in table { cells.insert(0, ("{1800 + row}", "{1800 + row}")) }
+
+  // Most lines need their separator, or this might be a single column.
+  text = table.map(row => row.map(cell => cell.0).join("|")).join("\n")
+  if text.lines().count(line => line.has('|')) * 2 <= text.lines().size { return }
+  expect rows_of(text.replace("|", separator), :point)
+      .map(row => row.map(it => it.replace("\t", ", ")))
+    == table.map(row => row.map(cell => cell.1.replace("|", separator).replace("\t", ", ")))
+}
+
+test "a quote that's out of place changes no other row" {
+  (separator, odd) = (each("\t", ";", ",", ", "), each(`"Census`, `5" of rain`, `"9"[1]`, `"*`))
+  text = "1800|\"1,200\"|x\n1850|5|{odd}\n1900|0|\"\n1950|\"4,800\"|\"\n2000|7|\""
+  expect cut(text.replace("|", separator))
+    == ["1800|1,200|x", "1850|5|{odd}", "1900|0|\"", "1950|4,800|\"", "2000|7|\""]
+}
+
+test "a ditto mark doesn't make other text into CSV" {
+  expect cut("1,200\n\"\n4,800") == ["1,200", "\"", "4,800"]
+  expect cut("1,5\n\"\n2,5", mark: :comma) == ["1,5", "\"", "2,5"]
+  expect cut("1800 5 census\n1850 6 \"") == ["1800|5|census", "1850|6|\""]
+}
+
+expect cut("1800,\", or so\",5\n1850,\"x\",6") == ["1800|, or so|5", "1850|x|6"]
+expect cut("1800,5,\"wet\ncold,\"\n1850,6,x") == ["1800|5|wet\ncold,", "1850|6|x"]
