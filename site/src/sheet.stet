@@ -1,5 +1,4 @@
 // Cuts pasted text into rows and cells, whether it came from a spreadsheet or was typed.
-import csv
 import ./heading { words_in_time_heading }
 import ./number { DecimalMark, Number }
 import ./timeline { are_dates_in_order, is_date }
@@ -48,18 +47,28 @@ fn split(lines: [Text], mark: DecimalMark) -> List<List<Text>> {
   tabbed = lines.map(line => with_tabs(line))
   if is_typed_table(tabbed, mark) { return with_short_rows_cut(split_at('\t', tabbed), mark) }
 
-  is_csv = lines.any(line => line.has('"') or (mark == :point and has_bare_comma(line, mark)))
+  is_csv =
+    lines.any(line => has_quoted_cell(line) or (mark == :point and has_bare_comma(line, mark)))
   if is_csv { split_at(',', lines) } else { split_at_spaces(lines, mark) }
+}
+
+// A ditto mark among words isn't one.
+fn has_quoted_cell(line: Str) -> Bool {
+  line.contains(`,"`) or (line.starts_with(`"`) and words_of(line)[0] != `"`)
 }
 
 // Puts a tab for each comma, outside quotes, that comes before a space or ends the line.
 fn with_tabs(line: Str) -> Text {
-  are_quotes_paired = line.bytes.count(byte => byte == '"') % 2 == 0
+  var is_quoted = List.filled(line.size, false)
+  for at, byte in line.bytes {
+    if byte != '"' or is_quoted[at] or (at > 0 and line[at - 1] is not ' ' | ',') { continue }
+    if closing_quote(line, at, ',', 0) is some(close) { is_quoted[at..close + 1].fill(true) }
+  }
+
   var bytes: List<u8> = line.bytes
-  var is_quoted = false, is_before_gap = true
+  var is_before_gap = true
   for at in reverse 0..bytes.size {
-    if bytes[at] == '"' and are_quotes_paired { is_quoted = not is_quoted }
-    if bytes[at] == ',' and is_before_gap and not is_quoted { bytes[at] = '\t' }
+    if bytes[at] == ',' and is_before_gap and not is_quoted[at] { bytes[at] = '\t' }
     is_before_gap = bytes[at] is ' ' | '\t'
   }
 
@@ -105,20 +114,64 @@ fn words_of(line: Str) -> List<Text> {
   line.words().list().map(word => Text(word.strip_suffix(",") else word))
 }
 
-fn split_at(separator: csv.Separator, lines: [Text]) -> List<List<Text>> {
-  plain = lines.map(line => line.split(separator).list().map(cell => Text(cell.trim())))
+// The csv library would take a ditto mark for an opening quote, and refuses a whole table for one
+// quote that's out of place. Here such a quote is only text in its own cell.
+fn split_at(separator: u8, lines: [Text]) -> List<List<Text>> {
+  text = "{lines.join("\n")}\n"
+  var rows = List<List<Text>>(), row = List<Text>(), at = 0
+  while at < text.size {
+    close = if text[at] == '"' { closing_quote(text, at, separator, row.size) } else { none }
+    var end = close else at
+    while text[end] != separator and text[end] != '\n' { end += 1 }
+    row.push(
+      if close is some(last) and ends_cell(text, last, separator) {
+        text.bytes[at + 1..last].replace(`""`, `"`).trim().utf8_lossy()
+      } else {
+        text.bytes[at..end].trim().utf8_lossy()
+      }
+    )
 
-  // A quote that's alone in its cell is a ditto mark, and mustn't join its line to later ones.
-  if not plain.any(row => row.any(cell => cell.starts_with("\"") and cell.size > 1)) {
-    return plain
+    if text[end] == '\n' { rows.push(replace(edit row, [])) }
+    at = end + 1
   }
 
-  text = csv.repair(lines.join("\n"), separator)
-  var reader = csv.reader_with_blank_lines(text, separator)
+  rows
+}
 
-  // If a quote was left open, the quotes are kept as text, and show up as unreadable cells.
-  rows = reader.read_all() catch _ { return plain }
-  rows.map(row => row.map(cell => Text(cell.trim())))
+// The quote that closes the one at `open`, which begins a cell in that column.
+fn closing_quote(text: [u8], open: Int, separator: u8, column: Int) -> Int? {
+  var close = open + 1 + try text[open + 1..].find('"')
+  while text.get(close + 1) == '"' { close += 2 + try text[close + 2..].find('"') }
+
+  last_break = text[open..close].find_last('\n')
+  is_last = ends_cell(text, close, separator)
+  is_alone = is_last and begins_cell(text, close, separator)
+
+  // A quote that's alone in its cell is a ditto mark, unless it's like the first in `", or so"`.
+  is_closed = if ends_cell(text, open, separator) {
+    last_break is none and is_last and not is_alone
+  } else if last_break is some(offset) {
+    // A ditto mark mustn't close a cell that was left open, but a cell may end in a line break.
+    line = text[open + offset + 1..].cut('\n').0
+    is_in_a_row = not line.starts_with(`"`) and line.count(byte => byte == separator) >= column
+    is_last and not (is_alone and is_in_a_row)
+  } else {
+    true
+  }
+
+  if is_closed { close } else { none }
+}
+
+const spaces = ascii_set(" ")
+
+fn begins_cell(text: [u8], at: Int, separator: u8) -> Bool {
+  before = text[..at].trim_end_chars(spaces).last() else return true
+  before == separator or before == '\n'
+}
+
+fn ends_cell(text: [u8], at: Int, separator: u8) -> Bool {
+  after = text.get(text.skip(at + 1, spaces)) else return true
+  after == separator or after == '\n'
 }
 
 fn split_at_spaces(lines: [Text], mark: DecimalMark) -> List<List<Text>> {
