@@ -1,6 +1,6 @@
 // Tables with ditto marks or footnotes in them.
 import test_tabs { css, open_tab }
-import ./helpers { track_of }
+import ./helpers { save_sound, track_of }
 
 test "ditto marks under a quoted cell lose no row" with test_tabs {
   text = each(
@@ -20,4 +20,34 @@ test "ditto marks under a quoted cell lose no row" with test_tabs {
 test "a quoted cell may run over several lines" {
   text = "Year,People,Note\n1800,100,\"first\ncount\"\n1850,200,x\n1900,400,y"
   expect track_of(text).series.labels == ["1800", "1850", "1900"]
+}
+
+fn values_of(text: Str) -> Text {
+  series = track_of(text.replace(" / ", "\n")).series
+  List.filled_by(series.values.size, row => series.value_at(row)?.shown() else "?").join(" ")
+}
+
+test values_of {
+  "1,200 / 2,400 / 4,800 / 9,600[1] / 19,200" => "1,200 2,400 4,800 ? 19,200"
+  "$1,200 / $2,400 / ($3,100) / $4,800"       => "1,200 2,400 ? 4,800"
+  "1,200 / 2,400* / 4,800"                    => "1,200 ? 4,800"
+  "1,100 / 2,200 / 3,400 / 4,1600"            => "100 200 400 1,600"
+}
+
+test "a column with a footnote sounds the same with its commas as without" with test_tabs {
+  set_time_limit(120s)
+  tab = open_tab("/")
+  tab.type("Length", "10 s")
+  column = "1,200\n2,400\n4,800\n9,600[1]\n19,200"
+  for text in [Text(column), column.replace(",", "")] {
+    tab.click("Paste a series")
+    tab.type("Values", text)
+    expect tab.has_text(css(".preview"), "1 value couldn’t be read, such as “{text.lines()[3]}”")
+    tab.click("Use this series")
+    expect tab.is_visible("0 of 4 bells")
+    save_sound(tab)
+  }
+
+  [with_commas, plain] = tab.downloads() else panic("two were saved")
+  expect with_commas.body == plain.body
 }
