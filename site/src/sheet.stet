@@ -1,4 +1,5 @@
 // Cuts pasted text into rows and cells, whether it came from a spreadsheet or was typed.
+import unicode
 import ./heading { words_in_time_heading }
 import ./number { DecimalMark, Number }
 import ./timeline { are_dates_in_order, is_date }
@@ -47,9 +48,24 @@ fn split(lines: [Text], mark: DecimalMark) -> List<List<Text>> {
   tabbed = lines.map(line => with_tabs(line))
   if is_typed_table(tabbed, mark) { return with_short_rows_cut(split_at('\t', tabbed), mark) }
 
-  is_csv =
-    lines.any(line => has_quoted_cell(line) or (mark == :point and has_bare_comma(line, mark)))
-  if is_csv { split_at(',', lines) } else { split_at_spaces(lines, mark) }
+  has_quotes = lines.any(line => has_quoted_cell(line))
+  is_csv = if mark == :point { are_cut_by_commas(lines) } else { has_quotes }
+  if is_csv { return split_at(',', lines) }
+
+  // With no tab to cut at, this takes the quotes off a single column.
+  if has_quotes { return split_at('\t', lines.map(line => Text(line.trim_end().trim_suffix(",")))) }
+  split_at_spaces(lines, mark)
+}
+
+// "Q1,100" is a label and a value among others like it, but "c.1,200" is a number among numbers.
+fn are_cut_by_commas(lines: [Text]) -> Bool {
+  if lines.any(line => commas_in(line, :point) == :bare) { return true }
+  named = lines.count(line => has_bare_comma(line, :point))
+  named > 0 and named > lines.count(line => has_plain_number(line))
+}
+
+fn has_plain_number(line: Str) -> Bool {
+  not has_bare_comma(line, :point) and words_of(line).any(word => Number.read(word) is not none)
 }
 
 // A ditto mark among words isn't one.
@@ -105,9 +121,44 @@ fn with_short_rows_cut(take rows: List<List<Text>>, mark: DecimalMark) -> List<L
   rows
 }
 
-// A comma inside "1,200" doesn't separate anything, and one before a space is left to that space.
-fn has_bare_comma(line: Str, mark: DecimalMark) -> Bool {
-  words_of(line).any(word => word.has(',') and Number.read(word, mark) is none)
+fn has_bare_comma(line: Str, mark: DecimalMark) -> Bool { commas_in(line, mark) != :only_thousands }
+
+// A comma inside "1,200" doesn't separate anything, whatever marks are around that number, and one
+// before a space is left to that space. The one in "Q1,100" may or may not.
+type Commas = only_thousands | after_a_name | bare
+
+fn commas_in(line: Str, mark: DecimalMark) -> Commas {
+  var found = Commas.only_thousands
+  for word in words_of(with_empty_footnotes(line)) {
+    if not word.has(',') or Number.read(word, mark) is not none { continue }
+    lead = before_number(word, mark) else return :bare
+    if lead.char_list().any(it => it == '#' or unicode.is_letter(it)) {
+      found = :after_a_name
+    } else if lead.ends_with(".") {
+      return :bare
+    }
+  }
+
+  found
+}
+
+// The figures and commas in "9,600[1,2]" are no part of a table. Those in "[1,2,4]" may be.
+fn with_empty_footnotes(line: Str) -> Text {
+  (start, some(rest)) = line.cut('[') else return line
+  if start == "" and rest.ends_with("]") and not rest.has('[') { return line }
+  parts = rest.split('[').list().map(part => part.cut(']').1.map(it => "]{it}") else Text(part))
+  "{start}[{parts.join("[")}"
+}
+
+const number_parts = ascii_set("0123456789,.")
+
+// The "($" of "($3,100)". It's none unless all the word's commas are inside its first number.
+fn before_number(word: Str, mark: DecimalMark) -> Str? {
+  first = try word.bytes.find_where(byte => byte.is_digit())
+  figures = word.bytes[first..].span(number_parts).as_str()
+  number = figures.trim_end_chars(ascii_set(",."))
+  if number.count(",") != word.count(",") or Number.read(number, mark) is none { return none }
+  word.first_bytes(first)
 }
 
 fn words_of(line: Str) -> List<Text> {
@@ -209,7 +260,7 @@ fn has_columns_after_dates(rows: [List<Text>]) -> Bool {
 
 // "Day 3" has no value if another row's label is "Day 4", and nor has "Feb 2020" beside "Jan 2020".
 fn labels_and_values(rows: [List<Text>], mark: DecimalMark) -> List<List<Text>> {
-  filled = rows.filter(words => words.size > 1)
+  filled = rows.filter(words => words.size > 1 and not is_footnote(words[words.size - 1]))
   labels = Set.of(filled.flat_map(words => likenesses(words[..words.size - 1], mark)))
   rows.map(words => {
     if words.size < 2 { return words }
@@ -217,6 +268,11 @@ fn labels_and_values(rows: [List<Text>], mark: DecimalMark) -> List<List<Text>> 
     [words[..words.size - 1].join(" "), words[words.size - 1]]
   })
 }
+
+const footnote_marks: List<Text> = ["*", "†", "‡", "[", "(", `"`]
+
+// What comes before one may be a value, and not the end of a label.
+fn is_footnote(word: Str) -> Bool { footnote_marks.any(it => word.starts_with(it)) }
 
 // Longer lines aren't compared, since the work grows with the square of their length.
 const most_label_words = 6
