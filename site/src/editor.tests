@@ -1,6 +1,6 @@
 import test_tabs { BrowserTab, css, open_tab, wait }
 import ./ear { Ear, bells_heard }
-import ./helpers { paste, stretch_cells }
+import ./helpers { bell_seconds, paste, stretch_cells }
 import ./speaker { Speaker }
 
 with test_tabs, Speaker = Ear {}
@@ -157,4 +157,42 @@ test "a long series rings every bell, though its breaks are shorter than a frame
   wait(11s)
   expect bells_heard() == 8 and tab.texts(css(".value")) == ["300"]
   expect ear.cues_heard().count(cue => cue.is_broken) == 30
+}
+
+test "a first row with an empty corner is headings, and the dialog says so" {
+  text = "\t2019\t2020\nJan\t10\t15\nFeb\t20\t30\nMar\t40\t60"
+  tab = open_tab("/")
+  tab.click("Paste a series")
+  tab.type("Values", text)
+  expect tab.is_visible("3 rows, from 10 (Jan) to 40 (Mar).")
+  expect tab.is_visible("The first row is taken as headings, so “2019” is a name and not a value.")
+  expect tab.texts(css("dialog option")) == ["2019", "2020"]
+  expect bell_seconds(text) == [15.0, 30.0]
+}
+
+test "the dialog says when it took a number as a heading, even if too few rows are left" {
+  tab = open_tab("/")
+  tab.click("Paste a series")
+  for (text, first_line, heading) in [
+    (
+      "Second, 1\nMinute, 60\nHour, 3600\nDay, 86400",
+      "3 rows, from 60 (Minute) to 86,400 (Day).",
+      "1",
+    ),
+    (
+      "Day 1,100\nDay 2,200\nDay 3,400\nDay 4,800",
+      "3 rows, from 2,200 (Day) to 4,800 (Day).",
+      "1,100",
+    ),
+    ("Second, 1\nMinute, 60", "A series needs at least two rows.", "1"),
+  ] {
+    tab.type("Values", text)
+    expect tab.texts(css(".preview p")).first_items(2) == [
+      Text(first_line),
+      "The first row is taken as headings, so “{heading}” is a name and not a value.",
+    ]
+  }
+
+  tab.type("Values", "Year, People\n1800, 100\n1900, 200")
+  expect tab.texts(css(".preview p")) == ["2 rows, from 100 (year 1800) to 200 (year 1900)."]
 }
