@@ -275,3 +275,25 @@ test "there's a warning just when some values have been cut at their thousands" 
   whole = List.filled_by(sizes.size, row => "{1800 + row}: {sizes[row].with_commas()}")
   expect reading.notes.any(note => note.contains("more cells")) == (rows(reading.series) != whole)
 }
+
+const corners: List<Text> = ["", "\u{a0}", "Second", "Day", "Year", "Time (hours)", "Jan", "1800"]
+const second_labels: List<Text> = ["", "Minute", "Feb", "1850", "2020-03"]
+
+test "a first row with a number is played or else named, and is headings under a blank corner" (
+  picks: (u8, u8, u8),
+  numbers: (i16, i16),
+  plays_second: Bool,
+) {
+  (corner, next) = (corners[picks.0 % corners.size], second_labels[picks.1 % second_labels.size])
+  text = "{corner}|{numbers.0}|{numbers.1}\n{next}|5|6\n{next}|7|8".replace(
+    "|",
+    ["\t", ";", ",", ", "][picks.2 % 4],
+  )
+  reading = Source { text, column: if plays_second { 2 } else { none } }.read()
+  number = if plays_second { numbers.1 } else { numbers.0 }
+  is_headings = reading.series.values.size == 2
+  expect is_headings == reading.notes.any(note => note.contains("as headings, so “{number}”"))
+  expect is_headings or reading.series.value_at(0)?.shown() == Number.whole(number).shown()
+  if corner is "" | "\u{a0}" { expect is_headings or next == "" }
+  if corner == "" and next == "" { expect not is_headings }
+}
