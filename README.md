@@ -22,7 +22,7 @@ Dates that are in order, either way up, are the times if they're in the first co
 
 Until you choose a column, the first one after the times is played. Any that's headed just "Day", "Month", "Date", "Time (hours)" or the like is passed over, unless there's no other.
 
-The dialog warns if a first row that it took as headings may hold a value.
+Text can't always settle whether the first row is headings, so there are limits. It is if its first cell is blank and the next row's isn't, or if its label names a time, as "Year" does. So `Second, 1` above `Minute, 60` is taken as headings, and so is `Day 1,100`, and such a table needs a line of headings above it. Whenever the played column's heading is a number, the dialog says that it took the first row as headings.
 
 A table that's typed with a comma and a space is read as if it had a tab for each comma that comes before a space or ends a line. Text can't always settle what's meant, so there are limits:
 

@@ -103,6 +103,9 @@ view Editor() {
           <div class="preview" role="status">
             if @file_problem is some(problem) { <p class="danger">{problem}</p> }
             if not @draft.text.is_blank() { <Preview outcome={@outcome}/> }
+            if @outcome is :refused(_) and @table.note_on_headings(@draft.mark()) is some(note) {
+              <p class="warning">{note}</p>
+            }
           </div>
           if @outcome is :read(reading) {
             <RowList reading={reading}/>

@@ -104,6 +104,14 @@ test "one label of another form keeps the rest from being school years" {
   (top, at) = each(("", 0), ("Year\tSize\n", 0), ("Year\tSize\n", 1), ("Year\tSize\n", 2))
   labels.insert(at, odd)
   reading = Source { text: top + labels.map(label => "{label}\t1").join("\n") }.read()
+
+  // A first row with a blank corner is headings, which leaves just school years.
+  if top == "" and odd == "" {
+    expect reading.series.labels == labels[1..] and reading.series.timeline.unit == "year"
+    expect reading.notes[0].contains("taken as headings")
+    return
+  }
+
   expect reading.series.labels == labels and reading.series.timeline.unit == "step"
   expect reading.notes
     == ["The labels aren’t times in order, so the rows are taken as evenly spaced."]

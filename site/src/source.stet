@@ -42,7 +42,7 @@ pub type Table {
   is_ragged: Bool,
 }
 
-fn Source.mark(self) -> DecimalMark {
+pub fn Source.mark(self) -> DecimalMark {
   if @has_decimal_comma { :comma } else { :point }
 }
 
@@ -123,6 +123,7 @@ fn has_headings(
 ) -> Bool {
   [top, next, ..] = rows else return false
   if label_column is some(column) {
+    if is_blank(top[0]) and not is_blank(next[0]) { return true }
     if is_time_heading(top[column]) { return true }
     if is_time(top[column], mark) { return false }
     if are_school_years(rows.map(row => row[column]), "") { return false }
@@ -135,6 +136,9 @@ fn has_headings(
 
   is_unreadable(top[value_column], mark)
 }
+
+// A web page's empty cell may hold a space that doesn't break.
+fn is_blank(cell: Str) -> Bool { unicode.trim(cell) == "" }
 
 fn has_figure(cell: Str) -> Bool { cell.bytes.any(byte => byte.is_digit()) }
 
@@ -152,7 +156,7 @@ pub fn Source.read(self) -> Reading fails Refusal {
     notes.push("Some rows have more cells than others. Was a number split at a comma or a space?")
   }
 
-  if table.note_on_headings() is some(note) { notes.push(note) }
+  if table.note_on_headings(@mark()) is some(note) { notes.push(note) }
   (labels, timeline) = table.put_in_time(@mark(), edit notes)
   cells = table.cells(table.value_column)
   numbers = cells.map(cell => Number.read(cell, @mark()))
@@ -167,11 +171,13 @@ pub fn Source.read(self) -> Reading fails Refusal {
   Reading { series: Series(name, labels, timeline, numbers), notes, unreadable }
 }
 
-// A heading with a figure in it may have been meant as the starting value.
-fn Table.note_on_headings(self) -> Text? {
+// A heading with a figure in it may have been meant as the starting value. Beside one such as
+// "Day", that's only likely if it's a number.
+pub fn Table.note_on_headings(self, mark: DecimalMark) -> Text? {
   heading = @headings[@value_column]
   if not has_figure(heading) { return none }
-  if @label_column is some(column) and is_time_heading(@headings[column]) { return none }
+  names_the_times = @label_column is some(column) and is_time_heading(@headings[column])
+  if names_the_times and Number.read(heading, mark) is none { return none }
   "The first row is taken as headings, so “{heading}” is a name and not a value."
 }
 
