@@ -102,3 +102,17 @@ test "the box that a lit row fills is no wider than the table's lines" {
     expect box.x == table.x and box.width == table.width
   }
 }
+
+test "a short stretch at 4% a year grows" {
+  tab = open_tab("/")
+  paste(tab, "Year,Savings\n2000,100\n2001,104\n2002,\n2003,112.5\n2004,117")
+  expect stretch_cells(tab) == [
+    "2000 to 2001", "Grows", "+4.0% per year", "doubles every 17.7 years", "100 → 104",
+    "2003 to 2004", "Grows", "+4.0% per year", "doubles every 17.7 years", "112.5 → 117",
+  ]
+
+  paste(tab, "Year,Savings\n2000,100\n2001,97")
+  expect stretch_cells(tab)[1..4] == ["Shrinks", "−3.0% per year", "halves every 22.8 years"]
+  paste(tab, "Year,People\n1800,1000\n1900,1020")
+  expect stretch_cells(tab)[1..4] == ["Holds level", "+0.020% per year", "hardly changes"]
+}
