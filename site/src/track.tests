@@ -193,3 +193,38 @@ test "a spike isn't steady, however long after the first row it comes" {
   spiked = track_of("-4e12 1\n-1 0\n0 1\n0.000001 100\n0.000002 1")
   expect spiked.phases.map(phase => phase.pace) == [:grows, :shrinks]
 }
+
+type Years = Int where 1 <= it <= 6
+
+test "a stretch holds level just when it's under 1% a year, and under 5% in all" (
+  first: u16,
+  hundredths: i8,
+  years: Years,
+) {
+  // The rate is in hundredths of a percent. The stretch follows a break, so both heights are
+  // rounded.
+  rate = Int(hundredths) * 2
+  start = Int(first) + 1
+  factor = (1.0 + F64(rate) / 10_000.0).powi(years)
+  [phase] = track_of(
+    "1998\t7\n1999\t0\n2000\t{start}\n{2000 + years}\t{F64(start) * factor}"
+  ).phases else panic("there's one stretch")
+  is_level = rate.abs() < 100 and 1.0 / 1.05 < factor < 1.05
+  expect phase.pace == if is_level { Pace.level } else if rate > 0 { :grows } else { :shrinks }
+}
+
+fn paces(rows: Str) -> Text {
+  track_of(rows.replace(" / ", "\n")).phases.map(phase => phase.pace.name).join(" ")
+}
+
+test paces {
+  "2000 100 / 2001 101"            => "grows"
+  "2000 100 / 2001 99"             => "shrinks"
+  "2000 100 / 2001 100.999"        => "level"
+  "2000 100 / 2001 99.001"         => "level"
+  "0 100 / 0.000001 100"           => "level"
+  "2000 50 / 2001 100 / 2002 104"  => "grows slower"
+
+  // Growth isn't compared with a stretch that changes so little in all.
+  "2000 100 / 2001 104 / 2002 208" => "grows grows"
+}
