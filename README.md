@@ -115,6 +115,7 @@ The owner settled these:
   - Changing it stops the listen and goes back to the start. Listening to another series turns it off, and the other choices keep it.
 - **The chart marks times** between its ends, round ones where it can, which never overlap. The playhead shows its own time, between rows too. If the clock isn't shared, these are the first series' times.
 - Two series whose labels aren't times share a clock, row for row.
+- **A stretch at 1% or more per unit of time,** up or down, is said to grow or shrink. A gentler one holds level if it changes by less than 5% in all, or 2% when values have to be within 2% of steady.
 - Escape discards what was typed in the dialog, as Cancel does.
 
 Averaging gives way to three older rules, where they clash:
@@ -129,6 +130,7 @@ Where the brief was silent, these were decided:
 - A note or a break lasts at least 0.04 s, so that it can be heard. Those that come faster run together into a flutter, which may trail the picture by a tenth of a second.
 - "Once" means once in each listen. Dragging rings nothing, and playing a part again rings its bells again.
 - A series' tone glides between rows. Steady addition's follows its line at every moment, from the starting value until the line reaches zero. For both, the figures are those of the nearest row. Long values are cut and not rounded, so that 1.9999 never shows as 2.
+- Growth is only called faster or slower than growth that runs straight into it, and that rises by 5% or more in all (2% at the strictest steadiness).
 - Steady addition says what it adds or takes away, and has no stretches. Its bells are marked with the time that the line gets there, such as "year 1819.5", or "May +0.25" if the labels aren't times.
 - A line that falls to zero halves without end. The spiral and the chart make room for ten halvings, which is all but a thousandth of its way, and show the rest at their bottom.
 - Two series share a clock if they count time alike and overlap, before any period is cut. Otherwise each fills the whole listen.

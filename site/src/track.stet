@@ -104,10 +104,10 @@ fn phases_of(
     from = in_octaves(score.heights[first] else panic("a stretch is unbroken"))
     to = in_octaves(score.heights[last] else panic("a stretch is unbroken"))
     rate = (to - from) / series.timeline.units_between(first, last)
-    pace = if (to - from).abs() < level_band {
+    pace = if (to - from).abs() < level_band and is_gentle(rate) {
       Pace.level
     } else {
-      pace_of(rate, first, phases.last())
+      pace_of(rate, first, phases.last(), level_band)
     }
 
     phases.push(Phase { first, last, from, to, rate, pace })
@@ -116,11 +116,16 @@ fn phases_of(
   phases
 }
 
-// Growth is only called faster or slower than growth that runs straight into it.
-fn pace_of(rate: F64, first: Size, previous: Phase?) -> Pace {
+// Whether a rate is under 1% per unit of time, up or down. Heights are rounded, so one that's
+// within their error of 1% counts as 1%.
+fn is_gentle(rate: F64) -> Bool { (rate.exp2() - 1.0).abs() * 100.0 < 0.99985 }
+
+// Growth is only called faster or slower than growth that runs straight into it, and that has risen
+// out of the level band.
+fn pace_of(rate: F64, first: Size, previous: Phase?, level_band: F64) -> Pace {
   if rate < 0.0 { return :shrinks }
   before = previous else return :grows
-  if before.last != first or before.pace is :level | :shrinks { return :grows }
+  if before.last != first or before.to - before.from < level_band { return :grows }
   if rate > before.rate { :faster } else { :slower }
 }
 
