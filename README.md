@@ -114,6 +114,7 @@ The owner settled these:
   - A second series is averaged over its own rows. Steady addition is drawn through the first series' averages, and isn't averaged itself.
   - Changing it stops the listen and goes back to the start. Listening to another series turns it off, and the other choices keep it.
 - **The chart marks times** between its ends, round ones where it can, which never overlap. The playhead shows its own time, between rows too. If the clock isn't shared, these are the first series' times.
+- **Labels that aren't times** are shown as typed, even if they're numbers. A blank one is "row 2", by its place in the whole series, and From and To take that too.
 - Two series whose labels aren't times share a clock, row for row.
 - **A stretch at 1% or more per unit of time,** up or down, is said to grow or shrink. A gentler one holds level if it changes by less than 5% in all, or 2% when values have to be within 2% of steady.
 - Escape discards what was typed in the dialog, as Cancel does.

@@ -73,7 +73,11 @@ fn extent_of(text: Str, series: Series) -> Extent? {
 fn row_named(text: Str, series: Series) -> Size? {
   if series.labels.find(text) is some(row) { return row }
   for row, label in series.labels {
-    if [label, series.when(row)].any(it => unicode.lower(it) == unicode.lower(text)) { return row }
+    if [label, series.timeline.with_unit(label)].any(
+      it => unicode.lower(it) == unicode.lower(text)
+    ) {
+      return row
+    }
   }
 
   none

@@ -112,6 +112,7 @@ test "one label of another form keeps the rest from being school years" {
     return
   }
 
+  if odd == "" { labels[at] = "row {at + 1}" }
   expect reading.series.labels == labels and reading.series.timeline.unit == "step"
   expect reading.notes
     == ["The labels aren’t times in order, so the rows are taken as evenly spaced."]

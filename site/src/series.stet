@@ -4,7 +4,7 @@ import ./addition
 import ./average { Rows }
 import ./height { Fraction, exact, is_positive, starting_row }
 import ./number { Number, are_whole_in, exact_units }
-import ./timeline { Period, Timeline, millionths }
+import ./timeline { Period, Timeline }
 
 // A row's real value is its entry in `values`, times 10^exponent, over `divisor`. All the rows
 // share that factor, so the sound can ignore it.
@@ -39,9 +39,10 @@ pub fn Series.new(name: Str, labels: [Text], timeline: Timeline, numbers: [Numbe
   Series { name, labels, timeline, values, exponent, divisor: Integer.from_int(1) }
 }
 
-// A row's label, with its unit if it's a bare number, as in "week 12".
+// A row's label, with its unit if it's a time that's a bare number, as in "week 12".
 pub fn Series.when(self, row: Size) -> Text {
   label = @labels[row]
+  if @timeline.labeling == :names { return label }
   is_number = @timeline.has_unit_last() or Number.read(label) is not none
   if is_number { @timeline.with_unit(label) } else { label }
 }
@@ -59,7 +60,7 @@ pub fn Series.when_after(self, first: Size, instants: Int) -> Text {
   if rest == 0 { return @when(row) }
 
   // There's no label between "May" and "June", so that's given as a part of the step from May.
-  if @timeline.labeling == :names and @labels[row] != "{@timeline.stamps[row] / millionths}" {
+  if @timeline.labeling == :names {
     part = F64(rest) / F64(@timeline.instants_between(row, row + 1))
     return "{@when(row)} +{part.to_fixed(2)}"
   }
