@@ -30,7 +30,7 @@ A table that's typed with a comma and a space is read as if it had a tab for eac
 - Every such comma separates, so a label such as `"May 1, 2020"` needs its quotes. A space alone separates nothing there.
 - A row that's left short by a forgotten space, as in `1850,170`, is cut at every comma. A lone `4,100` stays one number, unless another row plainly lacks its space.
 
-Marks around a number, as in `9,600[1]`, `2,400*` or `($3,100)`, make it a missing value, and don't make its thousands commas into separators. A letter or # before it may be a label's, as in `Q1,100`, so such lines are cut at their commas if they outnumber the other lines that have a number. A mark on a time makes it only a label.
+A number with a footnote or such marks, as in `9,600[1]`, `2,400*` or `($3,100)`, is a missing value, and its thousands commas don't become separators. A line such as `Q1,100` or `1*,100` may be a label and a value, so the text is cut at its commas if those outnumber the other lines that have a number. A mark on a time makes it only a label.
 
 A quoted cell may run over several lines. A quote that's alone in its cell is a ditto mark, which never joins lines, and can't be read as a value. Any other quote that's out of place is only text in its own cell. The one exception is a quote that begins a line, or is on a line too short to be a row: that still closes a cell that an earlier line left open.
 

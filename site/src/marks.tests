@@ -56,7 +56,7 @@ test "a column with a footnote sounds the same with its commas as without" with 
 const marked_forms: List<Text> = [
   "#[1]", "#*", "#†", "(#)", "($#)", "~#", "≈#", ">#", "#+", "#?", "#¹", "#a", "#...", "#(est.)",
   "#[1][2]", "#[1,2]", "#[note 1, p. 2]", "#[citation needed]", "[1]#", "*#", "c.#", "US$#", "# *",
-  "# [1,2]", `# "est."`, `"#"`, `"#"[1]`, `#"`, `"`,
+  "# [1,2]", `# "est."`, `"#"`, `"#"[1]`, `#"`, `"`, "#(1,2)", "#¹,²", "#*,†",
 ]
 
 // In each, @ stands for the row's number, and # for its value.
@@ -95,7 +95,21 @@ test "marks on one row's number lose no other row, and change no other value" (
 }
 
 test "labels that end in a figure are still cut from their values" {
-  label = each("Q@", "#@", "No.@", "Day-@", "2020-03-1@", "0.@", ".@", "@b", "(@)", "[@]", "@-9")
+  label = each(
+    "Q@",
+    "#@",
+    "No.@",
+    "Day-@",
+    "2020-03-1@",
+    "0.@",
+    ".@",
+    "@b",
+    "(@)",
+    "@*",
+    "@(a)",
+    "[@]",
+    "@-9",
+  )
   top = each("", "Sales 2020\n")
   lines = List.filled_by(3, row => "{label.replace("@", "{row + 1}")},{row + 1}00")
   expect values_of(top + lines.join("\n")).ends_with("100 200 300")

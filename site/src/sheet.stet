@@ -53,15 +53,18 @@ fn split(lines: [Text], mark: DecimalMark) -> List<List<Text>> {
   if is_csv { return split_at(',', lines) }
 
   // With no tab to cut at, this takes the quotes off a single column.
-  if has_quotes { return split_at('\t', lines.map(line => Text(line.trim_end().trim_suffix(",")))) }
+  if has_quotes {
+    return split_at('\t', lines.map(line => Text(line.trim_end().trim_suffix(","))))
+  }
+
   split_at_spaces(lines, mark)
 }
 
 // "Q1,100" is a label and a value among others like it, but "c.1,200" is a number among numbers.
 fn are_cut_by_commas(lines: [Text]) -> Bool {
   if lines.any(line => commas_in(line, :point) == :bare) { return true }
-  named = lines.count(line => has_bare_comma(line, :point))
-  named > 0 and named > lines.count(line => has_plain_number(line))
+  doubtful = lines.count(line => has_bare_comma(line, :point))
+  doubtful > 0 and doubtful > lines.count(line => has_plain_number(line))
 }
 
 fn has_plain_number(line: Str) -> Bool {
@@ -124,23 +127,26 @@ fn with_short_rows_cut(take rows: List<List<Text>>, mark: DecimalMark) -> List<L
 fn has_bare_comma(line: Str, mark: DecimalMark) -> Bool { commas_in(line, mark) != :only_thousands }
 
 // A comma inside "1,200" doesn't separate anything, whatever marks are around that number, and one
-// before a space is left to that space. The one in "Q1,100" may or may not.
-type Commas = only_thousands | after_a_name | bare
+// before a space is left to that space. Those in "Q1,100" and "7(1,2)" may or may not.
+type Commas = only_thousands | doubtful | bare
 
 fn commas_in(line: Str, mark: DecimalMark) -> Commas {
   var found = Commas.only_thousands
   for word in words_of(with_empty_footnotes(line)) {
     if not word.has(',') or Number.read(word, mark) is not none { continue }
-    lead = before_number(word, mark) else return :bare
-    if lead.char_list().any(it => it == '#' or unicode.is_letter(it)) {
-      found = :after_a_name
-    } else if lead.ends_with(".") {
-      return :bare
-    }
+    (before, after) = around_number(word, mark) else return :bare
+    is_name = before.char_list().any(it => it == '#' or unicode.is_letter(it))
+    if before.has(',') or (before.ends_with(".") and not is_name) { return :bare }
+    if after.has(',') and not is_footnote(after) { return :bare }
+    if is_name or after.has(',') { found = :doubtful }
   }
 
   found
 }
+
+const footnote_marks = "*†‡[(⁰¹²³⁴⁵⁶⁷⁸⁹"
+
+fn is_footnote(text: Str) -> Bool { text != "" and footnote_marks.contains(text.first_chars(1)) }
 
 // The figures and commas in "9,600[1,2]" are no part of a table. Those in "[1,2,4]" may be.
 fn with_empty_footnotes(line: Str) -> Text {
@@ -152,13 +158,12 @@ fn with_empty_footnotes(line: Str) -> Text {
 
 const number_parts = ascii_set("0123456789,.")
 
-// The "($" of "($3,100)". It's none unless all the word's commas are inside its first number.
-fn before_number(word: Str, mark: DecimalMark) -> Str? {
+// What's on each side of a word's first number, such as the "($" and ")" of "($3,100)".
+fn around_number(word: Str, mark: DecimalMark) -> (Str, Str)? {
   first = try word.bytes.find_where(byte => byte.is_digit())
-  figures = word.bytes[first..].span(number_parts).as_str()
-  number = figures.trim_end_chars(ascii_set(",."))
-  if number.count(",") != word.count(",") or Number.read(number, mark) is none { return none }
-  word.first_bytes(first)
+  number = word.bytes[first..].span(number_parts).as_str().trim_end_chars(ascii_set(",."))
+  if Number.read(number, mark) is none { return none }
+  (word.first_bytes(first), word.last_bytes(word.size - first - number.size))
 }
 
 fn words_of(line: Str) -> List<Text> {
@@ -260,7 +265,7 @@ fn has_columns_after_dates(rows: [List<Text>]) -> Bool {
 
 // "Day 3" has no value if another row's label is "Day 4", and nor has "Feb 2020" beside "Jan 2020".
 fn labels_and_values(rows: [List<Text>], mark: DecimalMark) -> List<List<Text>> {
-  filled = rows.filter(words => words.size > 1 and not is_footnote(words[words.size - 1]))
+  filled = rows.filter(words => words.size > 1 and not is_remark(words[words.size - 1]))
   labels = Set.of(filled.flat_map(words => likenesses(words[..words.size - 1], mark)))
   rows.map(words => {
     if words.size < 2 { return words }
@@ -269,10 +274,8 @@ fn labels_and_values(rows: [List<Text>], mark: DecimalMark) -> List<List<Text>> 
   })
 }
 
-const footnote_marks: List<Text> = ["*", "†", "‡", "[", "(", `"`]
-
-// What comes before one may be a value, and not the end of a label.
-fn is_footnote(word: Str) -> Bool { footnote_marks.any(it => word.starts_with(it)) }
+// What comes before a footnote or a quote may be a value, and not the end of a label.
+fn is_remark(word: Str) -> Bool { is_footnote(word) or word.starts_with(`"`) }
 
 // Longer lines aren't compared, since the work grows with the square of their length.
 const most_label_words = 6

@@ -198,7 +198,12 @@ fn Table.put_in_time(
   as_typed = Timeline.read(labels, @headings[column], mark)
   timeline = as_typed else Timeline.read(labels.reversed(), @headings[column], mark) else {
     notes.push("The labels aren’t times in order, so the rows are taken as evenly spaced.")
-    names = List.filled_by(labels.size, row => if is_blank(labels[row]) { "row {row + 1}" } else { labels[row] })
+    names = List.filled_by(labels.size, row => if is_blank(labels[row]) {
+      "row {row + 1}"
+    } else {
+      labels[row]
+    })
+
     return (names, Timeline.even(@rows.size, :names))
   }
 
