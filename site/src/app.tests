@@ -1,5 +1,6 @@
 import test_tabs { css, open_tab, wait }
 import ./ear { Ear }
+import ./helpers { paste }
 
 with test_tabs, Speaker = Ear {}
 
@@ -51,9 +52,7 @@ test "pressing on the chart goes to the moment under the pointer" {
 
 test "the figures, the chart and the spiral agree in the middle of a decline" {
   tab = open_tab("/")
-  tab.click("Paste a series")
-  tab.type("Values", "Day,Moths\n0,0\n1,3\n2,24\n3,6\n4,6")
-  tab.click("Use this series")
+  paste(tab, "Day,Moths\n0,0\n1,3\n2,24\n3,6\n4,6")
 
   // Halfway from day 2 to day 3, the tone is two of the spiral's three turns up.
   tab.type("Moment", "625")
@@ -74,9 +73,7 @@ test "the figures, the chart and the spiral agree in the middle of a decline" {
 // What's written beside the first two turns of the spiral, for a series that doubles once.
 fn marks_beside_turns(heading: Str, first: Str, second: Str) -> List<Text> {
   tab = open_tab("/")
-  tab.click("Paste a series")
-  tab.type("Values", "{heading}\tCells\n{first}\t1\n{second}\t2")
-  tab.click("Use this series")
+  paste(tab, "{heading}\tCells\n{first}\t1\n{second}\t2")
   tab.type("Moment", "1000")
   tab.texts(css(".reached .when"))
 }

@@ -1,7 +1,7 @@
 // The "Average over" menu, and what's then heard and shown.
 import test_tabs { BrowserTab, css, open_tab, wait }
 import ./ear { Ear, is_silent, listen_through, rings_at }
-import ./helpers { paste, save_sound, set_end }
+import ./helpers { open_comparison, paste, save_sound, set_end }
 import ./speaker { Speaker }
 
 with test_tabs, Speaker = Ear {}
@@ -113,18 +113,10 @@ test "steady addition goes through the averages, and isn't averaged itself" {
   expect rings_at(listen_through(tab)[1], [15.0])
 }
 
-fn open_comparison(others: Str) -> BrowserTab {
-  tab = open_tab("/")
-  paste(tab, "Year, Others\n{others}")
-  paste(tab, people)
-  tab.type("Average over", "2 rows")
-  tab.type("Compare with", "Others")
-  tab
-}
-
 test "a second series is averaged over its own rows" {
   set_time_limit(120s)
-  tab = open_comparison("1800, 10\n1850, 30\n2000, 50")
+  tab = open_comparison(people, "Others", pasted: "Year, Others\n1800, 10\n1850, 30\n2000, 50")
+  tab.type("Average over", "2 rows")
   both = listen_through(tab)
   expect rings_at(both[0], [15.0, 22.5, 30.0]) and rings_at(both[1], [7.5, 30.0])
 
@@ -196,14 +188,20 @@ test "a zero, negative or missing value still breaks the tone and ends a stretch
 
 test "no value from before a period gets into either series' averages" {
   set_time_limit(120s)
-  tab = open_comparison("1800, 9000\n1900, 10\n1950, 30\n2000, 50")
+  tab = open_comparison(
+    people,
+    "Others",
+    pasted: "Year, Others\n1800, 9000\n1900, 10\n1950, 30\n2000, 50",
+  )
+  tab.type("Average over", "2 rows")
   set_end(tab, "From", "1900")
   expect figures(tab, 3) == "300 400 800" and figures(tab, 3, voice: 1) == "10 20 40"
 }
 
 test "a series with no average above zero is played as typed, and its readout says so" {
   set_time_limit(120s)
-  tab = open_comparison("1800, -100\n1900, 1\n2000, 2")
+  tab = open_comparison(people, "Others", pasted: "Year, Others\n1800, -100\n1900, 1\n2000, 2")
+  tab.type("Average over", "2 rows")
   as_typed = "As typed: no average is above zero"
   tab.type("Average over", "3 rows")
   expect notes(tab) == ["Averages over 3 rows", as_typed]

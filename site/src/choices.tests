@@ -1,7 +1,7 @@
 import random
 import test_tabs { BrowserTab, css, open_tab, wait }
 import ./ear { Ear, bells_heard, cues_heard, is_silent }
-import ./helpers { paste }
+import ./helpers { open_comparison, paste }
 import ./score { Cue }
 import ./speaker { Speaker }
 
@@ -23,16 +23,12 @@ test "steady addition is halfway to the end at half time" {
     == ["×1 year 1800", "×2 year 1819.5", "×4 year 1858.5", "×8 year 1936.6"]
 }
 
-fn open_comparison(text: Str, kind: Addition) -> BrowserTab {
-  tab = open_tab("/")
-  paste(tab, text)
-  tab.type("Compare with", kind.title)
-  tab
-}
-
 test "steady addition rings and marks each bell when its line gets there" {
   set_time_limit(120s)
-  tab = open_comparison("Year, People\n1800, 100\n{each("", "1875, 400\n")}1950, 1600", :same_end)
+  tab = open_comparison(
+    "Year, People\n1800, 100\n{each("", "1875, 400\n")}1950, 1600",
+    Addition.same_end.title,
+  )
   tab.set_frame_rate(10)
   tab.click("Play")
   wait(31s)
@@ -60,7 +56,7 @@ test "steady addition rings and marks each bell when its line gets there" {
 }
 
 test "a falling line says what it takes away, and is silent from when it reaches zero" {
-  tab = open_comparison("Year, People\n1800, 100\n1810, 80\n1900, 400", :first_pace)
+  tab = open_comparison("Year, People\n1800, 100\n1810, 80\n1900, 400", Addition.first_pace.title)
   tab.type("Moment", "499")
   expect tab.texts(css(".voice-1 .trend")) == ["Shrinks as it takes away 2 per year"]
   tab.type("Moment", "500")
@@ -71,7 +67,7 @@ test "a falling line says what it takes away, and is silent from when it reaches
 }
 
 test "steady addition waits for the starting value, and may add nothing" {
-  tab = open_comparison("0\n5\n5", :same_end)
+  tab = open_comparison("0\n5\n5", Addition.same_end.title)
   tab.type("Moment", "499")
   expect tab.texts(css(".voice-1 .trend")) == ["It hasn’t begun yet. Then it adds 0 per step."]
   tab.type("Moment", "500")

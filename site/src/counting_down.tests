@@ -1,8 +1,8 @@
 // Tables whose times count down, from the text to what's heard and shown.
 import test_tabs { becomes_true, css, open_tab }
 import ./helpers {
-  Steps, addition_to, bell_seconds, elapsed, in_plain_years, paste, sound_of, stretch_cells,
-  table_of, track_of,
+  Steps, addition_to, bell_seconds, elapsed, in_plain_years, open_comparison, open_dialog, paste,
+  save_sound, sound_of, stretch_cells, table_of, track_of,
 }
 import ./source { Source }
 import ./timeline { Timeline }
@@ -12,9 +12,7 @@ const others = "Year, Others\n-2000, 10\n1000, 80"
 
 test "years ago are played from the largest, and shown as the table has them" with test_tabs {
   expect bell_seconds(people) == [10.0, 20.0, 25.0, 30.0]
-  tab = open_tab("/")
-  tab.click("Paste a series")
-  tab.type("Values", people)
+  tab = open_dialog(people)
   expect tab.texts(css(".preview p")) == [
     "4 rows, from 100 (3000 years ago) to 1,600 (0 years ago).",
     "The times count down, so the largest is the earliest.",
@@ -41,8 +39,7 @@ test "the saved sound is the same either way up, under BP and in plain years" wi
     "Year, People\n-3000, 100\n-2000, 200\n-1000, 400\n0, 1600",
   ] {
     paste(tab, text)
-    tab.click("Save the sound")
-    expect becomes_true(5s, () => tab.attribute("Save the sound", "aria-busy") != "true")
+    save_sound(tab)
   }
 
   saved = tab.downloads()
@@ -52,9 +49,7 @@ test "the saved sound is the same either way up, under BP and in plain years" wi
 test "steady addition's bells are marked in years ago" with test_tabs {
   expect bell_seconds(people, second: addition_to(people, :same_end).series, voice: 1)
     == [2.0, 6.0, 14.0, 30.0]
-  tab = open_tab("/")
-  paste(tab, people)
-  tab.type("Compare with", "Steady addition, to the same end")
+  tab = open_comparison(people, "Steady addition, to the same end")
   tab.type("Moment", "1000")
   expect tab.texts(css(".voice-1 .trend")) == ["Grows as it adds 0.5 per year"]
   expect tab.texts(css(".voice-1 .reached .when"))
@@ -71,9 +66,7 @@ test "years BC share a clock with other years, and years ago don't" {
 }
 
 test "a heading that only looks like a countdown isn't one" with test_tabs {
-  tab = open_tab("/")
-  tab.click("Paste a series")
-  tab.type("Values", "Year in Chicago, People\n1900, 400\n1850, 200\n1800, 100")
+  tab = open_dialog("Year in Chicago, People\n1900, 400\n1850, 200\n1800, 100")
   expect tab.texts(css(".preview .warning"))
     == ["The newest row came first, so the order was reversed."]
   tab.click("Use this series")

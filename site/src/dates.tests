@@ -1,7 +1,7 @@
 // Tables whose dates have other columns around them.
 import test_tabs { css, open_tab }
 import time
-import ./helpers { Steps, bell_seconds, elapsed, set_end, table_of, track_of }
+import ./helpers { Steps, bell_seconds, elapsed, open_dialog, set_end, table_of, track_of }
 import ./source { Source }
 
 const with_weekdays =
@@ -12,9 +12,7 @@ test "dates in the first column are the times, though a day or a month follows" 
   sales = "Date,Month,Sales\n2020-01-15,1,100\n2021-02-15,2,200\n2024-03-15,3,400"
   expect track_of(sales).series.name == "Sales" and bell_seconds(sales) == [7.8, 30.0]
 
-  tab = open_tab("/")
-  tab.click("Paste a series")
-  tab.type("Values", with_weekdays)
+  tab = open_dialog(with_weekdays)
   expect tab.texts(css("dialog option")) == ["Day", "Cases"] and tab.value("Column to play") == "2"
   tab.click("Use this series")
   set_end(tab, "From", "2020-03-03")
@@ -31,9 +29,7 @@ test "dates are the times after a place's name or a row's number" with test_tabs
     "Country,Date,Cases\nPeru,2020-03-09,80\nPeru,2020-03-02,20\nPeru,2020-03-01,10",
     ",Date,Cases\n0,2020-03-09,80\n1,2020-03-02,20\n2,2020-03-01,10",
   )
-  tab = open_tab("/")
-  tab.click("Paste a series")
-  tab.type("Values", text)
+  tab = open_dialog(text)
   expect tab.texts(css(".preview p")) == [
     "3 rows, from 10 (2020-03-01) to 80 (2020-03-09).",
     "The times are read from column 2, and not the first.",

@@ -1,5 +1,5 @@
 import test_tabs { becomes_true, open_tab }
-import ./helpers { addition_to, track_of }
+import ./helpers { addition_to, paste, save_sound, track_of }
 import ./strikes { recorded }
 
 test "the saved sound is a WAV file, whose bytes don't depend on the units" with test_tabs {
@@ -7,11 +7,8 @@ test "the saved sound is a WAV file, whose bytes don't depend on the units" with
   tab = open_tab("/")
   tab.type("Length", "10 s")
   for text in ["Mice\n3\n7\n0\n48", "Mice\n0.21\n0.49\n0\n3.36", "Mice\n3\n8\n0\n48"] {
-    tab.click("Paste a series")
-    tab.type("Values", text)
-    tab.click("Use this series")
-    tab.click("Save the sound")
-    expect becomes_true(5s, () => tab.attribute("Save the sound", "aria-busy") != "true")
+    paste(tab, text)
+    save_sound(tab)
   }
 
   [plain, scaled, different] = tab.downloads() else panic("three were saved")
@@ -34,13 +31,10 @@ test "steady addition is saved the same whatever its rows or its units" with tes
     (middle, "", false),
     (middle, "0.37", false),
   ] {
-    tab.click("Paste a series")
-    tab.type("Values", "Year, People\n1800, 100\n{row}1950, 1600")
-    tab.click("Use this series")
+    paste(tab, "Year, People\n1800, 100\n{row}1950, 1600")
     tab.type("Multiply by", factor)
     if is_alone { tab.click("Mute the left voice") }
-    tab.click("Save the sound")
-    expect becomes_true(5s, () => tab.attribute("Save the sound", "aria-busy") != "true")
+    save_sound(tab)
   }
 
   [alone, with_row, plain, scaled] = tab.downloads() else panic("four were saved")
@@ -54,12 +48,10 @@ test "the saved sound has one strike for each doubling, in each ear" with test_t
 
   // It loses ground, leaps during a break, and ends on its twentieth doubling.
   text = "Mice\n3\n13\n2\n20\n0\n50000\n{3 << 20}"
-  tab.click("Paste a series")
-  tab.type("Values", text)
-  tab.click("Use this series")
+  paste(tab, text)
   tab.type("Compare with", "Steady addition, to the same end")
-  tab.click("Save the sound")
-  expect becomes_true(5s, () => tab.downloads().size == 1)
+  save_sound(tab)
+  expect tab.downloads().size == 1
 
   tracks = [track_of(text), addition_to(text, :same_end)]
   script = List.filled_by(

@@ -1,6 +1,6 @@
 import test_tabs { BrowserTab, css, open_tab, wait }
 import ./ear { Ear, bells_heard }
-import ./helpers { bell_seconds, paste, stretch_cells }
+import ./helpers { bell_seconds, open_dialog, paste, stretch_cells }
 import ./speaker { Speaker }
 
 with test_tabs, Speaker = Ear {}
@@ -39,9 +39,7 @@ test "a pasted series is summed up, played and kept" {
 }
 
 test "a typed row that ends at its comma has no value" {
-  tab = open_tab("/")
-  tab.click("Paste a series")
-  tab.type("Values", "Day, Cells\nDay 1, 10\nDay 2, 20\nDay 3,\nDay 4, 80\nDay 5, 160")
+  tab = open_dialog("Day, Cells\nDay 1, 10\nDay 2, 20\nDay 3,\nDay 4, 80\nDay 5, 160")
   expect tab.is_visible("5 rows, from 10 (Day 1) to 160 (Day 5). 1 of them will be silent.")
   tab.click("Use this series")
   expect tab.is_visible("0 of 4 bells")
@@ -52,11 +50,8 @@ test "a typed row that ends at its comma has no value" {
 }
 
 test "a typed value with a word in it is reported, and counts as missing" {
-  tab = open_tab("/")
-  tab.click("Paste a series")
-  tab.type(
-    "Values",
-    "Year, Town population\n1800, 300,000\n1850, 600,000\n1900, 1.2 million\n1950, 2,400,000",
+  tab = open_dialog(
+    "Year, Town population\n1800, 300,000\n1850, 600,000\n1900, 1.2 million\n1950, 2,400,000"
   )
   expect tab.texts(css(".preview .warning"))
     == ["1 value couldn’t be read, such as “1.2 million”, and will count as missing."]
@@ -161,9 +156,7 @@ test "a long series rings every bell, though its breaks are shorter than a frame
 
 test "a first row with an empty corner is headings, and the dialog says so" {
   text = "\t2019\t2020\nJan\t10\t15\nFeb\t20\t30\nMar\t40\t60"
-  tab = open_tab("/")
-  tab.click("Paste a series")
-  tab.type("Values", text)
+  tab = open_dialog(text)
   expect tab.is_visible("3 rows, from 10 (Jan) to 40 (Mar).")
   expect tab.is_visible("The first row is taken as headings, so “2019” is a name and not a value.")
   expect tab.texts(css("dialog option")) == ["2019", "2020"]

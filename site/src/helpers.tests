@@ -1,4 +1,4 @@
-import test_tabs { BrowserTab, becomes_true, css }
+import test_tabs { BrowserTab, becomes_true, css, open_tab }
 import ./number { Number }
 import ./score { Cue }
 import ./series { Addition, Series }
@@ -29,10 +29,30 @@ pub fn bell_seconds(lead: Str, second: Series? = none, voice: Int = 0) -> List<F
   seconds
 }
 
-pub fn paste(tab: BrowserTab, text: Str) {
+fn type_into_dialog(tab: BrowserTab, text: Str) {
   tab.click("Paste a series")
   tab.type("Values", text)
+}
+
+// Opens the page, and leaves the text in its dialog.
+pub fn open_dialog(text: Str) -> BrowserTab {
+  tab = open_tab("/")
+  type_into_dialog(tab, text)
+  tab
+}
+
+pub fn paste(tab: BrowserTab, text: Str) {
+  type_into_dialog(tab, text)
   tab.click("Use this series")
+}
+
+// `second` is a title in the menu. If that isn't there already, `pasted` is the series' text.
+pub fn open_comparison(lead: Str, second: Str, pasted: Str? = none) -> BrowserTab {
+  tab = open_tab("/")
+  if pasted is some(text) { paste(tab, text) }
+  paste(tab, lead)
+  tab.type("Compare with", second)
+  tab
 }
 
 // What's said of each stretch, without the button that makes it the period.

@@ -1,7 +1,7 @@
 // Series whose labels aren't times, from the text to what's shown and can be typed.
 import test_tabs { css, open_tab }
 import ./ends { End }
-import ./helpers { paste, set_end, track_of }
+import ./helpers { open_dialog, paste, set_end, track_of }
 import ./timeline { Period }
 
 test "blank labels are shown as their rows, and From and To take those" with test_tabs {
@@ -21,9 +21,7 @@ test "blank labels are shown as their rows, and From and To take those" with tes
 }
 
 test "numbers that aren't times are listed as typed, but a single column has steps" with test_tabs {
-  tab = open_tab("/")
-  tab.click("Paste a series")
-  tab.type("Values", "Year,People\n1800,40\n1850,170\n1850,180\n1950,12500")
+  tab = open_dialog("Year,People\n1800,40\n1850,170\n1850,180\n1950,12500")
   expect tab.has_text(css(".preview"), "evenly spaced")
   expect tab.texts(css(".rows td:first-child")) == ["1800", "1850", "1850", "1950"]
   tab.type("Values", "10\n20\n40")

@@ -1,15 +1,13 @@
 // Tables with ditto marks or footnotes in them.
 import test_tabs { css, open_tab }
-import ./helpers { save_sound, track_of }
+import ./helpers { open_dialog, save_sound, track_of }
 
 test "ditto marks under a quoted cell lose no row" with test_tabs {
   text = each(
     "Year\tPeople\tSource\n1800\t100\t\"Census\"\n1850\t200\t\"\n1900\t0\t\"\n1950\t400\t\"\n2000\t800\t\"",
     "Year, People, Source\n1800, 100, \"Census, 1801\"\n1850, 200, \"\n1900, 0, \"\n1950, 400, \"\n2000, 800, \"",
   )
-  tab = open_tab("/")
-  tab.click("Paste a series")
-  tab.type("Values", text)
+  tab = open_dialog(text)
   expect tab.texts(css(".preview p"))
     == ["5 rows, from 100 (year 1800) to 800 (year 2000). 1 of them will be silent."]
   tab.click("Use this series")

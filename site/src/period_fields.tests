@@ -1,6 +1,6 @@
 import test_tabs { BrowserTab, css, open_tab, wait }
 import ./ear { Ear, is_silent, listen_through, rings_at }
-import ./helpers { paste, save_sound, set_end }
+import ./helpers { open_comparison, paste, save_sound, set_end }
 import ./speaker { Speaker }
 
 with test_tabs, Speaker = Ear {}
@@ -9,11 +9,15 @@ const since_1800 = "1800, 1000\n1900, 2000\n1950, 4000\n2000, 16000"
 const people = "Year, People\n-8000, 5\n1000, 300\n{since_1800}"
 const bells_since_1800 = [15.0, 22.5, 26.25, 30.0]
 
+fn set_ends(tab: BrowserTab, from: Str, to: Str) {
+  set_end(tab, "From", from)
+  set_end(tab, "To", to)
+}
+
 fn open_period(text: Str, from: Str, to: Str = "") -> BrowserTab {
   tab = open_tab("/")
   paste(tab, text)
-  set_end(tab, "From", from)
-  set_end(tab, "To", to)
+  set_ends(tab, from, to)
   tab
 }
 
@@ -204,21 +208,12 @@ test "a change in another tab clears the period, even while it plays" {
   expect fields(tab) == ["", ""] and tab.has_text(css(".kept"), "2 of 2")
 }
 
-fn open_comparison(lead: Str, second: Str, name: Str) -> BrowserTab {
-  tab = open_tab("/")
-  paste(tab, second)
-  paste(tab, lead)
-  tab.type("Compare with", name)
-  set_end(tab, "From", "1800")
-  set_end(tab, "To", "2000")
-  tab
-}
-
 const others = "Year, Others\n1700, 1\n1850, 10\n1950, 40\n2100, 50"
 
 test "a second series on the same clock is cut to the same period" {
   set_time_limit(120s)
-  tab = open_comparison(people, others, "Others")
+  tab = open_comparison(people, "Others", pasted: others)
+  set_ends(tab, "1800", "2000")
   expect tab.texts(css(".partner")) == ["Others has 2 rows in this period."]
   both = listen_through(tab)
   expect rings_at(both[0], bells_since_1800) and rings_at(both[1], [15.0, 22.5])
@@ -232,7 +227,8 @@ test "a second series on the same clock is cut to the same period" {
 
 test "the first plays alone if the second has too few rows, even if it was muted" {
   set_time_limit(120s)
-  tab = open_comparison(people, others, "Others")
+  tab = open_comparison(people, "Others", pasted: others)
+  set_ends(tab, "1800", "2000")
   tab.click("Mute the left voice")
   set_end(tab, "From", "1900")
   expect tab.texts(css(".partner"))
@@ -245,7 +241,8 @@ test "the first plays alone if the second has too few rows, even if it was muted
 }
 
 test "a second series with nothing above zero in the period is left out, and doesn't lengthen it" {
-  tab = open_comparison(people, "Year, Debt\n1700, 1\n1850, 0\n2100, -4", "Debt")
+  tab = open_comparison(people, "Debt", pasted: "Year, Debt\n1700, 1\n1850, 0\n2100, -4")
+  set_ends(tab, "1800", "2000")
   set_end(tab, "To", "")
   expect tab.has_text(css(".partner"), "Debt has no value above zero in this period")
   expect tab.texts(css(".ends span")) == ["year 1800", "year 2000"]
@@ -264,7 +261,8 @@ test "a second series on another clock is played whole" {
 test "two series go on sharing a clock, though their kept rows don't overlap" {
   set_time_limit(120s)
   early = "Year, Early\n1800, 10\n1850, 20\n2100, 30"
-  tab = open_comparison(early, "Year, Late\n1700, 5\n1950, 10\n2000, 20", "Late")
+  tab = open_comparison(early, "Late", pasted: "Year, Late\n1700, 5\n1950, 10\n2000, 20")
+  set_ends(tab, "1800", "2000")
   both = listen_through(tab)
   expect rings_at(both[0], [7.5]) and rings_at(both[1], [30.0])
   expect both.all(cues => cues[149].height is none)

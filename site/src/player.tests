@@ -1,5 +1,6 @@
 import test_tabs { css, open_tab, wait }
 import ./ear { Ear, bells_heard, heights_heard, is_silent }
+import ./helpers { paste }
 
 with test_tabs, Speaker = Ear {}
 
@@ -27,9 +28,7 @@ test "a series inside a longer one rings each bell once, whatever is changed dur
   set_time_limit(120s)
   tab = open_tab("/")
   tab.set_frame_rate(10)
-  tab.click("Paste a series")
-  tab.type("Values", "Year, Voles\n1850, 5\n1851, 20\n1900, 0\n1940, 10\n1951, 160")
-  tab.click("Use this series")
+  paste(tab, "Year, Voles\n1850, 5\n1851, 20\n1900, 0\n1940, 10\n1951, 160")
   tab.type("Compare with", "Savings at 5% a year")
   expect tab.has_text(css(".story"), "share a clock")
   tab.type("Length", "20 s")

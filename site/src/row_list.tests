@@ -1,23 +1,17 @@
 import random
 import test_tabs { BrowserTab, becomes_true, css, open_tab }
 import ./ear { Ear }
+import ./helpers { open_dialog }
 import ./speaker { Speaker }
 
 with test_tabs, Speaker = Ear {}
-
-fn open_with(text: Str) -> BrowserTab {
-  tab = open_tab("/")
-  tab.click("Paste a series")
-  tab.type("Values", text)
-  tab
-}
 
 fn listed(tab: BrowserTab) -> List<Text> {
   tab.texts(css(".rows td")).chunks(2).map(pair => pair.join(" | "))
 }
 
 test "the list shows a misread row, and follows the text as it's mended" {
-  tab = open_with("1,100\n2,200\n3,")
+  tab = open_dialog("1,100\n2,200\n3,")
   expect listed(tab) == ["step 1 | 1,100", "step 2 | 2,200", "step 3 | 3"]
   tab.type("Values", "Day,Count\n1,100\n2,200\n3,")
   days: List<Text> = ["day 1 | 100", "day 2 | 200", "day 3 | Silent: missing"]
@@ -29,7 +23,7 @@ test "the list shows a misread row, and follows the text as it's mended" {
 }
 
 test "the list is in the order of play, and follows the column and the decimal mark" {
-  tab = open_with("Days ago;Hares;Lynx\n0;-8;1,5\n1;0;N/A\n21;9;2")
+  tab = open_dialog("Days ago;Hares;Lynx\n0;-8;1,5\n1;0;N/A\n21;9;2")
   expect listed(tab) == ["21 days ago | 9", "1 day ago | Silent: 0", "0 days ago | Silent: −8"]
   tab.type("Column to play", "Lynx")
   earlier: List<Text> = ["21 days ago | 2", "1 day ago | Silent: missing"]
@@ -52,7 +46,7 @@ test "the rows that are listed are the rows that are played" {
 
   if is_newest_first { lines.reverse() }
   heading = ["Year", "Million years ago", "BC", "School year", "Place"][kind]
-  tab = open_with("{heading}\tSize\n{lines.join("\n")}")
+  tab = open_dialog("{heading}\tSize\n{lines.join("\n")}")
   rows = listed(tab)
   expect rows.size == 5
   tab.click("Use this series")

@@ -1,14 +1,13 @@
 // Tables of school or financial years, from the text to what's heard and shown.
 import test_tabs { css, open_tab }
 import ./helpers {
-  Steps, bell_seconds, elapsed, in_plain_years, paste, sound_of, stretch_cells, table_of, track_of,
+  Steps, bell_seconds, elapsed, in_plain_years, open_dialog, paste, sound_of, stretch_cells,
+  table_of, track_of,
 }
 import ./source { Source }
 
 test "pupils that double each school year grow by 100% per year" with test_tabs {
-  tab = open_tab("/")
-  tab.click("Paste a series")
-  tab.type("Values", "School year, Pupils\n2007-08, 100\n2008-09, 200\n2009-10, 400\n2010-11, 800")
+  tab = open_dialog("School year, Pupils\n2007-08, 100\n2008-09, 200\n2009-10, 400\n2010-11, 800")
   expect tab.texts(css(".preview p")) == [
     "4 rows, from 100 (2007-08) to 800 (2010-11).",
     "The labels are taken as school or financial years.",

@@ -42,9 +42,7 @@ test "each percentage on offer allows a value that's just within it, and no more
     text.add("\n{year}\t1000\n{year + 1}\t{2000.0 * off}\n{year + 4}\t16000\n{year + 5}\t0")
   }
 
-  tab.click("Paste a series")
-  tab.type("Values", text)
-  tab.click("Use this series")
+  paste(tab, text)
   tab.type("Compare with", "Size")
   tab.type("How steady", "Values within {percent}% of steady")
   periods: List<Text> = [
