@@ -1,7 +1,7 @@
 // The "Average over" menu, and what's then heard and shown.
 import test_tabs { BrowserTab, css, open_tab, wait }
-import ./ear { Ear, is_silent, listen_through, rings_at }
-import ./helpers { open_comparison, paste, save_sound, set_end }
+import ./ear { Ear, is_silent, listen_through }
+import ./helpers { open_comparison, paste, rings_at, save_sound, set_end }
 import ./speaker { Speaker }
 
 with test_tabs, Speaker = Ear {}

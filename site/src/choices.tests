@@ -1,7 +1,7 @@
 import random
 import test_tabs { BrowserTab, css, open_tab, wait }
-import ./ear { Ear, bells_heard, cues_heard, is_silent }
-import ./helpers { open_comparison, paste }
+import ./ear { Ear, bells_heard, cues_heard, is_silent, listen_through }
+import ./helpers { bell_seconds, open_comparison, paste }
 import ./score { Cue }
 import ./speaker { Speaker }
 
@@ -29,17 +29,7 @@ test "steady addition rings and marks each bell when its line gets there" {
     "Year, People\n1800, 100\n{each("", "1875, 400\n")}1950, 1600",
     Addition.same_end.title,
   )
-  tab.set_frame_rate(10)
-  tab.click("Play")
-  wait(31s)
-
-  // No time passes in the first frames.
-  var bell_seconds = List<F64>()
-  for frame, cue in cues_heard(voice: 1).filter(it => it.height != 0) {
-    for _ in 0..cue.bells { bell_seconds.push(F64(frame + 1) / 10.0) }
-  }
-
-  expect bell_seconds == [2.0, 6.0, 14.0, 30.0]
+  expect bell_seconds(listen_through(tab)[1]) == [2.0, 6.0, 14.0, 30.0]
   expect tab.texts(css(".voice-1 .reached text"))
     == ["×1 year 1800", "×2 year 1810", "×4 year 1830", "×8 year 1870", "×16 year 1950"]
   expect tab.texts(css(".trend"))

@@ -1,8 +1,8 @@
 // Tables whose times count down, from the text to what's heard and shown.
 import test_tabs { becomes_true, css, open_tab }
 import ./helpers {
-  Steps, addition_to, bell_seconds, elapsed, in_plain_years, open_comparison, open_dialog, paste,
-  save_sound, sound_of, stretch_cells, table_of, track_of,
+  Steps, addition_to, cues_for, elapsed, in_plain_years, open_comparison, open_dialog, paste,
+  rings_at, save_sound, sound_of, stretch_cells, table_of, track_of,
 }
 import ./source { Source }
 import ./timeline { Timeline }
@@ -11,7 +11,7 @@ const people = "Years ago, People\n3000, 100\n2000, 200\n1000, 400\n0, 1600"
 const others = "Year, Others\n-2000, 10\n1000, 80"
 
 test "years ago are played from the largest, and shown as the table has them" with test_tabs {
-  expect bell_seconds(people) == [10.0, 20.0, 25.0, 30.0]
+  expect rings_at(cues_for(people), [10.0, 20.0, 25.0, 30.0])
   tab = open_dialog(people)
   expect tab.texts(css(".preview p")) == [
     "4 rows, from 100 (3000 years ago) to 1,600 (0 years ago).",
@@ -47,8 +47,9 @@ test "the saved sound is the same either way up, under BP and in plain years" wi
 }
 
 test "steady addition's bells are marked in years ago" with test_tabs {
-  expect bell_seconds(people, second: addition_to(people, :same_end).series, voice: 1)
-    == [2.0, 6.0, 14.0, 30.0]
+  expect rings_at(cues_for(people, second: addition_to(people, :same_end).series, voice: 1), [
+    2.0, 6.0, 14.0, 30.0,
+  ])
   tab = open_comparison(people, "Steady addition, to the same end")
   tab.type("Moment", "1000")
   expect tab.texts(css(".voice-1 .trend")) == ["Grows as it adds 0.5 per year"]
@@ -59,10 +60,10 @@ test "steady addition's bells are marked in years ago" with test_tabs {
 test "years BC share a clock with other years, and years ago don't" {
   (ancient, second) =
     ("Year (BC), People\n3000, 100\n2000, 200\n1000, 400", track_of(others).series)
-  expect bell_seconds(ancient, second: second) == [7.5, 15.0]
-  expect bell_seconds(ancient, second: second, voice: 1) == [15.0, 22.5, 30.0]
-  expect bell_seconds(people, second: second) == [10.0, 20.0, 25.0, 30.0]
-  expect bell_seconds(people, second: second, voice: 1) == [10.0, 20.0, 30.0]
+  expect rings_at(cues_for(ancient, second: second), [7.5, 15.0])
+  expect rings_at(cues_for(ancient, second: second, voice: 1), [15.0, 22.5, 30.0])
+  expect rings_at(cues_for(people, second: second), [10.0, 20.0, 25.0, 30.0])
+  expect rings_at(cues_for(people, second: second, voice: 1), [10.0, 20.0, 30.0])
 }
 
 test "a heading that only looks like a countdown isn't one" with test_tabs {
@@ -194,7 +195,7 @@ test ends_of {
 
 test "a million years is the unit under a heading that says so" with test_tabs {
   species = "Million years ago, Species\n500, 10\n300, 40\n100, 160"
-  expect bell_seconds(species) == [7.5, 15.0, 22.5, 30.0]
+  expect rings_at(cues_for(species), [7.5, 15.0, 22.5, 30.0])
   tab = open_tab("/")
   paste(tab, species)
   expect tab.texts(css(".readout .when")) == ["500 million years ago"]

@@ -1,16 +1,16 @@
 // Tables whose dates have other columns around them.
 import test_tabs { css, open_tab }
 import time
-import ./helpers { Steps, bell_seconds, elapsed, open_dialog, set_end, table_of, track_of }
+import ./helpers { Steps, cues_for, elapsed, open_dialog, rings_at, set_end, table_of, track_of }
 import ./source { Source }
 
 const with_weekdays =
   "Date,Day,Cases\n2020-03-09,Mon,80\n2020-03-04,Wed,40\n2020-03-03,Tue,20\n2020-03-02,Mon,10"
 
 test "dates in the first column are the times, though a day or a month follows" with test_tabs {
-  expect bell_seconds(with_weekdays) == [4.3, 8.6, 30.0]
+  expect rings_at(cues_for(with_weekdays), [4.29, 8.57, 30.0])
   sales = "Date,Month,Sales\n2020-01-15,1,100\n2021-02-15,2,200\n2024-03-15,3,400"
-  expect track_of(sales).series.name == "Sales" and bell_seconds(sales) == [7.8, 30.0]
+  expect track_of(sales).series.name == "Sales" and rings_at(cues_for(sales), [7.83, 30.0])
 
   tab = open_dialog(with_weekdays)
   expect tab.texts(css("dialog option")) == ["Day", "Cases"] and tab.value("Column to play") == "2"
@@ -21,7 +21,7 @@ test "dates in the first column are the times, though a day or a month follows" 
 
 test "dates that repeat give way to their hours" {
   cells = "Date,Hour,Cells\n2020-03-01,0,10\n2020-03-01,3,20\n2020-03-01,12,40"
-  expect bell_seconds(cells) == [7.5, 30.0]
+  expect rings_at(cues_for(cells), [7.5, 30.0])
 }
 
 test "dates are the times after a place's name or a row's number" with test_tabs {
@@ -36,7 +36,7 @@ test "dates are the times after a place's name or a row's number" with test_tabs
     "The newest row came first, so the order was reversed.",
   ]
 
-  expect track_of(text).series.name == "Cases" and bell_seconds(text) == [3.8, 16.9, 30.0]
+  expect track_of(text).series.name == "Cases" and rings_at(cues_for(text), [3.75, 16.875, 30.0])
 }
 
 // Each is a heading, and then its cell, in which # stands for the row's number.

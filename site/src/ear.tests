@@ -35,14 +35,3 @@ pub fn listen_through(tab: BrowserTab) -> List<List<Cue>> {
   // No time passes in the first two frames.
   List.filled_by(frames[0].size, voice => frames[2..].map(cues => cues[voice]))
 }
-
-// Whether a voice has these bells and no others, each within a frame of its time.
-pub fn rings_at(cues: [Cue], seconds: [F64]) -> Bool {
-  var heard = List<F64>()
-  for frame, cue in cues {
-    for _ in 0..cue.bells { heard.push(F64(frame + 1) / 10.0) }
-  }
-
-  heard.size == seconds.size
-    and List.filled_by(heard.size, bell => heard[bell] - seconds[bell]).all(it => it.abs() < 0.101)
-}

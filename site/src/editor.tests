@@ -1,6 +1,6 @@
 import test_tabs { BrowserTab, css, open_tab, wait }
 import ./ear { Ear, bells_heard }
-import ./helpers { bell_seconds, open_dialog, paste, stretch_cells }
+import ./helpers { cues_for, open_dialog, paste, rings_at, stretch_cells }
 import ./speaker { Speaker }
 
 with test_tabs, Speaker = Ear {}
@@ -160,7 +160,7 @@ test "a first row with an empty corner is headings, and the dialog says so" {
   expect tab.is_visible("3 rows, from 10 (Jan) to 40 (Mar).")
   expect tab.is_visible("The first row is taken as headings, so “2019” is a name and not a value.")
   expect tab.texts(css("dialog option")) == ["2019", "2020"]
-  expect bell_seconds(text) == [15.0, 30.0]
+  expect rings_at(cues_for(text), [15.0, 30.0])
 }
 
 test "the dialog says when it took a number as a heading, even if too few rows are left" {

@@ -16,17 +16,36 @@ pub fn addition_to(text: Str, kind: Addition) -> Track {
   Track(series, series.timeline.span(), 10)
 }
 
-// When each of a voice's bells rings in a listen of 30 s, to the nearest tenth of a second.
-pub fn bell_seconds(lead: Str, second: Series? = none, voice: Int = 0) -> List<F64> {
-  track = voices.tracks_of(track_of(lead).series, second, Number.whole(1), 10)[voice]
+// The cues of a whole listen. Unless it's given fewer frames, each is a hundredth of a second.
+pub fn cues_through(track: Track, frames: Size = 3_000) -> List<Cue> {
+  List.filled_by(frames, at => track.cue(F64(at) / F64(frames), F64(at + 1) / F64(frames)))
+}
+
+pub fn cues_for(lead: Str, second: Series? = none, voice: Int = 0) -> List<Cue> {
+  cues_through(voices.tracks_of(track_of(lead).series, second, Number.whole(1), 10)[voice])
+}
+
+// A listen is 30 s long. On the page, rounding may leave a last sliver of it for one more frame.
+fn frames_per_second(cues: [Cue]) -> F64 { F64(cues.size / 30) }
+
+// For each bell in a whole listen, the time at which its frame ends.
+pub fn bell_seconds(cues: [Cue]) -> List<F64> {
   var seconds = List<F64>()
-  for frame in 1..=3_000 {
-    for _ in 0..track.cue(F64(frame - 1) / 3_000.0, F64(frame) / 3_000.0).bells {
-      seconds.push((F64(frame) / 100.0).round_to(1))
-    }
+  for at, cue in cues {
+    for _ in 0..cue.bells { seconds.push(F64(at + 1) / frames_per_second(cues)) }
   }
 
   seconds
+}
+
+// Whether a listen has just these bells, each in the frame that has its time. A time that's between
+// two frames is in both.
+pub fn rings_at(cues: [Cue], seconds: [F64]) -> Bool {
+  (heard, frame) = (bell_seconds(cues), 1.0 / frames_per_second(cues))
+  heard.size == seconds.size
+    and List
+      .filled_by(heard.size, bell => heard[bell] - seconds[bell])
+      .all(late => -1e-9 < late < frame + 1e-9)
 }
 
 fn type_into_dialog(tab: BrowserTab, text: Str) {
@@ -98,13 +117,6 @@ pub fn sound_of(text: Str) -> List<Cue> { sound_of_series(track_of(text).series)
 
 // The cues of a series and of each steady addition, through a whole listen.
 pub fn sound_of_series(series: Series) -> List<Cue> {
-  var cues = List<Cue>()
-  for voice in [series] + Addition.all.filter_map(kind => series.by_addition(kind)) {
-    track = Track(voice, voice.timeline.span(), 10)
-    for frame in 0..50 {
-      cues.push(track.cue(F64(frame) / 50.0, F64(frame + 1) / 50.0))
-    }
-  }
-
-  cues
+  played = [series] + Addition.all.filter_map(kind => series.by_addition(kind))
+  played.flat_map(it => cues_through(Track(it, it.timeline.span(), 10), frames: 50))
 }

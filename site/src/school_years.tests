@@ -1,7 +1,7 @@
 // Tables of school or financial years, from the text to what's heard and shown.
 import test_tabs { css, open_tab }
 import ./helpers {
-  Steps, bell_seconds, elapsed, in_plain_years, open_dialog, paste, sound_of, stretch_cells,
+  Steps, cues_for, elapsed, in_plain_years, open_dialog, paste, rings_at, sound_of, stretch_cells,
   table_of, track_of,
 }
 import ./source { Source }
@@ -21,7 +21,7 @@ test "pupils that double each school year grow by 100% per year" with test_tabs 
 
 test "a gap between school years is played at its length" with test_tabs {
   pupils = "Year, Pupils\n2010/11, 100\n2011/12, 200\n2012/13, 400\n2015/16, 800"
-  expect bell_seconds(pupils) == [6.0, 12.0, 30.0]
+  expect rings_at(cues_for(pupils), [6.0, 12.0, 30.0])
   for mark in ["-", "–", "-20"] {
     expect sound_of(pupils.replace("/", mark)) == sound_of(pupils)
   }
@@ -73,7 +73,7 @@ test "a school year is placed at the first of its two, among calendar years" {
   (first, form) = (each(1_995..2_015), each(0..6))
   school = "{school_year(first, form)} 1\n{school_year(first + 1, form)} 2"
   calendar = track_of("{first - 1} 1\n{first + 3} 2").series
-  expect bell_seconds(school, second: calendar) == [15.0]
+  expect rings_at(cues_for(school, second: calendar), [15.0])
 }
 
 test "a school year's row isn't taken for headings" {

@@ -1,5 +1,5 @@
 import ./examples { Example }
-import ./helpers { addition_to, track_of }
+import ./helpers { addition_to, cues_through, rings_at, track_of }
 import ./series { Addition }
 import ./source { Source }
 
@@ -48,29 +48,23 @@ test "frames of any length ring every bell once, however the rows are spaced" (
   expect uneven.course is :score(score) and rung == score.bells.size and rung == uneven.bell_count()
 }
 
-// Whether a listen of 30 s rings just these bells, each within a hundredth of a second.
-fn rings_at(track: Track, seconds: [F64]) -> Bool {
-  track.cue(0.0, 1.0).bells == seconds.size
-    and seconds.all(at => track.cue((at - 0.01) / 30.0, min((at + 0.01) / 30.0, 1.0)).bells == 1)
-}
-
 test "steady addition slows down between rows, where a series glides" {
   text = "Year, People\n1800, 100\n{each("", "1875, 400\n")}1950, 1600"
   (series, line) = (track_of(text), addition_to(text, :same_end))
-  expect rings_at(series, [7.5, 15.0, 22.5, 30.0]) and series.octaves_at(0.5) == 2.0
-  expect rings_at(line, [2.0, 6.0, 14.0, 30.0]) and line.octaves_at(0.5) == 3.087463
+  expect rings_at(cues_through(series), [7.5, 15.0, 22.5, 30.0]) and series.octaves_at(0.5) == 2.0
+  expect rings_at(cues_through(line), [2.0, 6.0, 14.0, 30.0]) and line.octaves_at(0.5) == 3.087463
 }
 
 test "each of steady addition's doublings takes twice as long as the last" {
   line = addition_to("Year, People\n1800, 40\n1850, 170\n1900, 12500", :same_end)
-  expect rings_at(line, [0.10, 0.29, 0.67, 1.44, 2.99, 6.07, 12.23, 24.56])
+  expect rings_at(cues_through(line), [0.10, 0.29, 0.67, 1.44, 2.99, 6.07, 12.23, 24.56])
 }
 
 test "a falling line is heard until it reaches zero" {
   line = addition_to("Year, People\n1800, 100\n1810, 80\n1900, 400", :first_pace)
   expect [0.25, 0.375, 0.4999, 0.5, 0.54, 1.0].map(progress => line.octaves_at(progress))
     == [-1.0, -2.0, -12.287712, none, none, none]
-  expect rings_at(line, [])
+  expect rings_at(cues_through(line), [])
 }
 
 // Together these stay under the 5,000 rows that a series may have.
