@@ -1,12 +1,12 @@
 // Averaging a series, against working out its means by hand and pasting those.
-import ./helpers { Steps, elapsed, sound_of, sound_of_series, track_of }
+import ./helpers { Steps, elapsed, sound_of, sound_of_series, track_of, values_shown }
 import ./track { Track }
 
 // What a column of values is played as.
 fn played(values: Str, rows: Rows) -> Text {
   lines = values.split(' ').list().map(value => "Row\t{value}")
   series = track_of("Name\tSize\n{lines.join("\n")}").series.averaged(rows)
-  List.filled_by(lines.size, row => series.value_at(row)?.shown() else "?").join(" ")
+  values_shown(series).join(" ")
 }
 
 test played {

@@ -1,22 +1,16 @@
 import time
 import ./ends { End }
+import ./helpers { series_labeled }
 import ./number { Number }
 import ./series { Series }
 import ./source { Source }
 import ./timeline { Period, millionths }
 import ./voices
 
-// A heading and then the labels, with a bar between each. Every value is 1.
-fn series_of(table: Str) -> Series {
-  (heading, some(labels)) = table.cut('|') else panic("a heading comes first")
-  text = "{heading}\tSize\n{labels.replace("|", "\t1\n")}\t1"
-  Source { text, has_decimal_comma: table.has(',') }.read().series
-}
-
 // A second table may follow the first, after "and".
 fn tracks_for(tables: Str) -> List<Track> {
   (lead, second) = tables.cut_text(" and ")
-  voices.tracks_of(series_of(lead), second.map(it => series_of(it)), Number.whole(1), 10)
+  voices.tracks_of(series_labeled(lead), second.map(it => series_labeled(it)), Number.whole(1), 10)
 }
 
 fn time_shown(tables: Str, progress: F64) -> Text { playhead_time(tracks_for(tables), progress) }
@@ -46,8 +40,8 @@ test time_shown {
 
 test "the playhead has a time where neither series has rows" {
   period = Period { from: 1800 * millionths, to: 2000 * millionths }
-  early = series_of("Year|1800|1850|2100").during(period)
-  late = series_of("Year|1700|1950|2000").during(period)
+  early = series_labeled("Year|1800|1850|2100").during(period)
+  late = series_labeled("Year|1700|1950|2000").during(period)
   expect playhead_time(voices.tracks_of(early, late, Number.whole(1), 10), 0.5) == "year 1900"
 }
 

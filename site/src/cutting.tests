@@ -1,5 +1,5 @@
 // Cutting a series to a period, against pasting only that period's rows.
-import ./helpers { Steps, elapsed, sound_of, sound_of_series, track_of }
+import ./helpers { Steps, elapsed, sound_of, sound_of_series, track_of, values_shown }
 import ./series { Series, Shortfall }
 import ./timeline { Period, millionths }
 import ./track { Track }
@@ -15,10 +15,8 @@ data End { row: u8, offset: u8 }
 fn End.year(self, years: [Int]) -> Int { years[@row % years.size] + Int(@offset % 3) - 1 }
 
 fn rows_shown(series: Series) -> List<Text> {
-  List.filled_by(
-    series.labels.size,
-    row => "{series.when(row)} {series.value_at(row)?.shown() else ""}",
-  )
+  values = values_shown(series)
+  List.filled_by(values.size, row => "{series.when(row)} {values[row]}")
 }
 
 test "a period sounds and reads like its rows pasted alone, or else is refused as they would be" (

@@ -1,11 +1,9 @@
-import ./helpers { Steps, elapsed, table_of }
+import ./helpers { Steps, elapsed, series_labeled, table_of }
 import ./source { Source }
 
-// The labels that are kept, or else why the period is refused. Each row's value is 1.
+// The labels that are kept, or else why the period is refused.
 fn kept(table: Str, from: Str, to: Str) -> Text {
-  (heading, some(labels)) = table.cut('|') else panic("a heading comes first")
-  text = "{heading}\tSize\n{labels.replace("|", "\t1\n")}\t1"
-  series = Source { text, has_decimal_comma: table.has(',') }.read().series
+  series = series_labeled(table)
   ends = Ends { from: End.read(from, series), to: End.read(to, series) }
   period = ends.period_of(series) catch refusal { return refusal.name }
   series.during(period).labels.join("|")

@@ -1,4 +1,4 @@
-import ./helpers { track_of }
+import ./helpers { track_of, values_shown }
 import ./wording
 
 // What's said of a series that doubles in each of its units, and then in three of them.
@@ -41,7 +41,7 @@ test "a thousand that's elsewhere in a heading is no part of the unit" {
 
 fn first_row(text: Str) -> Text {
   series = track_of(text).series
-  "{series.name}: {series.value_at(0)?.shown() else "?"} at {series.when(0)}"
+  "{series.name}: {values_shown(series)[0]} at {series.when(0)}"
 }
 
 test "a table with only spaces keeps its times' heading whole" {

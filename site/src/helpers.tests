@@ -16,6 +16,18 @@ pub fn addition_to(text: Str, kind: Addition) -> Track {
   Track(series, series.timeline.span(), 10)
 }
 
+// A heading and then the labels, with a bar between each. Every value is 1.
+pub fn series_labeled(table: Str) -> Series {
+  (heading, some(labels)) = table.cut('|') else panic("a heading comes first")
+  text = "{heading}\tSize\n{labels.replace("|", "\t1\n")}\t1"
+  Source { text, has_decimal_comma: table.has(',') }.read().series
+}
+
+// Each row's value as the page shows it, or "?" if it's missing.
+pub fn values_shown(series: Series) -> List<Text> {
+  List.filled_by(series.values.size, row => series.value_at(row)?.shown() else "?")
+}
+
 // The cues of a whole listen. Unless it's given fewer frames, each is a hundredth of a second.
 pub fn cues_through(track: Track, frames: Size = 3_000) -> List<Cue> {
   List.filled_by(frames, at => track.cue(F64(at) / F64(frames), F64(at + 1) / F64(frames)))

@@ -1,6 +1,6 @@
 // Tables with ditto marks or footnotes in them.
 import test_tabs { css, open_tab }
-import ./helpers { open_dialog, save_sound, track_of }
+import ./helpers { open_dialog, save_sound, track_of, values_shown }
 
 test "ditto marks under a quoted cell lose no row" with test_tabs {
   text = each(
@@ -21,8 +21,7 @@ test "a quoted cell may run over several lines" {
 }
 
 fn values_of(text: Str) -> Text {
-  series = track_of(text.replace(" / ", "\n")).series
-  List.filled_by(series.values.size, row => series.value_at(row)?.shown() else "?").join(" ")
+  values_shown(track_of(text.replace(" / ", "\n")).series).join(" ")
 }
 
 test values_of {

@@ -1,10 +1,9 @@
+import ./helpers { values_shown }
 import ./score { Score }
 
 fn rows(series: Series) -> List<Text> {
-  List.filled_by(
-    series.labels.size,
-    row => "{series.labels[row]}: {series.value_at(row)?.shown() else "?"}",
-  )
+  values = values_shown(series)
+  List.filled_by(values.size, row => "{series.labels[row]}: {values[row]}")
 }
 
 fn pasted(text: Str) -> Reading { Source { text }.read() }
