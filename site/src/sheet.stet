@@ -1,8 +1,7 @@
 // Cuts pasted text into rows and cells, whether it came from a spreadsheet or was typed.
-import unicode
-import ./heading { words_in_time_heading }
+import ./commas { are_cut_by_commas, may_have_separator, words_of }
 import ./number { DecimalMark, Number }
-import ./timeline { are_dates_in_order, is_date }
+import ./spaced_table
 
 pub fn rows_of(text: Str, mark: DecimalMark) -> List<List<Text>> {
   lines = filled_lines(text)
@@ -57,18 +56,7 @@ fn split(lines: [Text], mark: DecimalMark) -> List<List<Text>> {
     return split_at('\t', lines.map(line => Text(line.trim_end().trim_suffix(","))))
   }
 
-  split_at_spaces(lines, mark)
-}
-
-// "Q1,100" is a label and a value among others like it, but "c.1,200" is a number among numbers.
-fn are_cut_by_commas(lines: [Text]) -> Bool {
-  if lines.any(line => commas_in(line, :point) == :bare) { return true }
-  doubtful = lines.count(line => has_bare_comma(line, :point))
-  doubtful > 0 and doubtful > lines.count(line => has_plain_number(line))
-}
-
-fn has_plain_number(line: Str) -> Bool {
-  not has_bare_comma(line, :point) and words_of(line).any(word => Number.read(word) is not none)
+  spaced_table.cut(lines, mark)
 }
 
 // A ditto mark among words isn't one.
@@ -109,65 +97,19 @@ fn is_typed_table(tabbed: [Text], mark: DecimalMark) -> Bool {
 // A line that begins as CSV does has none.
 fn cells_after_label(tabbed: Str, mark: DecimalMark) -> List<Text> {
   (label, some(rest)) = tabbed.cut('\t') else return []
-  if has_bare_comma(label, mark) { return [] }
+  if may_have_separator(label, mark) { return [] }
   rest.split('\t').list().map(cell => Text(cell))
 }
 
 // A typed row is short of cells if a space was left out, as in "1850,170".
 fn with_short_rows_cut(take rows: List<List<Text>>, mark: DecimalMark) -> List<List<Text>> {
   width = rows.map(row => row.size).max() else 0
-  if not rows.any(row => row.size < width and has_bare_comma(row[0], mark)) { return rows }
+  if not rows.any(row => row.size < width and may_have_separator(row[0], mark)) { return rows }
   for edit row in rows {
     if row.size < width and row[0].has(',') { row = split_at(',', row[..1])[0] + row[1..] }
   }
 
   rows
-}
-
-fn has_bare_comma(line: Str, mark: DecimalMark) -> Bool { commas_in(line, mark) != :only_thousands }
-
-// A comma inside "1,200" doesn't separate anything, whatever marks are around that number, and one
-// before a space is left to that space. Those in "Q1,100" and "7(1,2)" may or may not.
-type Commas = only_thousands | doubtful | bare
-
-fn commas_in(line: Str, mark: DecimalMark) -> Commas {
-  var found = Commas.only_thousands
-  for word in words_of(with_empty_footnotes(line)) {
-    if not word.has(',') or Number.read(word, mark) is not none { continue }
-    (before, after) = around_number(word, mark) else return :bare
-    is_name = before.char_list().any(it => it == '#' or unicode.is_letter(it))
-    if before.has(',') or (before.ends_with(".") and not is_name) { return :bare }
-    if after.has(',') and not is_footnote(after) { return :bare }
-    if is_name or after.has(',') { found = :doubtful }
-  }
-
-  found
-}
-
-const footnote_marks = "*†‡[(⁰¹²³⁴⁵⁶⁷⁸⁹"
-
-fn is_footnote(text: Str) -> Bool { text != "" and footnote_marks.contains(text.first_chars(1)) }
-
-// The figures and commas in "9,600[1,2]" are no part of a table. Those in "[1,2,4]" may be.
-fn with_empty_footnotes(line: Str) -> Text {
-  (start, some(rest)) = line.cut('[') else return line
-  if start == "" and rest.ends_with("]") and not rest.has('[') { return line }
-  parts = rest.split('[').list().map(part => part.cut(']').1.map(it => "]{it}") else Text(part))
-  "{start}[{parts.join("[")}"
-}
-
-const number_parts = ascii_set("0123456789,.")
-
-// What's on each side of a word's first number, such as the "($" and ")" of "($3,100)".
-fn around_number(word: Str, mark: DecimalMark) -> (Str, Str)? {
-  first = try word.bytes.find_where(byte => byte.is_digit())
-  number = word.bytes[first..].span(number_parts).as_str().trim_end_chars(ascii_set(",."))
-  if Number.read(number, mark) is none { return none }
-  (word.first_bytes(first), word.last_bytes(word.size - first - number.size))
-}
-
-fn words_of(line: Str) -> List<Text> {
-  line.words().list().map(word => Text(word.strip_suffix(",") else word))
 }
 
 // The csv library would take a ditto mark for an opening quote, and refuses a whole table for one
@@ -228,69 +170,4 @@ fn begins_cell(text: [u8], at: Int, separator: u8) -> Bool {
 fn ends_cell(text: [u8], at: Int, separator: u8) -> Bool {
   after = text.get(text.skip(at + 1, spaces)) else return true
   after == separator or after == '\n'
-}
-
-fn split_at_spaces(lines: [Text], mark: DecimalMark) -> List<List<Text>> {
-  var rows = lines.map(line => words_of(line))
-  filled = rows.count(words => words.size > 0)
-  if rows.count(words => words.size > 1) * 2 <= filled {
-    return rows.map(words => List<Text>.filled(1, words.join(" ")))
-  }
-
-  // A label such as "Day 1" has spaces of its own, so there only the last word is a value.
-  worded = rows.count(words => words is [first, ..] and Number.read(first, mark) is none)
-  if worded * 2 > filled and not has_columns_after_dates(rows) {
-    return labels_and_values(rows, mark)
-  }
-
-  // A heading such as "Year Town population" may have more words than there are columns.
-  width = rows[1..].map(words => words.size).max() else rows[0].size
-  if rows[0].size > width > 1 {
-    taken = words_in_time_heading(rows[0][..rows[0].size - width + 1])
-    rows[0] = [rows[0][..taken].join(" ")] + rows[0][taken..]
-  }
-
-  rows.map(words => joined_from(max(width - 1, 0), words))
-}
-
-// A date may be only part of a label, as in "2020-03-01 09:00", unless the rest has its own
-// heading.
-fn has_columns_after_dates(rows: [List<Text>]) -> Bool {
-  (top, below) = (rows[0], rows[1..].filter(words => words.size > 0))
-  top.size > 2
-    and not is_date(top[0])
-    and below.count(words => words.size == top.size) * 2 > below.size
-    and are_dates_in_order(below.map(words => words[0]).filter(word => is_date(word)), top[0])
-}
-
-// "Day 3" has no value if another row's label is "Day 4", and nor has "Feb 2020" beside "Jan 2020".
-fn labels_and_values(rows: [List<Text>], mark: DecimalMark) -> List<List<Text>> {
-  filled = rows.filter(words => words.size > 1 and not is_remark(words[words.size - 1]))
-  labels = Set.of(filled.flat_map(words => likenesses(words[..words.size - 1], mark)))
-  rows.map(words => {
-    if words.size < 2 { return words }
-    if likenesses(words, mark).any(it => labels.has(it)) { return [words.join(" ")] }
-    [words[..words.size - 1].join(" "), words[words.size - 1]]
-  })
-}
-
-// What comes before a footnote or a quote may be a value, and not the end of a label.
-fn is_remark(word: Str) -> Bool { is_footnote(word) or word.starts_with(`"`) }
-
-// Longer lines aren't compared, since the work grows with the square of their length.
-const most_label_words = 6
-
-// A label that ends in a number, with a blank for each word that may change from row to row. That's
-// any word if it ends in a year, and otherwise just the number, so "Start 1" isn't like "Day 1".
-fn likenesses(words: [Text], mark: DecimalMark) -> List<Text> {
-  if not (2 <= words.size <= most_label_words) { return [] }
-  last = words.size - 1
-  if Number.read(words[last], mark) is none { return [] }
-  blanks = if words[last].size == 4 { List.filled_by(words.size, at => at) } else { [last] }
-  blanks.map(at => "{words[..at].join(" ")}\t{words[at + 1..].join(" ")}")
-}
-
-fn joined_from(column: Size, words: [Text]) -> List<Text> {
-  if words.size <= column { return words }
-  words[..column] + [words[column..].join(" ")]
 }
