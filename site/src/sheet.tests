@@ -2,6 +2,20 @@ fn cut(text: Str, mark: DecimalMark = :point) -> List<Text> {
   rows_of(text, mark).map(row => row.join("|"))
 }
 
+fn layout(text: Str, mark: DecimalMark) -> Layout { layout_of(filled_lines(text), mark) }
+
+test layout {
+  "a;b, 1\t2\nc;d, 3", :point      => :tabs
+  "a;b, 1\nc;d, 3", :point         => :semicolons
+  "a, \"b;c\"\nd, \"e;f\"", :point => :semicolons
+  "a, \"1\"\nb, \"2\"", :point     => :typed
+  "a,1\nb,2", :point               => :csv
+  "a,\"1,5\"\nb,2", :comma         => :csv
+  "\"1,200\"\n\"2,400\"", :point   => :quoted_column
+  "a 1,200\nb 2,400", :point       => :spaces
+  "1,5\n2,5", :comma               => :spaces
+}
+
 test "a table is read however its columns are separated" {
   text = each(
     "Year\tTown size\r\n1800\t1,200\r\n\r\n1810\t2,400\r\n",
@@ -157,3 +171,4 @@ test "a ditto mark doesn't make other text into CSV" {
 
 expect cut("1800,\", or so\",5\n1850,\"x\",6") == ["1800|, or so|5", "1850|x|6"]
 expect cut("1800,5,\"wet\ncold,\"\n1850,6,x") == ["1800|5|wet\ncold,", "1850|6|x"]
+expect cut("1800, \"wet, cold\nwindy\"\n1850, x") == ["1800|wet\tcold\nwindy", "1850|x"]
