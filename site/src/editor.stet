@@ -103,9 +103,6 @@ view Editor() {
           <div class="preview" role="status">
             if @file_problem is some(problem) { <p class="danger">{problem}</p> }
             if not @draft.text.is_blank() { <Preview outcome={@outcome}/> }
-            if @outcome is :refused(_) and @table.note_on_headings(@draft.mark()) is some(note) {
-              <p class="warning">{note}</p>
-            }
           </div>
           if @outcome is :read(reading) {
             <RowList reading={reading}/>
@@ -160,13 +157,11 @@ view Values() {
 }
 
 view ColumnChoice() {
-  live first = (@table.label_column else -1) + 1
-
-  if @table.headings.size - @first > 1 {
+  if @table.headings.size - @table.first_playable > 1 {
     <label>
       "Column to play"
       <select value={@table.value_column} on.change={@draft.column = value}>
-        for column in @first..@table.headings.size {
+        for column in @table.first_playable..@table.headings.size {
           heading = @table.headings[column]
           <option value="{column}">
             {if heading == "" { "Column {column + 1}" } else { heading }}

@@ -1,23 +1,28 @@
 // Says how pasted text was understood, before anyone relies on it.
 import ./height { is_positive }
 import ./series { Series }
-import ./source { Reading, Refusal, Source }
+import ./source { Reading, Refused, Source }
 
-pub type Outcome = read(Reading) | refused(Refusal)
+pub type Outcome = read(Reading) | refused(Refused)
 
 pub fn try_reading(source: Source) -> Outcome {
-  reading = source.read() catch refusal { return :refused(refusal) }
+  reading = source.read() catch refused { return :refused(refused) }
   :read(reading)
+}
+
+fn Outcome.notes(self) -> List<Text> {
+  match self {
+    :read(reading) => reading.notes
+    :refused(refused) => refused.notes
+  }
 }
 
 pub view Preview(outcome: Outcome) {
   match outcome {
-    :refused(refusal) => <p class="danger">{refusal.message}</p>
-    :read(reading) => {
-      <p class="success">{summary(reading.series)}</p>
-      for note in reading.notes { <p class="warning">{note}</p> }
-    }
+    :read(reading) => <p class="success">{summary(reading.series)}</p>
+    :refused(refused) => <p class="danger">{refused.reason.message}</p>
   }
+  for note in outcome.notes() { <p class="warning">{note}</p> }
 }
 
 fn summary(series: Series) -> Text {

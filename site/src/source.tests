@@ -69,10 +69,10 @@ expect pasted("Decade,Births per year,Deaths\n1800s,5,1\n1810s,6,2").series.name
   == "Births per year"
 
 expect rows(pasted("5\t\n10\t").series) == ["1: 5", "2: 10"]
-expect pasted("") fails :too_short
-expect pasted("Size\n5") fails :too_short
-expect pasted("0\n-1\n?") fails :nothing_positive
-expect pasted("1\n".repeat(5_001)) fails :too_long
+expect pasted("") fails Refused { reason: :too_short, .. }
+expect pasted("Size\n5") fails Refused { reason: :too_short, .. }
+expect pasted("0\n-1\n?") fails Refused { reason: :nothing_positive, .. }
+expect pasted("1\n".repeat(5_001)) fails Refused { reason: :too_long, .. }
 expect pasted("1\n".repeat(5_000)).series.values.size == 5_000
 
 test "steady addition starts where the series does" {
