@@ -20,14 +20,12 @@ pub fn cut(lines: [Text], separator: Separator) -> List<List<Text>> {
     close = if is_quoted { closing_quote(text, is_end, at, row.size) } else { none }
     var end = close else at
     while not is_end[end] { end += 1 }
-    row.push(
-      match close {
-        none => text.bytes[at..end].trim().utf8_lossy()
-        some(last) if is_last_in_cell(text, is_end, last) =>
-          uncut(text, is_end, at + 1, last, separator).replace(`""`, `"`)
-        some(_) => uncut(text, is_end, at, end, separator)
-      }
-    )
+    row.push(match close {
+      none => text.bytes[at..end].trim().utf8_lossy()
+      some(last) if is_last_in_cell(text, is_end, last) =>
+        uncut(text, is_end, at + 1, last, separator).replace(`""`, `"`)
+      some(_) => uncut(text, is_end, at, end, separator)
+    })
 
     if text[end] == '\n' { rows.push(replace(edit row, [])) }
     has_space = separator == :comma_and_space and text.bytes[end..].starts_with(", ")

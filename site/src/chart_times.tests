@@ -2,8 +2,6 @@ import time
 import ./ends { End }
 import ./helpers { series_labeled }
 import ./number { Number }
-import ./series { Series }
-import ./source { Source }
 import ./timeline { Period, millionths }
 import ./voices
 

@@ -37,7 +37,9 @@ fn commas_in(line: Str, mark: DecimalMark) -> Commas {
 
 const footnote_marks = "*†‡[(⁰¹²³⁴⁵⁶⁷⁸⁹"
 
-pub fn is_footnote(text: Str) -> Bool { text != "" and footnote_marks.contains(text.first_chars(1)) }
+pub fn is_footnote(text: Str) -> Bool {
+  text != "" and footnote_marks.contains(text.first_chars(1))
+}
 
 // The figures and commas in "9,600[1,2]" are no part of a table. Those in "[1,2,4]" may be.
 fn with_empty_footnotes(line: Str) -> Text {

@@ -16,8 +16,12 @@ pub fn Labels.read(typed: [Text], heading: Str, mark: DecimalMark) -> Labels {
 }
 
 fn names(typed: [Text]) -> Labels {
-  shown =
-    List.filled_by(typed.size, row => if is_blank(typed[row]) { "row {row + 1}" } else { typed[row] })
+  shown = List.filled_by(typed.size, row => if is_blank(typed[row]) {
+    "row {row + 1}"
+  } else {
+    typed[row]
+  })
+
   Labels { shown, timeline: Timeline.even(typed.size, :names) }
 }
 
