@@ -1,6 +1,7 @@
 // The times that the chart shows. They're the first series', which are also a shared clock's.
 import unicode
 import ./melody { ticks_per_row }
+import ./school_year { SchoolYear }
 import ./source { most_rows }
 import ./timeline { Period, day_at, day_stamp, millionths, month_at, month_stamp }
 import ./track { Track }
@@ -142,7 +143,10 @@ fn multiples(size: Int, from: Int, to: Int) -> List<Int> {
 fn number_text(stamp: Int, tracks: [Track]) -> Text {
   lead = tracks[0].series
   match lead.timeline.labeling {
-    :school_years if stamp % millionths == 0 => school_year_like(lead.labels[0], stamp / millionths)
+    :school_years if stamp % millionths == 0 => {
+      first = SchoolYear.read(lead.labels[0]) else panic("every label is a school year")
+      first.label_for(stamp / millionths)
+    }
     :times | :school_years => lead.timeline.figure(stamp)
     :names => tracks.filter_map(track => label_at(stamp, track)).first() else ""
   }
@@ -151,13 +155,6 @@ fn number_text(stamp: Int, tracks: [Track]) -> Text {
 fn label_at(stamp: Int, track: Track) -> Text? {
   (first, end) = track.series.timeline.rows_in(Period { from: stamp, to: stamp })
   if first < end { track.series.labels[first] } else { none }
-}
-
-fn school_year_like(label: Str, year: Int) -> Text {
-  is_short = label.bytes.count(byte => byte.is_digit()) == 6
-  next = if is_short { ((year + 1) % 100).zero_pad(2) } else { (year + 1).zero_pad(4) }
-  dash = label.bytes.filter(byte => not byte.is_digit()).utf8_lossy()
-  "{year.zero_pad(4)}{dash}{next}"
 }
 
 fn months_at(count: Int, lead: Track) -> List<(Int, Text)> {

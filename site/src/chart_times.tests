@@ -90,7 +90,7 @@ test "each mark is apart from the rest, and is where its text would be if it wer
     1 => "Years ago|{(first.abs() + steps) << shift}e-6|{first.abs() << shift}e-6"
     2 => "Date|{[first, first + steps].filter_map(it => day.plus_days(it)).map(it => "{it}").join("|")}"
     3 => "Month|{month_at(first / 2 + 20_000)}|{month_at(first / 2 + 20_000 + steps)}"
-    4 => "Year|1999/00|{school_year_like("1999/00", 2001 + steps % 500)}"
+    4 => "Year|1999/00|{2001 + steps % 500}/{((2 + steps) % 100).zero_pad(2)}"
     else =>
       "Town|{List.filled_by(3 + steps % 40, row => "{"N".repeat(shift % 5 + 1)}{row}").join("|")}"
   }

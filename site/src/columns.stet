@@ -2,7 +2,8 @@
 import unicode
 import ./heading { is_time_heading, unit_named }
 import ./number { DecimalMark, Number }
-import ./timeline { are_dates_in_order, are_school_years, are_times, is_time }
+import ./school_year { are_school_years }
+import ./timeline { are_dates_in_order, are_times, is_time }
 
 // Each row has a cell for each heading. A heading is empty if the text had none.
 pub type Table {

@@ -2,8 +2,9 @@
 import time
 import unicode
 import ./number { Number }
+import ./school_year { SchoolYear }
 import ./series { Series }
-import ./timeline { Period, Timeline, day_stamp, is_school_year, month_stamp }
+import ./timeline { Period, Timeline, day_stamp, millionths, month_stamp }
 
 const minutes_per_day = 24 * 60
 
@@ -65,8 +66,11 @@ fn extent_of(text: Str, series: Series) -> Extent? {
   timeline = series.timeline
   if timeline.labeling == :names { return just(timeline.stamps[try row_named(text, series)]) }
   if timeline.scale != :numbers { return calendar_extent(text, timeline) }
-  is_school = timeline.labeling == :school_years and is_school_year(text)
-  just(try number_stamp(if is_school { text.first_bytes(4) } else { text }, timeline))
+  if timeline.labeling == :school_years and SchoolYear.read(text) is some(year) {
+    return just(year.first * millionths)
+  }
+
+  just(try number_stamp(text, timeline))
 }
 
 // Capitals only matter if they tell two labels apart.

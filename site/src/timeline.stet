@@ -1,8 +1,9 @@
 // When each row of a series happened. Rows needn't be evenly spaced.
 import time
-import ./heading { Countdown, countdown_named, is_large, mentions_months, plural, unit_counted }
+import ./heading { Countdown, countdown_named, is_large, plural, unit_counted }
 import ./melody { ticks_per_row }
 import ./number { DecimalMark, Number, without_end_zeros }
+import ./school_year { SchoolYear, are_school_years }
 
 part proofs/timeline
 
@@ -56,22 +57,9 @@ pub fn Timeline.read(labels: [Text], heading: Str, mark: DecimalMark) -> Timelin
   require labels.size >= 2
 
   if not are_school_years(labels, heading) { return read_each(labels, heading, mark) }
-  years = try read_each(labels.map(label => Text(label.first_bytes(4))), "Year", mark)
+  firsts = labels.filter_map(label => SchoolYear.read(label)).map(it => "{it.first}")
+  years = try read_each(firsts, "Year", mark)
   Timeline { ..years, labeling: :school_years }
-}
-
-// One label can't settle this, since 2008-09 is also a month.
-pub fn are_school_years(labels: [Text], heading: Str) -> Bool {
-  labels.all(label => is_school_year(label)) and not mentions_months(heading)
-}
-
-// A year and then the next, as in 2008-09, 2008/09, 2008–2009 and 1999-00.
-pub fn is_school_year(label: Str) -> Bool {
-  plain = label.replace("/", "-").replace("–", "-")
-  (first, some(second)) = plain.cut('-') else return false
-  if first.size != 4 { return false }
-  next = 1 + (first.parse_digits(10) else return false)
-  second == next.zero_pad(4) or second == (next % 100).zero_pad(2)
 }
 
 fn read_each(labels: [Text], heading: Str, mark: DecimalMark) -> Timeline? {
