@@ -3,7 +3,8 @@ import unicode
 import ./melody { ticks_per_row }
 import ./school_year { SchoolYear }
 import ./source { most_rows }
-import ./timeline { Period, day_at, day_stamp, millionths, month_at, month_stamp }
+import ./time_kind { day_at, day_stamp, millionths, month_at, month_stamp }
+import ./timeline { Period }
 import ./track { Track }
 
 pub fn playhead_time(tracks: [Track], progress: F64) -> Text {
@@ -13,7 +14,7 @@ pub fn playhead_time(tracks: [Track], progress: F64) -> Text {
   for track in tracks {
     row = track.row_at(progress) else continue
     if track.progress_of(row) == progress { return track.series.when(row) }
-    if [lead, track].all(it => it.series.timeline.labeling == :names) {
+    if [lead, track].all(it => it.series.timeline.kind == :names) {
       return between_names(track, progress)
     }
 
@@ -103,8 +104,8 @@ fn round_numbers(digits: Size) -> List<Int> {
 // that has more times than a series can have rows.
 fn steps_for(lead: Track) -> List<Step> {
   months = (round_numbers(4).map(years => 12 * years) + [6, 3, 2, 1]).map(it => Step.months(it))
-  match lead.series.timeline.scale {
-    :numbers => round_numbers(19)
+  match lead.series.timeline.kind {
+    :names | :numbers(_, _) | :school_years => round_numbers(19)
       .filter(size => (lead.span.to - lead.span.from) / size <= most_rows)
       .map(it => Step.stamps(it))
     :months => months
@@ -142,13 +143,13 @@ fn multiples(size: Int, from: Int, to: Int) -> List<Int> {
 // This is empty if there's no name for that time.
 fn number_text(stamp: Int, tracks: [Track]) -> Text {
   lead = tracks[0].series
-  match lead.timeline.labeling {
+  match lead.timeline.kind {
     :school_years if stamp % millionths == 0 => {
       first = SchoolYear.read(lead.labels[0]) else panic("every label is a school year")
       first.label_for(stamp / millionths)
     }
-    :times | :school_years => lead.timeline.figure(stamp)
     :names => tracks.filter_map(track => label_at(stamp, track)).first() else ""
+    else => lead.timeline.figure(stamp)
   }
 }
 
@@ -158,7 +159,7 @@ fn label_at(stamp: Int, track: Track) -> Text? {
 }
 
 fn months_at(count: Int, lead: Track) -> List<(Int, Text)> {
-  has_days = lead.series.timeline.scale == :days
+  has_days = lead.series.timeline.kind == :days
   ends = [lead.span.from, lead.span.to].map(stamp => if has_days {
     month_stamp(day_at(stamp).year_month())
   } else {

@@ -2,7 +2,8 @@ import time
 import ./ends { End }
 import ./helpers { series_labeled }
 import ./number { Number }
-import ./timeline { Period, millionths }
+import ./time_kind { millionths }
+import ./timeline { Period }
 import ./voices
 
 // A second table may follow the first, after "and".

@@ -1,9 +1,8 @@
 // Finds a table's headings, and which of its columns have the labels and the values.
-import unicode
 import ./heading { is_time_heading, unit_named }
+import ./labels { are_dates_in_order, are_times, is_blank, is_time }
 import ./number { DecimalMark, Number }
 import ./school_year { are_school_years }
-import ./timeline { are_dates_in_order, are_times, is_time }
 
 // Each row has a cell for each heading. A heading is empty if the text had none.
 pub type Table {
@@ -136,9 +135,6 @@ fn is_above_times(rows: [List<Text>], column: Int, mark: DecimalMark) -> Bool {
     and (is_time(rows[1][column], mark)
       or (not has_figure(label) and are_school_years(cells_in(rows[1..], column), label)))
 }
-
-// A web page's empty cell may hold a space that doesn't break.
-pub fn is_blank(cell: Str) -> Bool { unicode.trim(cell) == "" }
 
 pub fn has_figure(cell: Str) -> Bool { cell.bytes.any(byte => byte.is_digit()) }
 

@@ -178,7 +178,7 @@ test "two series that overlap share a clock just when they count time alike" {
 fn ends_of(heading: Str, first: Str, last: Str) -> Text {
   series =
     Source { text: "{heading};Size\n{first};1\n{last};2", has_decimal_comma: true }.read().series
-  "{series.when(0)} | {series.when(1)} | {series.timeline.unit}"
+  "{series.when(0)} | {series.when(1)} | {series.timeline.unit()}"
 }
 
 test ends_of {

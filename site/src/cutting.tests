@@ -1,7 +1,8 @@
 // Cutting a series to a period, against pasting only that period's rows.
 import ./helpers { Steps, elapsed, sound_of, sound_of_series, track_of, values_shown }
 import ./series { Series, Shortfall }
-import ./timeline { Period, millionths }
+import ./time_kind { millionths }
+import ./timeline { Period }
 import ./track { Track }
 import ./voices
 
@@ -62,7 +63,7 @@ test "with no limits, a period is the series itself" {
 fn units_of(labels: [Str]) -> Text {
   series = track_of(labels.map(label => "{label}\t1").join("\n")).series
   part = series.during(Period { from: series.timeline.stamps[1] })
-  "{series.timeline.unit}, {part.timeline.unit}"
+  "{series.timeline.unit()}, {part.timeline.unit()}"
 }
 
 test units_of {

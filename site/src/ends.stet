@@ -4,7 +4,8 @@ import unicode
 import ./number { Number }
 import ./school_year { SchoolYear }
 import ./series { Series }
-import ./timeline { Period, Timeline, day_stamp, millionths, month_stamp }
+import ./time_kind { day_stamp, millionths, month_stamp }
+import ./timeline { Period, Timeline }
 
 const minutes_per_day = 24 * 60
 
@@ -64,13 +65,12 @@ fn just(stamp: Int) -> Extent { Extent { first: (stamp, 0), last: (stamp, 0) } }
 
 fn extent_of(text: Str, series: Series) -> Extent? {
   timeline = series.timeline
-  if timeline.labeling == :names { return just(timeline.stamps[try row_named(text, series)]) }
-  if timeline.scale != :numbers { return calendar_extent(text, timeline) }
-  if timeline.labeling == :school_years and SchoolYear.read(text) is some(year) {
-    return just(year.first * millionths)
+  match timeline.kind {
+    :names => just(timeline.stamps[try row_named(text, series)])
+    :school_years if SchoolYear.read(text) is some(year) => just(year.first * millionths)
+    :numbers(_, _) | :school_years => just(try number_stamp(text, timeline))
+    :days | :months => calendar_extent(text, timeline)
   }
-
-  just(try number_stamp(text, timeline))
 }
 
 // Capitals only matter if they tell two labels apart.
@@ -90,11 +90,11 @@ fn row_named(text: Str, series: Series) -> Size? {
 fn number_stamp(text: Str, timeline: Timeline) -> Int? {
   number = try Number.read(without_unit(text, timeline), timeline.mark)
   is_negative = number.digits.sign() < 0
-  if is_negative and timeline.counts_back() { return none }
+  if is_negative and timeline.kind.counts_back() { return none }
 
   // A time that's too large for a stamp is beyond every row.
   size = number.in_units(-6).abs().to_int() else Int.max_value()
-  if is_negative or timeline.counts_back() { -size } else { size }
+  if is_negative or timeline.kind.counts_back() { -size } else { size }
 }
 
 // The number in "year 1800" or "2000 years ago", if that's how the timeline's times are shown.
@@ -124,6 +124,6 @@ fn days_in(text: Str) -> (time.Date, time.Date)? {
 }
 
 fn time_on(date: time.Date, minute: Int, timeline: Timeline) -> Time {
-  if timeline.scale == :days { return (day_stamp(date), minute) }
+  if timeline.kind == :days { return (day_stamp(date), minute) }
   (month_stamp(date.year_month()), (Int(date.day) - 1) * minutes_per_day + minute)
 }

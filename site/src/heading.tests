@@ -4,7 +4,7 @@ import ./wording
 // What's said of a series that doubles in each of its units, and then in three of them.
 fn words_for(heading: Str) -> List<Text> {
   track = track_of("{heading}\tSize\n1\t1\n2\t2\n3\t0\n4\t1\n7\t2")
-  unit = track.series.timeline.unit
+  unit = track.series.timeline.unit()
   [wording.growth(1.0, unit)] + track.phases.filter_map(phase => wording.doubling_time(phase, unit))
 }
 

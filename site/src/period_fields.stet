@@ -80,10 +80,11 @@ view PartnerNote(partner: Partner) {
 }
 
 fn advice(refusal: Refusal, series: Series) -> Text {
-  kind = if series.timeline.labeling == :names { "a row’s label" } else { "a time" }
+  kind = if series.timeline.kind == :names { "a row’s label" } else { "a time" }
   match refusal {
     :unreadable_from | :unreadable_to => "Type {kind}, such as “{series.labels[1]}”."
-    :backwards if series.timeline.counts_back() => "These times count down, so From is the larger."
+    :backwards if series.timeline.kind.counts_back() =>
+      "These times count down, so From is the larger."
     else => "Nothing has changed."
   }
 }

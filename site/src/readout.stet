@@ -10,7 +10,7 @@ import ./wording
 pub view Readout(track: Track, voice: Int, progress: F64, averaged_rows: Rows) {
   live row = track.row_at(progress)
   live figures = figures_at(track, @row)
-  live unit = track.series.timeline.unit
+  live unit = track.series.timeline.unit()
 
   <div class="readout voice-{voice}" role="group" aria-label={track.series.name}>
     if averaged_rows > 1 {
@@ -67,7 +67,7 @@ view Gain(track: Track, line: Line, progress: F64) {
       "It hasn’t begun yet. Then it {@gain}."
     } else {
       when = track.series.when_after(track.start, line.last_heard() + 1)
-      at = if track.series.timeline.counts_back() { "" } else { "at " }
+      at = if track.series.timeline.kind.counts_back() { "" } else { "at " }
       "Silent: it {@gain}, and reached zero {at}{when}."
     }
   </p>

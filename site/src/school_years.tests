@@ -65,7 +65,7 @@ test "school years sound like plain years, and are shown as typed, however the t
 
   reading = Source { text }.read()
   expect List.filled_by(labels.size, row => reading.series.when(row)) == labels
-  expect reading.series.timeline.unit == "year"
+  expect reading.series.timeline.unit() == "year"
   expect reading.notes.any(note => note.contains("school or financial years"))
 }
 
@@ -106,13 +106,13 @@ test "one label of another form keeps the rest from being school years" {
 
   // A first row with a blank corner is headings, which leaves just school years.
   if top == "" and odd == "" {
-    expect reading.series.labels == labels[1..] and reading.series.timeline.unit == "year"
+    expect reading.series.labels == labels[1..] and reading.series.timeline.unit() == "year"
     expect reading.notes[0].contains("taken as headings")
     return
   }
 
   if odd == "" { labels[at] = "row {at + 1}" }
-  expect reading.series.labels == labels and reading.series.timeline.unit == "step"
+  expect reading.series.labels == labels and reading.series.timeline.unit() == "step"
   expect reading.notes
     == ["The labels aren’t times in order, so the rows are taken as evenly spaced."]
 }

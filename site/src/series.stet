@@ -42,14 +42,14 @@ pub fn Series.new(name: Str, labels: [Text], timeline: Timeline, numbers: [Numbe
 // A row's label, with its unit if it's a time that's a bare number, as in "week 12".
 pub fn Series.when(self, row: Size) -> Text {
   label = @labels[row]
-  if @timeline.labeling == :names { return label }
+  if @timeline.kind == :names { return label }
   is_number = @timeline.has_unit_last() or Number.read(label) is not none
   if is_number { @timeline.with_unit(label) } else { label }
 }
 
 // "3000 to 1000" would read as going back in time, so times that count back are given in full.
 pub fn Series.period(self, first: Size, last: Size) -> Text {
-  if @timeline.counts_back() { return "{@when(first)} to {@when(last)}" }
+  if @timeline.kind.counts_back() { return "{@when(first)} to {@when(last)}" }
   "{@labels[first]} to {@labels[last]}"
 }
 
@@ -60,7 +60,7 @@ pub fn Series.when_after(self, first: Size, instants: Int) -> Text {
   if rest == 0 { return @when(row) }
 
   // There's no label between "May" and "June", so that's given as a part of the step from May.
-  if @timeline.labeling == :names {
+  if @timeline.kind == :names {
     part = F64(rest) / F64(@timeline.instants_between(row, row + 1))
     return "{@when(row)} +{part.to_fixed(2)}"
   }

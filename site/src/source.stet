@@ -92,12 +92,12 @@ fn notes_on_labels(table: Table, labels: Labels) -> List<Text> {
     notes.push("The times are read from column {column + 1}, and not the first.")
   }
 
-  if labels.timeline.labeling == :names {
-    notes.push("The labels aren’t times in order, so the rows are taken as evenly spaced.")
-  } else if labels.timeline.countdown is not none {
-    notes.push("The times count down, so the largest is the earliest.")
-  } else if labels.timeline.labeling == :school_years {
-    notes.push("The labels are taken as school or financial years.")
+  match labels.timeline.kind {
+    :names =>
+      notes.push("The labels aren’t times in order, so the rows are taken as evenly spaced.")
+    :numbers(_, some(_)) => notes.push("The times count down, so the largest is the earliest.")
+    :school_years => notes.push("The labels are taken as school or financial years.")
+    :numbers(_, none) | :days | :months => {}
   }
 
   if labels.is_reversed {

@@ -1,8 +1,8 @@
 // Cuts a table that has only spaces between its cells, though a cell may have spaces of its own.
 import ./commas { is_footnote, words_of }
 import ./heading { words_in_time_heading }
+import ./labels { are_dates_in_order, is_date }
 import ./number { DecimalMark, Number }
-import ./timeline { are_dates_in_order, is_date }
 
 pub fn cut(lines: [Text], mark: DecimalMark) -> List<List<Text>> {
   var rows = lines.map(line => words_of(line))

@@ -60,7 +60,7 @@ const columns: List<data_table.Column> = [
 const lead_columns = columns + [data_table.column("choose", "Period", has_data: false)]
 
 fn lines_of(track: Track) -> List<Line> {
-  (series, unit) = (track.series, track.series.timeline.unit)
+  (series, unit) = (track.series, track.series.timeline.unit())
   track.phases.map(phase => Line {
     first: phase.first,
     last: phase.last,

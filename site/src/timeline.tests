@@ -1,19 +1,21 @@
+import ./labels { timeline_of }
+
 fn timeline(labels: [Text], heading: Str = "") -> Timeline {
-  Timeline.read(labels, heading, :point) else panic("those are times")
+  timeline_of(labels, heading, :point) else panic("those are times")
 }
 
 fn Timeline.times(self) -> List<F64> { List.filled_by(@stamps.size, row => @units_between(0, row)) }
 
 expect timeline(["1800", "1900", "1950"]).times() == [0.0, 100.0, 150.0]
-expect timeline(["1800", "1900"]).unit == "year"
-expect timeline(["0", "0.5"], heading: "Time (hours)").unit == "hour"
+expect timeline(["1800", "1900"]).unit() == "year"
+expect timeline(["0", "0.5"], heading: "Time (hours)").unit() == "hour"
 expect timeline(["2020-02-28", "2020-03-01"]).times() == [0.0, 2.0]
 expect timeline(["2020-11", "2021-02"]).times() == [0.0, 3.0]
 expect timeline(["2000-01", "2010-07"]).times() == [0.0, 10.5]
 
 test "labels that aren't rising times aren't a timeline" {
   second = each("2", "1", "soon", "", "2020-01-01", "1e30")
-  expect Timeline.read(["2", second], "", :point) is none
+  expect timeline_of(["2", second], "", :point) is none
 }
 
 test "a listen moves evenly through time, and not through rows" {

@@ -40,7 +40,7 @@ pub fn gain(track: Track) -> Text {
   amount = track.series.gain_from(track.start) else panic("a line has no gaps")
   verb = if amount.digits.negative { "takes away" } else { "adds" }
   size = Number { ..amount, digits: amount.digits.abs() }
-  "{verb} {size.shown()} per {track.series.timeline.unit}"
+  "{verb} {size.shown()} per {track.series.timeline.unit()}"
 }
 
 pub fn doubling_time(phase: Phase, unit: Str) -> Text? {
