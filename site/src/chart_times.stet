@@ -1,9 +1,9 @@
 // The times that the chart shows. They're the first series', which are also a shared clock's.
 import unicode
-import ./melody { ticks_per_row }
 import ./school_year { SchoolYear }
 import ./source { most_rows }
 import ./time_kind { day_at, day_stamp, millionths, month_at, month_stamp }
+import ./time_words
 import ./timeline { Period }
 import ./track { Track }
 
@@ -15,20 +15,13 @@ pub fn playhead_time(tracks: [Track], progress: F64) -> Text {
     row = track.row_at(progress) else continue
     if track.progress_of(row) == progress { return track.series.when(row) }
     if [lead, track].all(it => it.series.timeline.kind == :names) {
-      return between_names(track, progress)
+      return time_words.among_names(track.series.labels, track.position_at(progress))
     }
 
     break
   }
 
-  lead.series.timeline.time_at(progress, lead.span)
-}
-
-// As for steady addition's bells, this is a part of the step from the row before.
-fn between_names(track: Track, progress: F64) -> Text {
-  hundredths = (track.position_at(progress) * 100 + ticks_per_row / 2) / ticks_per_row
-  (name, part) = (track.series.when(hundredths / 100), hundredths % 100)
-  if part == 0 { name } else { "{name} +0.{part.zero_pad(2)}" }
+  time_words.on_clock(lead.series.timeline, lead.span, progress)
 }
 
 // How many figures fit across the chart, at least. chart.css shows the marks for just one of these.
@@ -149,7 +142,7 @@ fn number_text(stamp: Int, tracks: [Track]) -> Text {
       first.label_for(stamp / millionths)
     }
     :names => tracks.filter_map(track => label_at(stamp, track)).first() else ""
-    else => lead.timeline.figure(stamp)
+    else => time_words.figure(lead.timeline, stamp)
   }
 }
 

@@ -5,6 +5,7 @@ import ./number { Number }
 import ./school_year { SchoolYear }
 import ./series { Series }
 import ./time_kind { day_stamp, millionths, month_stamp }
+import ./time_words { with_unit }
 import ./timeline { Period, Timeline }
 
 const minutes_per_day = 24 * 60
@@ -77,7 +78,7 @@ fn extent_of(text: Str, series: Series) -> Extent? {
 fn row_named(text: Str, series: Series) -> Size? {
   if series.labels.find(text) is some(row) { return row }
   for row, label in series.labels {
-    if [label, series.timeline.with_unit(label)].any(
+    if [label, with_unit(series.timeline, label)].any(
       it => unicode.lower(it) == unicode.lower(text)
     ) {
       return row
@@ -99,8 +100,8 @@ fn number_stamp(text: Str, timeline: Timeline) -> Int? {
 
 // The number in "year 1800" or "2000 years ago", if that's how the timeline's times are shown.
 fn without_unit(text: Str, timeline: Timeline) -> Text {
-  (lower, words) = (text.lower_ascii(), timeline.with_unit("").lower_ascii())
-  if lower == timeline.with_unit("1").lower_ascii() { return "1" }
+  (lower, words) = (text.lower_ascii(), with_unit(timeline, "").lower_ascii())
+  if lower == with_unit(timeline, "1").lower_ascii() { return "1" }
   lower.strip_prefix(words) else lower.strip_suffix(words) else lower
 }
 

@@ -3,6 +3,7 @@ import icons { Icon }
 import ./average { Rows }
 import ./line { Line }
 import ./series { Series }
+import ./time_words { has_unit_last }
 import ./tone { layer_count, layer_loudness, layer_place }
 import ./track { Track, pace_along }
 import ./wording
@@ -18,7 +19,7 @@ pub view Readout(track: Track, voice: Int, progress: F64, averaged_rows: Rows) {
     }
     <div class="moment">
       <div>
-        <p class="when" class.long={track.series.timeline.has_unit_last()}>{@figures.when}</p>
+        <p class="when" class.long={has_unit_last(track.series.timeline)}>{@figures.when}</p>
         <p class="value">{@figures.value}</p>
       </div>
       <Layers octaves={track.octaves_at(progress)}/>

@@ -4,6 +4,7 @@ import ./addition
 import ./average { Rows }
 import ./height { Fraction, exact, is_positive, starting_row }
 import ./number { Number, are_whole_in, exact_units }
+import ./time_words
 import ./timeline { Period, Timeline }
 
 // A row's real value is its entry in `values`, times 10^exponent, over `divisor`. All the rows
@@ -39,33 +40,14 @@ pub fn Series.new(name: Str, labels: [Text], timeline: Timeline, numbers: [Numbe
   Series { name, labels, timeline, values, exponent, divisor: Integer.from_int(1) }
 }
 
-// A row's label, with its unit if it's a time that's a bare number, as in "week 12".
-pub fn Series.when(self, row: Size) -> Text {
-  label = @labels[row]
-  if @timeline.kind == :names { return label }
-  is_number = @timeline.has_unit_last() or Number.read(label) is not none
-  if is_number { @timeline.with_unit(label) } else { label }
-}
+pub fn Series.when(self, row: Size) -> Text { time_words.for_label(@timeline, @labels[row]) }
 
-// "3000 to 1000" would read as going back in time, so times that count back are given in full.
 pub fn Series.period(self, first: Size, last: Size) -> Text {
-  if @timeline.kind.counts_back() { return "{@when(first)} to {@when(last)}" }
-  "{@labels[first]} to {@labels[last]}"
+  time_words.for_range(@timeline, @labels[first], @labels[last])
 }
 
-// The time that's some instants after the row `first`, and no later than the last row.
 pub fn Series.when_after(self, first: Size, instants: Int) -> Text {
-  row = @timeline.row_after(first, instants)
-  rest = instants - @timeline.instants_between(first, row)
-  if rest == 0 { return @when(row) }
-
-  // There's no label between "May" and "June", so that's given as a part of the step from May.
-  if @timeline.kind == :names {
-    part = F64(rest) / F64(@timeline.instants_between(row, row + 1))
-    return "{@when(row)} +{part.to_fixed(2)}"
-  }
-
-  @timeline.time_after(row, rest)
+  time_words.after_row(@timeline, @labels, first, instants)
 }
 
 pub fn Series.value_at(self, row: Size) -> Number? {

@@ -1,6 +1,7 @@
 // Draws one track's spiral, with a bell at the end of each turn.
 import unicode
 import ./helix { Arc, Camera, Light, Side, picture_height }
+import ./time_words
 import ./track { Pace, Range, Track }
 import ./wording
 
@@ -71,7 +72,7 @@ view Rung(track: Track, camera: Camera, turn: Int, rung: Int) {
     <text x="24" y={if @is_reached { -1 } else { 6 }}>
       {wording.multiple(turn)}
       if @is_reached {
-        has_unit_last = track.series.timeline.has_unit_last()
+        has_unit_last = time_words.has_unit_last(track.series.timeline)
         longest = if has_unit_last { longest_with_unit_last } else { longest_time }
         when = unicode.truncate(when_reached(track, turn), longest)
         squeezed: F64? = if when.char_count() > longest_unsqueezed { time_width } else { none }

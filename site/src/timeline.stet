@@ -1,8 +1,7 @@
 // When each row of a series happened. Rows needn't be evenly spaced.
-import ./heading { is_large, plural }
 import ./melody { ticks_per_row }
-import ./number { DecimalMark, Number, without_end_zeros }
-import ./time_kind { TimeKind, day_at, largest_stamp, millionths, month_at }
+import ./number { DecimalMark, Number }
+import ./time_kind { TimeKind, largest_stamp, millionths }
 
 part proofs/timeline
 
@@ -36,9 +35,9 @@ pub fn Timeline.even(rows: Size, take kind: TimeKind) -> Timeline {
   Timeline(List.filled_by(rows, row => (row + 1) * millionths), kind, :point)
 }
 
-pub fn Timeline.unit(self) -> Text { @kind.unit(@length()) }
+pub fn Timeline.unit(self) -> Text { @kind.unit(@span().length()) }
 
-fn Timeline.stamps_per_unit(self) -> F64 { @kind.stamps_per_unit(@length()) }
+fn Timeline.stamps_per_unit(self) -> F64 { @kind.stamps_per_unit(@span().length()) }
 
 pub fn Timeline.exact_stamps_per_unit(self) -> Number {
   Number.read("{@stamps_per_unit()}") else panic("each is a short decimal")
@@ -50,6 +49,8 @@ pub fn Timeline.units_between(self, first: Size, last: Size) -> F64 {
 
 // The stamps at which a listen begins and ends. Its progress runs from 0 to 1 between them.
 pub data Span { from: Int, to: Int }
+
+pub fn Span.length(self) -> Int { @to - @from }
 
 pub fn Span.progress_at(self, stamp: Int) -> F64 { F64(stamp - @from) / F64(@to - @from) }
 
@@ -134,13 +135,13 @@ pub fn Timeline.position_at(self, progress: F64, span: Span) -> Int {
   row * ticks_per_row + nearest_step(progress, from, to, ticks_per_row)
 }
 
-// Instants divide time evenly, wherever the rows are. A timeline has at least this many, which is
-// too fine to hear, and coarse enough that a row's progress rounds to that row's instant.
+// Instants divide time evenly, wherever the rows are. A span has at least this many, which is too
+// fine to hear, and coarse enough that a row's progress rounds to that row's instant.
 const fewest_instants = 1 << 45
 
-fn Timeline.length(self) -> Int { @span().to - @span().from }
+pub fn Span.instants_per_stamp(self) -> Int {
+  require @from < @to
 
-fn Timeline.instants_per_stamp(self) -> Int {
   claim result >= 1
 
   var count = 1
@@ -148,8 +149,13 @@ fn Timeline.instants_per_stamp(self) -> Int {
   count
 }
 
+pub fn Span.instant_at(self, progress: F64) -> Int {
+  whole = @length() * @instants_per_stamp()
+  if progress >= 1.0 { whole } else { nearest_step(progress, 0.0, 1.0, whole) }
+}
+
 pub fn Timeline.instants_between(self, first: Size, last: Size) -> Int {
-  (@stamps[last] - @stamps[first]) * @instants_per_stamp()
+  (@stamps[last] - @stamps[first]) * @span().instants_per_stamp()
 }
 
 // The instants since the row `first`. Before that row this is -1, and it stops at the last.
@@ -164,65 +170,8 @@ pub fn Timeline.instants_since(self, first: Size, progress: F64, span: Span) -> 
 
 // The latest row that has been reached, some instants after the row `first`.
 pub fn Timeline.row_after(self, first: Size, instants: Int) -> Size {
-  reached = @stamps[first] + instants / @instants_per_stamp()
+  reached = @stamps[first] + instants / @span().instants_per_stamp()
   @stamps.partition_point(stamp => stamp <= reached) - 1
-}
-
-// Whether a time has its unit after its number, as in "21 days ago" and "5 million years".
-pub fn Timeline.has_unit_last(self) -> Bool { @kind.counts_back() or is_large(@unit()) }
-
-// A number of this timeline's units in words, as in "week 12".
-pub fn Timeline.with_unit(self, number: Str) -> Text {
-  if @kind is :numbers(unit, some(:present(own_unit, ending))) {
-    return "{number} {own_unit else if number == "1" { unit } else { plural(unit) }} {ending}"
-  }
-
-  if @has_unit_last() { "{number} {@unit()}" } else { "{@unit()} {number}" }
-}
-
-// Over fewer days than this, a date alone is too coarse to tell moments apart.
-const fewest_plain_days = 100
-
-// A stamp that counts numbers, written so that it can be typed back in.
-pub fn Timeline.figure(self, stamp: Int) -> Text {
-  sign = if stamp < 0 and not @kind.counts_back() { "-" } else { "" }
-  fraction = without_end_zeros((stamp.abs() % millionths).zero_pad(6))
-  "{sign}{stamp.abs() / millionths}{if fraction == "" { "" } else { @mark.decimal }}{fraction}"
-}
-
-// The time at some moment of a listen, which may be outside this timeline if its clock is shared.
-pub fn Timeline.time_at(self, progress: F64, span: Span) -> Text {
-  require -largest_stamp <= span.from < span.to <= largest_stamp
-
-  clock = Timeline { ..self, stamps: [span.from, span.to] }
-  clock.time_after(0, clock.instants_since(0, progress, span), parts: 100)
-}
-
-// The time that's some instants after a row, and no later than the last.
-pub fn Timeline.time_after(self, row: Size, instants: Int, parts: Int = 1000) -> Text {
-  per_stamp = @instants_per_stamp()
-  (stamp, rest) = (@stamps[row] + instants / per_stamp, instants % per_stamp)
-  match @kind {
-    :names | :numbers(_, _) | :school_years => @with_unit(@figure(@rounded(stamp, parts)))
-    :days => {
-      date = day_at(stamp)
-      minutes = rest * 24 * 60 / per_stamp
-      if minutes == 0 or @length() >= fewest_plain_days { return "{date}" }
-      "{date} {(minutes / 60).zero_pad(2)}:{(minutes % 60).zero_pad(2)}"
-    }
-    :months => {
-      month = month_at(stamp)
-      if rest == 0 { return "{month}" }
-      "{month.first_day().with_day(1 + rest * month.last_day().day / per_stamp)}"
-    }
-  }
-}
-
-// Keeps enough places to tell that many parts of the timeline, and every whole unit.
-fn Timeline.rounded(self, stamp: Int, parts: Int) -> Int {
-  var step = millionths
-  while step > 1 and step * parts > @length() { step /= 10 }
-  (stamp + step / 2).floor_div(step) * step
 }
 
 // Whether two timelines have their rows at the same intervals, wherever each of them begins.
