@@ -41,6 +41,29 @@ test "a comparison fits a phone, with Play on the first screen" {
   expect not tab.overflows_horizontally(css("html")) and tab.bounding_box("Play again").y < 500.0
 }
 
+test "Play, the chart, From and To are on the first screen at 1,280 by 800" {
+  set_time_limit(120s)
+  tab = open_tab("/")
+
+  // A scroll bar may take 15 pixels.
+  tab.resize(each(1280, 1265), 800)
+  for (lead, second) in [
+    ("The town of Bellwether", "Nothing"),
+    ("Rice on a chessboard", "Nothing"),
+    ("An outbreak in two waves", "Nothing"),
+    ("A start-up’s profits", "Steady addition, at the first step’s pace"),
+    ("Savings at 5% a year", "Rice on a chessboard"),
+  ] {
+    tab.type("Listen to", lead)
+    tab.type("Compare with", second)
+    tab.type("Average over", "12 rows")
+    tab.type("Multiply by", "1000000")
+    top = tab.bounding_box(css("html")).y
+    boxes = tab.bounding_boxes(css(".play, .chart, .period input"))
+    expect boxes.size == 4 and boxes.all(box => box.y + box.height - top <= 800.0)
+  }
+}
+
 test "pressing on the chart goes to the moment under the pointer" {
   tab = open_tab("/")
   tab.resize(1300, 900)

@@ -3,7 +3,7 @@ import time
 import unicode
 import ./number { Number }
 import ./school_year { SchoolYear }
-import ./series { Series }
+import ./series { Series, Shortfall }
 import ./time_kind { day_stamp, millionths, month_stamp }
 import ./time_words { with_unit }
 import ./timeline { Period, Timeline }
@@ -21,12 +21,15 @@ pub data End { text: Text = "", extent: Extent? = none }
 
 pub data Ends { from: End = End {}, to: End = End {} }
 
-pub table Refusal  | message: Str {
-  unreadable_from  | "From can’t be read."
-  unreadable_to    | "To can’t be read."
-  backwards        | "From is later than To."
-  too_few_rows     | "That period has fewer than two rows."
-  nothing_positive | "That period has no value above zero."
+pub type Refusal = unreadable_from | unreadable_to | backwards | shortfall(Shortfall)
+
+pub fn Refusal.message(self) -> Str {
+  match self {
+    :unreadable_from => "From can’t be read."
+    :unreadable_to => "To can’t be read."
+    :backwards => "From is later than To."
+    :shortfall(shortfall) => shortfall.refusal
+  }
 }
 
 pub fn End.read(typed: Str, series: Series) -> End {
@@ -52,13 +55,7 @@ pub fn Ends.period_of(self, series: Series) -> Period fails Refusal {
     to: to.map(((stamp, _)) => stamp),
   }
 
-  _ = series.during(period) catch shortfall {
-    fail match shortfall {
-      :too_few_rows => Refusal.too_few_rows
-      :nothing_positive => Refusal.nothing_positive
-    }
-  }
-
+  _ = series.during(period) catch shortfall { fail Refusal.shortfall(shortfall) }
   period
 }
 

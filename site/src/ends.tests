@@ -1,11 +1,20 @@
 import ./helpers { Steps, elapsed, series_labeled, table_of }
 import ./source { Source }
 
+fn name_of(refusal: Refusal) -> Str {
+  match refusal {
+    :unreadable_from => "unreadable_from"
+    :unreadable_to => "unreadable_to"
+    :backwards => "backwards"
+    :shortfall(shortfall) => shortfall.name
+  }
+}
+
 // The labels that are kept, or else why the period is refused.
 fn kept(table: Str, from: Str, to: Str) -> Text {
   series = series_labeled(table)
   ends = Ends { from: End.read(from, series), to: End.read(to, series) }
-  period = ends.period_of(series) catch refusal { return refusal.name }
+  period = ends.period_of(series) catch refusal { return name_of(refusal) }
   series.during(period).labels.join("|")
 }
 
@@ -72,7 +81,9 @@ test "a single column's ends are numbers of steps, and some value has to be abov
   series = Source { text: "0\n-5\n30\n60" }.read().series
   ends = Ends { from: End.read("step 1.5", series), to: End.read("99", series) }
   expect series.during(ends.period_of(series)).labels == ["2", "3", "4"]
-  expect Ends { to: End.read("2", series) }.period_of(series) fails Refusal.nothing_positive
+  expect Ends { to: End.read("2", series) }.period_of(series) fails Refusal.shortfall(
+    :nothing_positive
+  )
 }
 
 test "each row's time, with its unit or without, is read as that row's" (steps: Steps, kind: u8) {

@@ -45,7 +45,7 @@ test "such a label is shown as typed or as its row, in any period, and is read b
   first = skipped % (typed.size - 1)
   part = whole.during(Period { from: whole.timeline.stamps[first] })
   expect List.filled_by(part.labels.size, row => part.when(row)) == shown[first..]
-  expect part.period(0, 1) == "{shown[first]} to {shown[first + 1]}"
+  expect part.range_text(0, 1) == "{shown[first]} to {shown[first + 1]}"
   expect part.when_after(0, part.timeline.instants_between(0, 1) / 4) == "{shown[first]} +0.25"
   expect End.read(shown[first], whole) == End.at_row(shown.find(shown[first]) else first, whole)
 }

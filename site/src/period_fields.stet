@@ -40,7 +40,7 @@ pub view PeriodFields() {
     </div>
     <p role="status">
       if program.refusal is some(refusal) {
-        <span class="refusal warning">"{refusal.message} {advice(refusal, @whole)}"</span>
+        <span class="refusal warning">"{refusal.message()} {advice(refusal, @whole)}"</span>
         " "
       }
       <span class="kept muted">{rows_kept(program.tracks[0].series, @whole)}</span>
@@ -91,5 +91,5 @@ fn advice(refusal: Refusal, series: Series) -> Text {
 
 fn rows_kept(kept: Series, whole: Series) -> Text {
   rows = kept.labels.size
-  "Playing {rows.with_commas()} of {whole.labels.size.with_commas()} rows, {kept.period(0, rows - 1)}."
+  "Playing {rows.with_commas()} of {whole.labels.size.with_commas()} rows, {kept.range_text(0, rows - 1)}."
 }

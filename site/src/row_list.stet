@@ -4,10 +4,10 @@ import extra/data_table
 import ./height { is_positive }
 import ./source { Reading }
 
-// A line is only put into words when it's scrolled into view.
-data Line { row: Int }
+// A row is only put into words when it's scrolled into view.
+data ListedRow { index: Int }
 
-Line is fields.Fields
+ListedRow is fields.Fields
 
 const columns = [
   data_table.column("when", "When", cell_class: "wrap", has_data: false),
@@ -15,16 +15,16 @@ const columns = [
 ]
 
 pub view RowList(reading: Reading) {
-  live lines = List.filled_by(reading.series.values.size, row => Line { row })
-  live table = data_table.table(@lines, line => "{line.row}", columns, is_paged: false)
+  live rows = List.filled_by(reading.series.values.size, index => ListedRow { index })
+  live table = data_table.table(@rows, row => "{row.index}", columns, is_paged: false)
 
   <data_table.Table table={@table} class="rows" label="The rows that will be played" cards={false}>
-    view cell(line, field) {
+    view cell(row, field) {
       if field == "when" {
-        {reading.series.when(line.row)}
+        {reading.series.when(row.index)}
       } else {
-        <span class.warning={not is_positive(reading.series.values[line.row])}>
-          {value_text(reading, line.row)}
+        <span class.warning={not is_positive(reading.series.values[row.index])}>
+          {value_text(reading, row.index)}
         </span>
       }
     }

@@ -42,7 +42,7 @@ pub fn Series.new(name: Str, labels: [Text], timeline: Timeline, numbers: [Numbe
 
 pub fn Series.when(self, row: Size) -> Text { time_words.for_label(@timeline, @labels[row]) }
 
-pub fn Series.period(self, first: Size, last: Size) -> Text {
+pub fn Series.range_text(self, first: Size, last: Size) -> Text {
   time_words.for_range(@timeline, @labels[first], @labels[last])
 }
 
@@ -86,10 +86,11 @@ pub fn Series.times(self, factor: Number) -> Series {
   Series { ..self, values, exponent: @exponent + factor.exponent }
 }
 
-// Why a series can't be played in a period.
-pub table Shortfall | lack: Str {
-  too_few_rows      | "too few rows"
-  nothing_positive  | "no value above zero"
+// Why a series can't be played in a period. A second series is said to have its `lack`, and the
+// first is given its `refusal`.
+pub table Shortfall | lack: Str             | refusal: Str {
+  too_few_rows      | "too few rows"        | "That period has fewer than two rows."
+  nothing_positive  | "no value above zero" | "That period has no value above zero."
 }
 
 spec fn Series.has_two_rows_in(self, period: Period) -> Bool {

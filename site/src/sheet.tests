@@ -137,10 +137,10 @@ const quoted_samples: List<(Text, Text)> = [
   ("\"first\n\"", "first"),
 ]
 
-type Line = List<u8> where 1 <= it.size <= 4
+type RowPicks = List<u8> where 1 <= it.size <= 4
 
 test "a table has just the cells that were typed, wherever its ditto marks and quotes are" (
-  picks: List<Line>,
+  picks: List<RowPicks>,
   separator_pick: u8,
 ) {
   separator = ["\t", ";", ",", ", "][separator_pick % 4]

@@ -37,20 +37,20 @@ pub view Stretches() {
   </section>
 }
 
-data Line {
+data StretchRow {
   first: Int,
   last: Int,
-  period: Text,
+  times: Text,
   pace: Pace,
   growth: Text,
   doubling: Text,
   values: Text,
 }
 
-Line is fields.Fields
+StretchRow is fields.Fields
 
 const columns: List<data_table.Column> = [
-  data_table.column("period", "Stretch", sortable: false),
+  data_table.column("times", "Stretch", sortable: false),
   data_table.column("pace", "What happens", sortable: false),
   data_table.column("growth", "Rate", sortable: false),
   data_table.column("doubling", "At that rate", sortable: false),
@@ -59,23 +59,23 @@ const columns: List<data_table.Column> = [
 
 const lead_columns = columns + [data_table.column("choose", "Period", has_data: false)]
 
-fn lines_of(track: Track) -> List<Line> {
+fn rows_of(track: Track) -> List<StretchRow> {
   (series, unit) = (track.series, track.series.timeline.unit())
-  track.phases.map(phase => Line {
+  track.phases.map(phase => StretchRow {
     first: phase.first,
     last: phase.last,
-    period: series.period(phase.first, phase.last),
+    times: series.range_text(phase.first, phase.last),
     pace: phase.pace,
     growth: wording.growth(phase.rate, unit),
     doubling: wording.doubling_time(phase, unit) else "hardly changes",
-    values: [phase.first, phase.last].filter_map(row => series.value_at(row)?.shown()).join(" → "),
+    values: [phase.first, phase.last].filter_map(end => series.value_at(end)?.shown()).join(" → "),
   })
 }
 
 view StretchTable(track: Track, is_lead: Bool) {
-  live lines = lines_of(track)
+  live rows = rows_of(track)
   live table =
-    data_table.table(@lines, line => "{line.first}", if is_lead { lead_columns } else { columns })
+    data_table.table(@rows, row => "{row.first}", if is_lead { lead_columns } else { columns })
   live current = track.phase_at(player.progress).map(phase => Int(phase.first))
 
   <data_table.Table
@@ -84,26 +84,26 @@ view StretchTable(track: Track, is_lead: Bool) {
     label="The stretches of {track.series.name}"
     empty="A stretch needs two values in a row that are above zero."
   >
-    view cell(line, field) {
+    view cell(row, field) {
       match field {
-        "period" => <button
+        "times" => <button
           class="ghost small hear"
-          aria-label="Hear {line.period}"
-          aria-current={@current == line.first}
-          on.click={player.play(track.progress_of(line.first), track.progress_of(line.last))}
+          aria-label="Hear {row.times}"
+          aria-current={@current == row.first}
+          on.click={player.play(track.progress_of(row.first), track.progress_of(row.last))}
         >
           <Icon name={icons.play}/>
-          {line.period}
+          {row.times}
         </button>
-        "pace" => <strong class="pace-{line.pace.name}">{line.pace.title}</strong>
+        "pace" => <strong class="pace-{row.pace.name}">{row.pace.title}</strong>
         "choose" => <button
           class="small choose"
-          aria-label="Use as the period: {line.period}"
-          on.click={period_fields.choose_rows(line.first, line.last)}
+          aria-label="Use as the period: {row.times}"
+          on.click={period_fields.choose_rows(row.first, row.last)}
         >
           "Use as the period"
         </button>
-        else => "{@table.cell_text(line, field)}"
+        else => "{@table.cell_text(row, field)}"
       }
     }
   </data_table.Table>

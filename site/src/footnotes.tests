@@ -1,24 +1,6 @@
-// Tables with ditto marks or footnotes in them.
+// Tables whose numbers have footnotes or the like, which make them unreadable.
 import test_tabs { css, open_tab }
-import ./helpers { open_dialog, save_sound, track_of, values_shown }
-
-test "ditto marks under a quoted cell lose no row" with test_tabs {
-  text = each(
-    "Year\tPeople\tSource\n1800\t100\t\"Census\"\n1850\t200\t\"\n1900\t0\t\"\n1950\t400\t\"\n2000\t800\t\"",
-    "Year, People, Source\n1800, 100, \"Census, 1801\"\n1850, 200, \"\n1900, 0, \"\n1950, 400, \"\n2000, 800, \"",
-  )
-  tab = open_dialog(text)
-  expect tab.texts(css(".preview p"))
-    == ["5 rows, from 100 (year 1800) to 800 (year 2000). 1 of them will be silent."]
-  tab.click("Use this series")
-  expect tab.is_visible("0 of 3 bells")
-  expect tab.texts(css(".hear")) == ["1800 to 1850", "1950 to 2000"]
-}
-
-test "a quoted cell may run over several lines" {
-  text = "Year,People,Note\n1800,100,\"first\ncount\"\n1850,200,x\n1900,400,y"
-  expect track_of(text).series.labels == ["1800", "1850", "1900"]
-}
+import ./helpers { save_sound, track_of, values_shown }
 
 fn values_of(text: Str) -> Text {
   values_shown(track_of(text.replace(" / ", "\n")).series).join(" ")
@@ -50,7 +32,7 @@ test "a column with a footnote sounds the same with its commas as without" with 
 }
 
 // In each, # stands for the number.
-const marked_forms: List<Text> = [
+const noted_forms: List<Text> = [
   "#[1]", "#*", "#†", "(#)", "($#)", "~#", "≈#", ">#", "#+", "#?", "#¹", "#a", "#...", "#(est.)",
   "#[1][2]", "#[1,2]", "#[note 1, p. 2]", "#[citation needed]", "[1]#", "*#", "c.#", "US$#", "# *",
   "# [1,2]", `# "est."`, `"#"`, `"#"[1]`, `#"`, `"`, "#(1,2)", "#¹,²", "#*,†",
@@ -64,12 +46,12 @@ const layouts: List<Text> = [
 
 type Sizes = List<u32> where 4 <= it.size <= 8
 
-fn column_in(layout: Str, values: [Text], marked: Int, form: Str) -> List<Text> {
+fn column_in(layout: Str, values: [Text], noted: Int, form: Str) -> List<Text> {
   var lines: List<Text> = if layout.starts_with("2020") { ["Date Cases Deaths"] } else { [] }
   for row, value in values {
     // A form that has quotes of its own takes the place of the cell's.
     cell = if layout.has('"') and form.has('"') { `"#"` } else { "#" }
-    line = if row == marked { layout.replace(cell, form) } else { Text(layout) }
+    line = if row == noted { layout.replace(cell, form) } else { Text(layout) }
     lines.push(line.replace("@", "{row + 10}").replace("#", value))
   }
 
@@ -82,11 +64,11 @@ test "marks on one row's number lose no other row, and change no other value" (
   pick: u8,
 ) {
   values = sizes.map(size => ((Int(size) % 900 + 1) * 1000.pow(size % 3)).with_commas())
-  marked = place % (values.size - 1) + 1
-  for form in marked_forms {
-    var played = column_in(layouts[pick % layouts.size], values, marked, form)
+  noted = place % (values.size - 1) + 1
+  for form in noted_forms {
+    var played = column_in(layouts[pick % layouts.size], values, noted, form)
     expect played.size == values.size
-    played[marked] = values[marked]
+    played[noted] = values[noted]
     expect played == values
   }
 }

@@ -214,26 +214,3 @@ test "a series with no average above zero is played as typed, and its readout sa
   set_end(tab, "From", "1900")
   expect notes(tab)[0] == "Averages over 3 rows" and figures(tab, 2) == "1 1.5"
 }
-
-test "Play, the chart, From and To are on the first screen at 1,280 by 800" {
-  set_time_limit(120s)
-  tab = open_tab("/")
-
-  // A scroll bar may take 15 pixels.
-  tab.resize(each(1280, 1265), 800)
-  for (lead, second) in [
-    ("The town of Bellwether", "Nothing"),
-    ("Rice on a chessboard", "Nothing"),
-    ("An outbreak in two waves", "Nothing"),
-    ("A start-up’s profits", "Steady addition, at the first step’s pace"),
-    ("Savings at 5% a year", "Rice on a chessboard"),
-  ] {
-    tab.type("Listen to", lead)
-    tab.type("Compare with", second)
-    tab.type("Average over", "12 rows")
-    tab.type("Multiply by", "1000000")
-    top = tab.bounding_box(css("html")).y
-    boxes = tab.bounding_boxes(css(".play, .chart, .period input"))
-    expect boxes.size == 4 and boxes.all(box => box.y + box.height - top <= 800.0)
-  }
-}
