@@ -140,7 +140,7 @@ test "a series plays even if there's no room to keep it" {
   expect tab.texts(css(".value")) == ["3"]
 }
 
-// Tests check each invariant as they go, which is slow, so test/real_sound.mjs has the longest
+// Tests check each invariant as they go, which is slow, so test/real_browser.mjs has the longest
 // series.
 test "a long series rings every bell, though its breaks are shorter than a frame" {
   set_time_limit(120s)
