@@ -17,12 +17,12 @@ pub fn cut(lines: [Text], separator: Separator) -> List<List<Text>> {
   var rows = List<List<Text>>(), row = List<Text>(), at = 0
   while at < text.size {
     is_quoted = opens_cell(text, at, separator.text)
-    close = if is_quoted { closing_quote(text, is_end, at, row.size) } else { none }
+    close = if is_quoted { closing_quote(text, it => is_end[it], at, row.size) } else { none }
     var end = close else at
     while not is_end[end] { end += 1 }
     row.push(match close {
       none => text.bytes[at..end].trim().utf8_lossy()
-      some(last) if is_last_in_cell(text, is_end, last) =>
+      some(last) if is_last_in_cell(text, it => is_end[it], last) =>
         uncut(text, is_end, at + 1, last, separator).replace(`""`, `"`)
       some(_) => uncut(text, is_end, at, end, separator)
     })
@@ -38,8 +38,9 @@ pub fn cut(lines: [Text], separator: Separator) -> List<List<Text>> {
 // Text that quotes hold together. A typed table's commas are found a line at a time, so one may be
 // in a quoted cell that runs over several lines. There it's read as a tab.
 fn uncut(text: [u8], is_end: [Bool], from: Int, to: Int, separator: Separator) -> Text {
-  if separator != :comma_and_space { return text[from..to].trim().utf8_lossy() }
-  var bytes: List<u8> = text[from..to]
+  held = text[from..to]
+  if separator != :comma_and_space or not held.has(',') { return held.trim().utf8_lossy() }
+  var bytes: List<u8> = held
   for at, edit byte in bytes {
     if byte == ',' and is_end[from + at] { byte = '\t' }
   }
@@ -49,43 +50,47 @@ fn uncut(text: [u8], is_end: [Bool], from: Int, to: Int, separator: Separator) -
 
 // Whether each byte is a separator or a line break.
 fn ends_in(text: [u8], separator: Separator) -> List<Bool> {
-  if separator != :comma_and_space {
-    between = separator.text.bytes.first() else '\n'
-    return text.map(byte => byte == between or byte == '\n')
-  }
-
-  var is_end = List<Bool>()
+  var is_end = List.filled(text.size, false), start = 0
   for line in text[..text.size - 1].split('\n') {
-    is_end.extend(typed_commas(line))
-    is_end.push(true)
+    for at in separators_in(line, separator) { is_end[start + at] = true }
+    is_end[start + line.size] = true
+    start += line.size + 1
   }
 
   is_end
 }
 
-// Whether each byte is a comma, outside quotes, that comes before a space or ends the line. So is
-// one that comes just before such a comma.
-pub fn typed_commas(line: [u8]) -> List<Bool> {
-  var is_separator = commas_outside_quotes(line), is_before_gap = true
-  for at in reverse 0..line.size {
-    if not is_before_gap { is_separator[at] = false }
-    is_before_gap = is_separator[at] or line[at] == ' '
+fn separators_in(line: [u8], separator: Separator) -> List<Int> {
+  if separator == :comma_and_space { return typed_commas(line) }
+  wanted = separator.text.bytes.first() else return []
+  var places = List<Int>()
+  for at, byte in line {
+    if byte == wanted { places.push(at) }
   }
 
-  is_separator
+  places
 }
 
-fn commas_outside_quotes(line: [u8]) -> List<Bool> {
-  var is_comma = line.map(byte => byte == ','), at = 0
-  while at < line.size {
-    if opens_cell(line, at, Separator.comma_and_space.text)
-        and closing_quote(line, is_comma, at, 0) is some(close) {
-      is_comma[at..close].fill(false)
-      at = close
-    }
+const comma = ascii_set(",")
 
-    at += 1
+// Where a line has commas, outside quotes, that come before a space or end it.
+pub fn typed_commas(line: [u8]) -> List<Int> {
+  var places = List<Int>(), at = 0
+  while at < line.size {
+    if line[at] == ',' {
+      after = line.skip(at, comma)
+      if after == line.size or line[after] == ' ' {
+        for place in at..after { places.push(place) }
+      }
+
+      at = after
+    } else if opens_cell(line, at, Separator.comma_and_space.text)
+        and closing_quote(line, it => line[it] == ',', at, 0) is some(close) {
+      at = close + 1
+    } else {
+      at += 1
+    }
   }
 
-  is_comma
+  places
 }

@@ -18,9 +18,9 @@ pub fn has_quoted_cell(line: Str) -> Bool {
   false
 }
 
-// The quote that closes the one at `open`, which begins a cell in that column. `is_end` is true for
-// each byte of the text that's a separator or a line break.
-pub fn closing_quote(text: [u8], is_end: [Bool], open: Int, column: Int) -> Int? {
+// The quote that closes the one at `open`, which begins a cell in that column. `is_end` says
+// whether the text has a separator or a line break at some place.
+pub fn closing_quote(text: [u8], is_end: fn(Int) -> Bool, open: Int, column: Int) -> Int? {
   var close = open + 1 + try text[open + 1..].find('"')
   while text.get(close + 1) == '"' { close += 2 + try text[close + 2..].find('"') }
 
@@ -42,19 +42,24 @@ pub fn closing_quote(text: [u8], is_end: [Bool], open: Int, column: Int) -> Int?
 }
 
 // Whether the line at `start` is a row that reaches that column, and not the end of a quoted cell.
-fn is_a_row(text: [u8], is_end: [Bool], start: Int, column: Int) -> Bool {
+fn is_a_row(text: [u8], is_end: fn(Int) -> Bool, start: Int, column: Int) -> Bool {
   line = text[start..].cut('\n').0
-  not line.starts_with(`"`) and is_end[start..start + line.size].count(it => it) >= column
+  var separators = 0
+  for at in start..start + line.size {
+    if is_end(at) { separators += 1 }
+  }
+
+  not line.starts_with(`"`) and separators >= column
 }
 
 const spaces = ascii_set(" ")
 
-fn is_first_in_cell(text: [u8], is_end: [Bool], at: Int) -> Bool {
+fn is_first_in_cell(text: [u8], is_end: fn(Int) -> Bool, at: Int) -> Bool {
   start = text[..at].trim_end_chars(spaces).size
-  start == 0 or is_end[start - 1]
+  start == 0 or is_end(start - 1)
 }
 
-pub fn is_last_in_cell(text: [u8], is_end: [Bool], at: Int) -> Bool {
+pub fn is_last_in_cell(text: [u8], is_end: fn(Int) -> Bool, at: Int) -> Bool {
   after = text.skip(at + 1, spaces)
-  after == text.size or is_end[after]
+  after == text.size or is_end(after)
 }

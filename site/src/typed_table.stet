@@ -20,8 +20,7 @@ pub fn fits(lines: [Text], mark: DecimalMark) -> Bool {
 // What's between a line's separators, with any quotes still on.
 fn parts_of(line: Str) -> List<Text> {
   var parts = List<Text>(), start = 0
-  for at, is_separator in typed_commas(line) {
-    if not is_separator { continue }
+  for at in typed_commas(line) {
     parts.push(line.bytes[start..at].utf8_lossy())
     start = at + 1
   }
