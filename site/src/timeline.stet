@@ -96,7 +96,10 @@ pub fn Timeline.span_with(self, other: Timeline) -> Span? {
   claim if result is some(shared) { @is_within(shared) and other.is_within(shared) }
 
   // "3000 years ago" is never played beside the year -3000.
-  claim if result is not none { @kind.counts_back() == other.kind.counts_back() }
+  claim if result is not none {
+    (@kind is :numbers(_, some(:present(_, _))))
+      == (other.kind is :numbers(_, some(:present(_, _))))
+  }
 
   (own, theirs) = (@span(), other.span())
   if @kind.counting() != other.kind.counting() { return none }
