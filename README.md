@@ -1,10 +1,10 @@
 # The Sound of Doubling
 
-This is a web page that lets a class hear a quantity grow. You paste a series, such as a town's population, and the page plays it as an endlessly rising tone. Each doubling is one octave, one turn of a glowing spiral and one bell, so you can hear growth speed up, settle or reverse.
+This web page lets a class hear a quantity grow. You paste a series, such as a town's population, and the page plays it as an endlessly rising tone. Each doubling is one octave, one turn of a glowing spiral and one bell, so you can hear growth speed up, settle or reverse.
 
 ## Start it, and play a series
 
-The page is written in Stet, whose pages are experimental, and has only been tried in Chromium. Run this in the project's folder, and open http://127.0.0.1:8080.
+It's written in Stet, whose pages are experimental, and has only been tried in Chromium. Run this in the project's folder, and open http://127.0.0.1:8080.
 
 ```sh
 stet run --watch
@@ -21,7 +21,7 @@ Year, People
 
 The dialog says "3 rows, from 100 (year 1800) to 1,600 (year 1900)." Press **Use this series**, and then **Play**. The listen lasts 30 s, and bells ring at 15, 20, 25 and 30 s, as the town reaches 200, 400, 800 and 1,600 people. The page finds two stretches of steady growth. From 1800 to 1850 the town "Grows", and doubles every 50.0 years. From 1850 to 1900 it "Grows faster", and doubles every 16.7 years.
 
-You can also play one of seven invented series, compare a series with another or with steady addition, choose a period, or average a jumpy series. Drag the chart to hear any moment, or press a stretch to hear just that. "Save the sound" makes a WAV file.
+The page also has seven invented series. Drag the chart to hear any moment, or press a stretch to hear just that. "Save the sound" makes a WAV file.
 
 To publish the page, run `stet release`, which writes it to site/dist. Its sound needs https, or a local address.
 
@@ -34,16 +34,16 @@ In each short *frame* of a listen, the synthesizer gets a *cue* for each series:
 These main rules are proved:
 
 - **Multiplying every value by the same positive amount never changes the sound.** That holds for pasted values, for "Multiply by" and for steady addition.
-- **A bell rings exactly once for each new doubling of the starting value,** which is the first value above zero. A whole listen has one bell for each of 2, 4, 8… times the start that's reached, and no others. Each comes on the way into the first row to reach it, and not in a silence or before the tone gets there. None is lost or repeated between frames.
-- **Zero, negative and missing values break the tone.** Those rows are silent, and every other row has a tone. However brief a row is, the frame that passes it has that break, or a tone. That the tone is never cut without cause is only tested.
+- **A bell rings exactly once for each new doubling of the starting value,** which is the first value above zero. A whole listen has no other bells. Each comes on the way into the first row to reach its doubling, and not in a silence or before the tone gets there. None is lost or repeated between frames.
+- **Zero, negative and missing values break the tone.** Every other row has a tone. However brief a row is, the frame that passes it has its break or its tone. That the tone is never cut without cause is only tested.
 - **No stretch crosses such a row.** Stretches are in order and don't overlap, and each step between two neighboring positive values is in one. Their rates, names and steadiness are only tested.
-- **How the times are written never changes the sound of a series played alone.** It sounds like the same values at the same intervals in plain years, even if it counts down or has school years. That its steady addition does too is only tested.
-- **A period keeps just the rows between its ends,** with their labels, times and values. With no ends, it keeps them all. Cutting fails just when it would leave fewer than two rows, or none above zero. The other reasons for refusing a period, and its unit of time, are only tested.
+- **How the times are written never changes the sound of a series played alone.** Counting down or in school years, it sounds like plain years at the same intervals. That its steady addition does too is only tested.
+- **A period keeps just the rows between its ends,** or all of them if it has none, with their labels, times and values. Cutting fails just when it would leave fewer than two rows, or none above zero. The other reasons for refusing a period, and its unit of time, are only tested.
 - **Played alone, a period sounds like a series that has only its rows.** No value outside it affects its sound, or its steady addition's. That this addition sounds like that of its rows pasted alone is only tested.
 - **A second series that's played is cut to the period if it shares the clock, and is whole otherwise.** Cutting never changes whether two series share one, and times read as "ago" or BP never share one with times that aren't. Which other series share a clock, where it begins and ends, and when the first plays alone are only tested.
-- **An average is never above the largest, or below the smallest, of the values that it's made from.** A row above zero gets their exact mean, and each row keeps its label and time. Averaging over one row, which is what Off means, changes nothing. That both series are averaged, that steady addition goes through the averages, and that the kept series stays as typed are only tested.
+- **An average is never above the largest, or below the smallest, of the values that it's made from.** A row above zero gets their exact mean, and each row keeps its label and time. Off changes nothing. Which series are averaged, and that the kept one stays as typed, are only tested.
 - **Averaging keeps the other rules.** A silent row stays silent, and any other is only silenced if a negative value is in its mean. Multiplying doesn't change the averages' sound. Nor does a value outside the period, if the series is cut first, though it's only tested that the page does cut it first.
-- **Steady addition is a straight line** through the starting value and the last positive value, or the next one at the first step's pace. It's only missing if there aren't two. At each point it has a tone just when it's above zero, and has rung a bell for each doubling that it has reached. A whole listen has just the bells up to its last value, and none is lost or repeated between frames. It's only tested that a listen plays its tone, gets to each point at the right moment, and isn't changed by the rows along its way.
+- **Steady addition is a straight line** from the starting value, either "to the same end", through the last positive value, or "at the first step's pace", through the next one. It's only missing if there aren't two. At each point it has a tone just when it's above zero, and has rung a bell for each doubling that it has reached. A whole listen has just the bells up to its last value, and none is lost or repeated between frames. It's only tested that a listen plays its tone, gets to each point at the right moment, and isn't changed by the rows along its way.
 
 What's proved of multiplying, bells, breaks and stretches also holds for a period and for averages, each from its own starting value. A few smaller things are proved too:
 
@@ -54,16 +54,9 @@ What's proved of multiplying, bells, breaks and stretches also holds for a perio
 
 Each time it runs, the page checks that a series has at least two rows, a time and a label for each, and a value above zero, even once it's averaged.
 
-**Everything else is only tested,** including these:
+**Everything else is only tested.** That includes reading the text, its times and headings, and From and To. It includes playing what you chose, keeping and clearing your choices, and beginning each frame where the last one ended. It also includes the octave for each doubling, the even passing of time, the sound itself with its layers, strikes and silences, and all that's drawn or written. No proof rules out a freeze or a crash.
 
-- The page reads the pasted text, its times and headings, and From and To correctly.
-- It plays what you chose, keeps and clears your choices when it should, and begins each frame where the last one ended.
-- The pitch rises an octave for each doubling, and time moves evenly between rows.
-- The sound itself, live or saved, has its fading layers, one strike for each bell, and a silence for each break, however short.
-- All that's drawn or written on the page is right, including its figures.
-- The page answers promptly. No proof rules out a freeze or a crash.
-
-In a real browser, a script checks that sound starts and stops, checks the stretch table's colors, and times the dialog's list and series whose labels are blank or long. It doesn't count the bells. The sound has been measured, but nobody has judged it by ear.
+In a real browser, a script checks that sound starts and stops, the stretch table's colors, and the speed of long series. It doesn't count the bells. The sound has been measured, but nobody has judged it by ear.
 
 ## The rules, by topic
 
@@ -109,20 +102,20 @@ The first row is headings in any of these cases:
 3. Its label is neither blank nor a time, and the next row's is a time. Above school years, a label with a figure in it is taken for a mistyped one.
 4. It has no time, and its value can't be read. A blank, or a word such as "n/a", doesn't count.
 
-So `Second, 1` above `Minute, 60` is taken as headings, and so is `Day 1,100`, and such a table needs a line of headings above it. Whenever the played column's heading is a number, the dialog says that it took the first row as headings, even if it then refuses the table.
+So `Second, 1` above `Minute, 60` is taken as headings, as is `Day 1,100`, and such a table needs a line of real ones. Whenever the played column's heading is a number, the dialog says that it took the first row as headings, even if it then refuses the table.
 
 Until you choose a column, the first one after the times is played. Any that's headed just "Day", "Month", "Date", "Time (hours)" or the like is passed over, unless there's no other. A chosen column is kept by its place, and a name that came from a heading doesn't follow a change of column.
 
 ### Values
 
-- A value may have up to 400 digits, and an exponent of up to ±400.
+- A value may have 400 digits, and an exponent of ±400.
 - A cell that's blank or can't be read is a missing value, but a wholly blank line in a table is only spacing.
 - A number with a footnote or the like, as in `9,600[1]`, `2,400*` or `($3,100)`, is a missing value, and its thousands commas don't become separators.
 - Long values are shown cut and not rounded, so that 1.9999 never shows as 2.
 
 ### Times
 
-Times may be years, school years, numbers that count up or down, or dates such as 2020-03 or 2020-03-01. They're cut to six decimal places, and 202012 is a plain number. Rows are placed by their times, so they needn't be evenly spaced, and a year that's left out isn't a missing value. A table whose newest row comes first is turned over.
+Times may be numbers, school years, or dates such as 2020-03 or 2020-03-01. They're cut to six decimal places, and 202012 is a plain number. Rows are placed by their times, so they needn't be evenly spaced, and a year that's left out isn't a missing value. A table whose newest row comes first is turned over.
 
 **Units.** The page knows years, quarters, months, weeks, days, hours, minutes, seconds, generations, rounds, squares, folds and steps.
 
@@ -136,7 +129,7 @@ Times may be years, school years, numbers that count up or down, or dates such a
 - Under "ago" or BP, a time is shown as the table has it, such as "3000 years ago", and never as negative. A unit that the page doesn't know is shown in the heading's words, as in "3 centuries ago" or "21 ka BP", though its rate is per step or year.
 - BC and BP mean years unless the heading names another unit. Under BC, one that the page doesn't know is taken as years, as in "Century BC".
 
-**School years** are labels that are each a year and then the next, as in 2008-09, 2008/09, 2008–09, 2008-2009 or 1999-00. They have four digits and then two or four, with no spaces. Each is placed at the first of its two years and shown as typed, and the dialog says that it took them as school or financial years. That doesn't apply if their heading has the word "month" or "months".
+**School or financial years** are labels that are each a year and then the next, as in 2008-09, 2008/09, 2008–09, 2008-2009 or 1999-00. They have four digits and then two or four, with no spaces. Each is placed at the first of its two years and shown as typed, and the dialog says how it took them. That doesn't apply if their heading has the word "month" or "months".
 
 **Labels that aren't times** are played in the order typed and evenly spaced, with a warning. They're shown as typed, even if they're numbers, and a blank one is "row 2", by its place in the whole series. Times are only labels if they're out of order or repeated, or if one has a footnote. A last row of "Total" also makes them labels, and is played.
 
@@ -162,7 +155,7 @@ Times may be years, school years, numbers that count up or down, or dates such a
 
 ### Comparing two series
 
-One is heard in each ear. They share a clock if they count time alike and overlap, before any period is cut. Otherwise each fills the whole listen.
+"Compare with" puts one series in each ear. They share a clock if they count time alike and overlap, before any period is cut. Otherwise each fills the whole listen.
 
 - School years and years BC may share a clock with calendar years.
 - A series under "ago" or BP only shares one with another that counts back in the same unit, or in the same words if the page doesn't know them. BP isn't moved to 1950, so it shares a clock with "Years ago".
@@ -171,7 +164,7 @@ One is heard in each ear. They share a clock if they count time alike and overla
 
 ### Steady addition
 
-- It goes to the same end as the first series, or at the pace of its first step. "To the same end" goes on past that end if the last rows aren't above zero.
+- Steady addition "to the same end" goes on past that end if the last rows aren't above zero.
 - Its tone follows its line at every moment, from the starting value until the line reaches zero.
 - It says what it adds or takes away, and has no stretches. Its bells are marked with the time that the line gets there, such as "year 1819.5".
 - A steep line's first bells are a quicker roll, which is over in 0.4 s for up to 66 doublings in 30 s.
@@ -193,10 +186,10 @@ A period is set by From and To, or by a stretch of the first series, and "Whole 
 "Average over" has Off, where it begins, and 2, 3, 4, 5, 7 and 12 rows. With 7, a row is played as the ordinary mean of its own value and those of the six rows before it, or of as many as there are. Rows count equally, however far apart they are.
 
 - All that's heard, shown and saved comes from the averages, and the readout says so.
-- A zero, negative or missing value isn't averaged, and shows what was typed. In the means of the rows after it, a zero or a negative value counts like any other. A missing one is left out, and no earlier row takes its place. A mean that's zero or less is silent too.
+- A silent row isn't averaged, and shows what was typed. In later rows' means, a zero or a negative value counts like any other. A missing one is left out, and no earlier row takes its place. A mean that's zero or less is silent too.
 - If no average would be above zero, the series is played as typed, and its readout says so.
-- A series is cut to its period first, and then averaged. So a period's first row stays as it is, and a stretch that's made the period begins with other averages than it had.
-- A second series is averaged over its own rows. Steady addition is drawn through the first series' averages, and isn't averaged itself.
+- A series is cut before it's averaged. So a period's first row stays as it is, and a stretch that's made the period begins with other averages than it had.
+- A second series is averaged over its own rows. Steady addition goes through the first series' averages, and isn't averaged itself.
 
 ### What a choice changes
 
@@ -206,7 +199,7 @@ A period is set by From and To, or by a stretch of the first series, and "Whole 
 
 ## The code
 
-The page's code is in site/src, where each name below is a .stet file. The first five groups have no vars or views.
+Each name below is a .stet file in site/src. The first five groups have no vars or views.
 
 | Job | Files |
 |-|-|
