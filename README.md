@@ -4,7 +4,7 @@ This web page lets a class hear a quantity grow. You paste a series, such as a t
 
 ## Start it, and play a series
 
-It's written in Stet, whose pages are experimental, and has only been tried in Chromium. Run this in the project's folder, and open http://127.0.0.1:8080.
+The page is written in Stet, whose pages are experimental, and has only been tried in Chromium. Run this in the project's folder, and open http://127.0.0.1:8080.
 
 ```sh
 stet run --watch
@@ -37,7 +37,7 @@ These main rules are proved:
 - **A bell rings exactly once for each new doubling of the starting value,** which is the first value above zero. A whole listen has no other bells. Each comes on the way into the first row to reach its doubling, and not in a silence or before the tone gets there. None is lost or repeated between frames.
 - **Zero, negative and missing values break the tone.** Every other row has a tone. However brief a row is, the frame that passes it has its break or its tone. That the tone is never cut without cause is only tested.
 - **No stretch crosses such a row.** Stretches are in order and don't overlap, and each step between two neighboring positive values is in one. Their rates, names and steadiness are only tested.
-- **How the times are written never changes the sound of a series played alone.** Counting down or in school years, it sounds like plain years at the same intervals. That its steady addition does too is only tested.
+- **Counting down, or writing school years, never changes the sound of a series played alone.** It sounds like its values in plain years at the same intervals. That its steady addition does too is only tested.
 - **A period keeps just the rows between its ends,** or all of them if it has none, with their labels, times and values. Cutting fails just when it would leave fewer than two rows, or none above zero. The other reasons for refusing a period, and its unit of time, are only tested.
 - **Played alone, a period sounds like a series that has only its rows.** No value outside it affects its sound, or its steady addition's. That this addition sounds like that of its rows pasted alone is only tested.
 - **A second series that's played is cut to the period if it shares the clock, and is whole otherwise.** Cutting never changes whether two series share one, and times read as "ago" or BP never share one with times that aren't. Which other series share a clock, where it begins and ends, and when the first plays alone are only tested.
